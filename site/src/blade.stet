@@ -1,0 +1,59 @@
+// The blade, and where it may be clamped.
+import json { Json }
+import ./units { Cm, Kg, Mark, cm_per_mark, max_mark }
+
+pub table Support | label: Str {
+  front           | "Front support"
+  rear            | "Rear support"
+}
+
+// A stretch of the blade that's strong enough to clamp. Both ends are part of it.
+pub data Zone is Json { from: Mark, to: Mark } where from <= to
+
+// `balance` is how far the centre of gravity is from the root.
+pub data Blade is Json { length: Cm, weight: Kg, balance: Cm, zones: List<Zone> }
+  where zones.all(zone => zone.to * cm_per_mark <= length)
+
+// A support has to be in a zone, and on its own side of the balance point.
+pub fn Blade.allows(self, support: Support, mark: Mark) -> Bool {
+  is_on_its_side = match support {
+    :front => mark * cm_per_mark < @balance
+    :rear => mark * cm_per_mark > @balance
+  }
+
+  is_on_its_side and @zones.any(zone => zone.from <= mark <= zone.to)
+}
+
+// Every mark that a support may stand on, from the root to the tip.
+pub fn Blade.marks(self, support: Support) -> List<Mark> {
+  claim every mark: Mark { result.has(mark) == @allows(support, mark) }
+
+  var marks = List<Mark>()
+  for mark in 0..=max_mark {
+    if @allows(support, mark) { marks.push(mark) }
+  }
+
+  marks
+}
+
+// The allowed mark that's closest to `wanted`, or none if the support has nowhere to stand.
+pub fn Blade.nearest(self, support: Support, wanted: Mark) -> Mark? {
+  claim if result is some(found) { @allows(support, found) }
+  claim every mark: Mark {
+    if @allows(support, mark) {
+      result is some(found) and (found - wanted).abs() <= (mark - wanted).abs()
+    }
+  }
+
+  @marks(support).min_by(mark => (mark - wanted).abs())
+}
+
+// The mark that's `count` allowed marks nearer the tip, or nearer the root if that's negative. It
+// jumps the gaps between zones, and stops at the last mark there is.
+pub fn Blade.step(self, support: Support, from: Mark, count: Int) -> Mark {
+  require @allows(support, from)
+
+  marks = @marks(support)
+  position = marks.find(from) else panic("an allowed mark is missing from the list")
+  marks[(position + count).clamp(0, marks.size - 1)]
+}

@@ -1,0 +1,32 @@
+// The zones are out of order, two overlap, and one straddles the balance point.
+const odd_blade = Blade {
+  length: 1000,
+  weight: 500,
+  balance: 400,
+  zones: [
+    Zone { from: 80, to: 82 },
+    Zone { from: 38, to: 41 },
+    Zone { from: 5, to: 6 },
+    Zone { from: 81, to: 83 },
+  ],
+}
+
+test "each support gets the zones on its own side of the balance point" {
+  expect odd_blade.marks(:front) == [5, 6, 38, 39]
+  expect odd_blade.marks(:rear) == [41, 80, 81, 82, 83]
+}
+
+test "a support that's put outside the zones goes to the nearest edge" {
+  expect odd_blade.nearest(:front, 21) == 6
+  expect odd_blade.nearest(:front, 23) == 38
+  expect odd_blade.nearest(:front, 82) == 39
+  expect odd_blade.nearest(:rear, 82) == 82
+  expect Blade { ..odd_blade, balance: 50 }.nearest(:front, 5) is none
+}
+
+test "a step jumps a gap, and stops at the end" {
+  expect odd_blade.step(:front, 6, 1) == 38
+  expect odd_blade.step(:rear, 80, -1) == 41
+  expect odd_blade.step(:rear, 80, 10) == 83
+  expect odd_blade.step(:front, 5, -1) == 5
+}
