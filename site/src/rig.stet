@@ -1,0 +1,61 @@
+// A blade on a vehicle. Whatever is done to a Rig, its supports stay in the clamping zones.
+import json { Json }
+import ./blade { Blade, Support }
+import ./units { Mark }
+import ./vehicle { Blocks, Mount, Vehicle }
+
+pub data Ballast is Json { blocks: Blocks = 0, mount: Mount = :nose }
+
+// All that the planner chooses.
+pub data Setup is Json { front: Mark, rear: Mark, ballast: Ballast = Ballast {} } where front < rear
+
+pub fn Setup.mark(self, support: Support) -> Mark {
+  if support == :front { @front } else { @rear }
+}
+
+pub fn Setup.is_clamped(self, blade: Blade) -> Bool {
+  blade.allows(:front, @front) and blade.allows(:rear, @rear)
+}
+
+pub type Rig { pub readonly blade: Blade, pub readonly vehicle: Vehicle, pub readonly setup: Setup }
+  claim any zone in @blade.zones { zone.from <= @setup.front <= zone.to }
+  claim any zone in @blade.zones { zone.from <= @setup.rear <= zone.to }
+  claim @setup.front * 10 < @blade.balance < @setup.rear * 10
+  claim @setup.ballast.blocks <= @vehicle.blocks
+
+pub Rig is Json
+
+// Gives none if the setup doesn't suit this blade and vehicle.
+pub fn Rig.of(blade: Blade, vehicle: Vehicle, setup: Setup) -> Rig? {
+  claim (result is not none) == (setup.is_clamped(blade) and setup.ballast.blocks <= vehicle.blocks)
+  claim if result is some(rig) {
+    rig.blade == blade and rig.vehicle == vehicle and rig.setup == setup
+  }
+
+  if not setup.is_clamped(blade) or setup.ballast.blocks > vehicle.blocks { return none }
+  Rig { blade, vehicle, setup }
+}
+
+// The rig whose setup is nearest to `wanted`, or none if a support has no zone to stand in.
+pub fn Rig.fitted(blade: Blade, vehicle: Vehicle, wanted: Setup) -> Rig? {
+  front = try blade.nearest(:front, wanted.front)
+  rear = try blade.nearest(:rear, wanted.rear)
+  ballast = Ballast { ..wanted.ballast, blocks: min(wanted.ballast.blocks, vehicle.blocks) }
+  Rig { blade, vehicle, setup: Setup { front, rear, ballast } }
+}
+
+// Moves one support as near to `wanted` as the zones allow.
+pub fn Rig.slide(edit self, support: Support, wanted: Mark) {
+  claim if @blade.allows(support, wanted) { @setup.mark(support) == wanted }
+
+  mark = @blade.nearest(support, wanted) else panic("a support is standing outside the zones")
+  match support {
+    :front => @setup.front = mark
+    :rear => @setup.rear = mark
+  }
+}
+
+// Takes on this ballast, or as much of it as there is.
+pub fn Rig.set_ballast(edit self, wanted: Ballast) {
+  @setup.ballast = Ballast { ..wanted, blocks: min(wanted.blocks, @vehicle.blocks) }
+}

@@ -1,0 +1,29 @@
+import ./blade { Zone }
+import ./example
+
+test "a support slides freely in a zone, and stops at its edge" {
+  var rig = example.loaded()
+  rig.slide(:rear, 451)
+  expect rig.setup == Setup { front: 30, rear: 451 }
+  rig.slide(:rear, 0)
+  rig.slide(:front, 700)
+  expect rig.setup == Setup { front: 100, rear: 420 }
+}
+
+test "a new blade or vehicle changes no more of the setup than it has to" {
+  blade = Blade {
+    ..example.long_blade,
+    zones: [Zone { from: 0, to: 50 }, Zone { from: 400, to: 450 }],
+  }
+
+  wanted = Setup { front: 30, rear: 550, ballast: Ballast { blocks: 9, mount: :deck } }
+  rig = Rig.fitted(blade, Vehicle { ..example.truck, blocks: 4 }, wanted)
+  expect rig?.setup == Setup { front: 30, rear: 450, ballast: Ballast { blocks: 4, mount: :deck } }
+  expect Rig.fitted(Blade { ..blade, balance: 4500 }, example.truck, wanted) is none
+}
+
+test "a saved rig whose support is between two zones isn't read" {
+  text = json.encode(example.loaded())
+  expect json.try_decode<Rig>(text) == example.loaded()
+  expect json.try_decode<Rig>(text.replace(`"rear":550`, `"rear":520`)) is none
+}
