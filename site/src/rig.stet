@@ -1,7 +1,7 @@
 // A blade on a vehicle. Whatever is done to a Rig, its supports stay in the clamping zones.
 import json { Json }
 import ./blade { Blade, Support }
-import ./units { Mark }
+import ./units { Mark, cm_per_mark }
 import ./vehicle { Blocks, Mount, Vehicle }
 
 pub data Ballast is Json { blocks: Blocks = 0, mount: Mount = :nose }
@@ -12,6 +12,9 @@ pub data Setup is Json { front: Mark, rear: Mark, ballast: Ballast = Ballast {} 
 pub fn Setup.mark(self, support: Support) -> Mark {
   if support == :front { @front } else { @rear }
 }
+
+// The distance between the supports, in centimetres.
+pub fn Setup.span(self) -> Int { (@rear - @front) * cm_per_mark }
 
 pub fn Setup.is_clamped(self, blade: Blade) -> Bool {
   blade.allows(:front, @front) and blade.allows(:rear, @rear)
