@@ -9,6 +9,34 @@ import ./vehicle { Mount, Vehicle }
 // All in kilograms. A negative load is the weight that it would take to hold that part down.
 pub data Loads { front_support: Int, rear_support: Int, steer: Int, drive: Int, trailer: Int }
 
+// The things that a bridge can put a limit on.
+pub table Part | label: Str {
+  steer        | "Steering axle"
+  drive        | "Drive group"
+  trailer      | "Trailer group"
+  whole        | "Total weight"
+}
+
+pub const groups: List<Part> = [:steer, :drive, :trailer]
+
+pub fn Loads.on(self, part: Part) -> Int {
+  match part {
+    :steer => @steer
+    :drive => @drive
+    :trailer => @trailer
+    :whole => @steer + @drive + @trailer
+  }
+}
+
+pub fn Part.axles(self, vehicle: Vehicle) -> Int {
+  match self {
+    :steer => vehicle.steer.axles
+    :drive => vehicle.drive.axles
+    :trailer => vehicle.trailer.axles
+    :whole => vehicle.steer.axles + vehicle.drive.axles + vehicle.trailer.axles
+  }
+}
+
 pub fn ballast_weight(vehicle: Vehicle, ballast: Ballast) -> Int {
   ballast.blocks * vehicle.block_weight
 }
@@ -20,6 +48,7 @@ pub fn ballast_on(mount: Mount, vehicle: Vehicle, ballast: Ballast) -> Int {
 // The weight that balances `moment` at the end of `arm`, to the nearest kilogram. A half goes up.
 pub fn share(moment: Int, arm: Int) -> Int {
   require arm > 0
+  claim -arm < 2 * (result * arm - moment) <= arm
 
   (2 * moment + arm).floor_div(2 * arm)
 }
@@ -42,6 +71,7 @@ pub fn weigh(blade: Blade, vehicle: Vehicle, setup: Setup) -> Loads {
   spec empty = vehicle.steer.empty + vehicle.drive.empty + vehicle.trailer.empty
   spec added = setup.ballast.blocks * vehicle.block_weight
   claim result.steer + result.drive + result.trailer == blade.weight + empty + added
+  claim if setup.rear * 10 >= blade.balance { result.front_support >= 0 }
 
   ballast = setup.ballast
   rear_support = share(blade_moment(blade, vehicle, setup.front, ballast), setup.span())

@@ -1,0 +1,72 @@
+// Whether a rig may take a route, and why not.
+import ./loads { Loads, Part, weigh }
+import ./rig { Rig, Setup }
+import ./route { Bridge, Limits, Route, is_within }
+import ./vehicle { Vehicle }
+
+// Something that closes every route, whatever its bridges can bear.
+pub type Hazard = blade_tips | too_close | drive_lifts | light_steering
+
+pub fn hazard(vehicle: Vehicle, setup: Setup, loads: Loads) -> Hazard? {
+  if loads.rear_support <= 0 { return :blade_tips }
+  if setup.span() < vehicle.shortest_span { return :too_close }
+  if loads.drive <= 0 { return :drive_lifts }
+  if loads.steer < vehicle.steer_minimum { return :light_steering }
+  none
+}
+
+pub fn passes(vehicle: Vehicle, setup: Setup, loads: Loads, limits: Limits) -> Bool {
+  hazard(vehicle, setup, loads) is none
+    and is_within(loads.steer, limits.steer)
+    and is_within(loads.drive, limits.drive)
+    and is_within(loads.trailer, limits.trailer)
+    and is_within(loads.on(:whole), limits.whole)
+}
+
+pub fn loads_of(rig: Rig) -> Loads { weigh(rig.blade, rig.vehicle, rig.setup) }
+
+// The rule, in terms of the figures as they were entered.
+spec fn bears(bridge: Bridge, vehicle: Vehicle, loads: Loads) -> Bool {
+  (if bridge.steer is some(limit) { loads.steer <= limit })
+    and (if bridge.drive is some(limit) { loads.drive <= limit })
+    and (if bridge.trailer is some(limit) { loads.trailer <= limit })
+    and (if bridge.whole is some(limit) { loads.steer + loads.drive + loads.trailer <= limit })
+    and (if bridge.per_axle is some(limit) {
+      loads.steer <= limit * vehicle.steer.axles
+        and loads.drive <= limit * vehicle.drive.axles
+        and loads.trailer <= limit * vehicle.trailer.axles
+    })
+}
+
+pub fn is_open(route: Route, rig: Rig) -> Bool {
+  spec loads = loads_of(rig)
+  spec keeps_rule = loads.steer >= rig.vehicle.steer_minimum
+    and every bridge in route.bridges { bears(bridge, rig.vehicle, loads) }
+  spec can_travel =
+    loads.rear_support > 0 and loads.drive > 0 and rig.setup.span() >= rig.vehicle.shortest_span
+  claim result == (keeps_rule and can_travel)
+
+  // A load that's negative is under any limit, and must never be what gets a rig onto a bridge.
+  claim if result {
+    loads.front_support >= 0 and every part: Part { loads.on(part) >= 0 }
+  }
+
+  passes(rig.vehicle, rig.setup, loads_of(rig), route.limits(rig.vehicle))
+}
+
+// How much more a part could weigh at a bridge. It's negative if the part is too heavy.
+pub data Margin { bridge: Text, part: Part, spare: Int }
+
+// The limit that's broken by the most, or else is nearest to being broken.
+pub fn tightest(route: Route, rig: Rig) -> Margin? {
+  loads = loads_of(rig)
+  var margins = List<Margin>()
+  for bridge in route.bridges {
+    for part in Part.all {
+      limit = bridge.limit(part, rig.vehicle) else continue
+      margins.push(Margin { bridge: bridge.name, part, spare: limit - loads.on(part) })
+    }
+  }
+
+  margins.min_by(margin => margin.spare)
+}
