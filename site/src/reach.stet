@@ -1,0 +1,124 @@
+// Finds every rear position that opens a route, without trying them all.
+//
+// As the rear support slides towards the tip, the trailer only gets lighter and the truck's groups
+// only get heavier. So the positions that work are one unbroken stretch. It starts where the
+// trailer is light enough and the truck heavy enough, and ends where the truck gets too heavy.
+import ./blade { Blade }
+import ./loads { blade_moment, share, truck_moment, weigh }
+import ./rig { Ballast, Setup }
+import ./route { Limits, is_within }
+import ./units { Mark, max_mark }
+import ./vehicle { Vehicle }
+import ./verdict { passes }
+
+// Everything about a setup but its rear support.
+pub data Trial { blade: Blade, vehicle: Vehicle, ballast: Ballast, front: Mark }
+
+// The marks from `start` up to `end`, which isn't one of them. There may be none.
+pub data Stretch { start: Int, end: Int }
+
+pub fn Stretch.has(self, mark: Int) -> Bool { @start <= mark < @end }
+
+type Edge = start | end
+
+pub fn Trial.setup(self, rear: Mark) -> Setup {
+  require @front < rear
+
+  Setup { front: @front, rear, ballast: @ballast }
+}
+
+// The rear positions that pass these limits, whether or not they're in a clamping zone.
+pub fn Trial.workable(self, limits: Limits) -> Stretch {
+  claim every rear in @front + 1..=max_mark {
+    result.has(rear)
+      == passes(@vehicle, @setup(rear), weigh(@blade, @vehicle, @setup(rear)), limits)
+  }
+
+  // The ballast at the root tips the blade, wherever the trailer is.
+  if blade_moment(@blade, @vehicle, @front, @ballast) <= 0 { return Stretch { start: 0, end: 0 } }
+  Stretch { start: @find(:start, limits), end: @find(:end, limits) }
+}
+
+fn Trial.is_past(self, edge: Edge, limits: Limits, rear: Mark) -> Bool {
+  require @front < rear
+
+  setup = @setup(rear)
+  loads = weigh(@blade, @vehicle, setup)
+  match edge {
+    :start => setup.span() >= @vehicle.shortest_span
+      and loads.steer >= @vehicle.steer_minimum
+      and loads.drive > 0
+      and is_within(loads.trailer, limits.trailer)
+    :end => loads.rear_support <= 0
+      or not is_within(loads.steer, limits.steer)
+      or not is_within(loads.drive, limits.drive)
+      or not is_within(loads.on(:whole), limits.whole)
+  }
+}
+
+// A binary search for the first mark that's past an edge.
+fn Trial.find(self, edge: Edge, limits: Limits) -> Int {
+  proved require blade_moment(@blade, @vehicle, @front, @ballast) > 0
+  claim every rear in @front + 1..=max_mark { @is_past(edge, limits, rear) == (rear >= result) }
+
+  var low: Int = @front + 1, high: Int = max_mark + 1
+  while low < high {
+    invariant @front < low <= high <= max_mark + 1
+    invariant low == @front + 1 or not @is_past(edge, limits, low - 1)
+    invariant high > max_mark or @is_past(edge, limits, high)
+
+    middle = (low + high) / 2
+    if @is_past(edge, limits, middle) { high = middle } else { low = middle + 1 }
+  }
+
+  prove every rear in @front + 1..low { not @is_past(edge, limits, rear) } by {
+    stays_past(self, edge, limits, rear, low - 1)
+  }
+
+  prove every rear in low..=max_mark { @is_past(edge, limits, rear) } by {
+    stays_past(self, edge, limits, low, rear)
+  }
+
+  low
+}
+
+proof fn stays_past(trial: Trial, edge: Edge, limits: Limits, near: Mark, far: Mark) {
+  require trial.front < near <= far
+  require blade_moment(trial.blade, trial.vehicle, trial.front, trial.ballast) > 0
+  claim if trial.is_past(edge, limits, near) { trial.is_past(edge, limits, far) }
+
+  load_moves_to_truck(trial, near, far)
+}
+
+proof fn load_moves_to_truck(trial: Trial, near: Mark, far: Mark) {
+  require trial.front < near <= far
+  require blade_moment(trial.blade, trial.vehicle, trial.front, trial.ballast) > 0
+
+  spec short = weigh(trial.blade, trial.vehicle, trial.setup(near))
+  spec long = weigh(trial.blade, trial.vehicle, trial.setup(far))
+  claim long.rear_support <= short.rear_support
+  claim long.steer >= short.steer
+  claim long.drive >= short.drive
+
+  spec moment = blade_moment(trial.blade, trial.vehicle, trial.front, trial.ballast)
+  longer_arm_takes_less(moment, trial.setup(near).span(), trial.setup(far).span())
+  steering_takes_a_part(trial.vehicle, trial.ballast, short.front_support, long.front_support)
+}
+
+proof fn longer_arm_takes_less(moment: Int, short: Int, long: Int) {
+  require moment > 0 and 0 < short <= long
+  claim share(moment, long) <= share(moment, short)
+}
+
+// The turntable is between the truck's groups, so the steering axle takes only a part of any more
+// weight that's put on it, and the drive group takes the rest.
+proof fn steering_takes_a_part(vehicle: Vehicle, ballast: Ballast, light: Int, heavy: Int) {
+  require light <= heavy
+
+  spec before = share(truck_moment(vehicle, light, ballast), vehicle.wheelbase)
+  spec after = share(truck_moment(vehicle, heavy, ballast), vehicle.wheelbase)
+  claim 0 <= after - before <= heavy - light
+
+  spec more = truck_moment(vehicle, heavy, ballast) - truck_moment(vehicle, light, ballast)
+  prove 0 <= more <= (heavy - light) * vehicle.wheelbase
+}
