@@ -1,5 +1,6 @@
 // The made-up job that a first visit opens with.
 import ./blade { Blade, Zone }
+import ./job { Job }
 import ./rig { Rig, Setup }
 import ./vehicle { Group, Vehicle }
 
@@ -33,3 +34,5 @@ pub fn loaded() -> Rig {
   Rig.of(long_blade, truck, Setup { front: 30, rear: 550 })
     else panic("the example is out of its zones")
 }
+
+pub fn first_job() -> Job { Job { rig: loaded() } }

@@ -1,0 +1,48 @@
+// The page's state. Views read it, and change it only through the functions here.
+import storage
+import ./blade { Support }
+import ./example
+import ./job { Job }
+import ./rig { Ballast, Rig }
+import ./units { Mark }
+import ./verdict { loads_of }
+
+live store = storage.slot("job", example.first_job(), on.outside_change: abandon())
+
+// The rig as it is in the middle of a drag. It joins the job when the drag ends.
+var trying: Rig? = none
+
+pub live kept = @store.value
+pub live current = @trying else @kept.rig
+pub live loads = loads_of(@current)
+
+fn keep(changed: Job) {
+  @trying = none
+  if changed != @kept { @store.set(changed) }
+}
+
+pub fn use_rig(chosen: Rig) { keep(Job { ..@kept, rig: chosen }) }
+
+pub fn try_support(support: Support, mark: Mark) {
+  var moved = @current
+  moved.slide(support, mark)
+  @trying = moved
+}
+
+pub fn try_ballast(ballast: Ballast) {
+  var loaded = @current
+  loaded.set_ballast(ballast)
+  @trying = loaded
+}
+
+// Keeps whatever was being tried.
+pub fn settle() {
+  if @trying.take() is some(tried) { use_rig(tried) }
+}
+
+pub fn abandon() { @trying = none }
+
+pub fn step(support: Support, count: Int) {
+  try_support(support, @current.blade.step(support, @current.setup.mark(support), count))
+  settle()
+}

@@ -1,0 +1,14 @@
+// What the page tests share.
+import test_tabs { BrowserTab, css }
+
+pub fn enter(tab: BrowserTab, field: Str, text: Str) {
+  tab.type(field, text)
+  tab.press("enter")
+}
+
+pub fn supports(tab: BrowserTab) -> (Text, Text) {
+  (tab.value("Front support in metres"), tab.value("Rear support in metres"))
+}
+
+// The steering, drive and trailer groups, and then the total.
+pub fn axle_loads(tab: BrowserTab) -> List<Text> { tab.texts(css(".reading .load")) }

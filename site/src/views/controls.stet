@@ -1,0 +1,111 @@
+// The fields that set the supports and the ballast.
+import icons { Icon }
+import widgets/toasts
+import ../blade { Support }
+import ../desk
+import ../loads { ballast_weight }
+import ../rig { Ballast }
+import ../units { kg, mark_metres, max_mark }
+import ../vehicle { Mount }
+
+type Tenths = Decimal(1)
+
+pub view Controls() {
+  <div class="controls">
+    for support in Support.all { <SupportField support={support}/> }
+    <BallastSlider/>
+    <MountPicker/>
+  </div>
+}
+
+fn enter(support: Support, typed: Tenths) {
+  desk.try_support(support, typed.units.clamp(0, max_mark))
+  desk.settle()
+  mark = desk.current.setup.mark(support)
+  if mark != typed.units {
+    toasts.show(
+      "The {support.name} support can't clamp at {typed} m, so it's at {mark_metres(mark)}."
+    )
+  }
+}
+
+view SupportField(support: Support) {
+  <div class="control">
+    <span class="caption">{support.label} <small>"from the root"</small></span>
+    <div class="stepper">
+      <button
+        class="icon"
+        aria-label="{support.label} towards the root"
+        on.click={desk.step(support, -1)}
+      >
+        <Icon name={icons.chevron_left}/>
+      </button>
+      <span class="input">
+        <input
+          inputmode="decimal"
+          aria-label="{support.label} in metres"
+          value={Tenths.units(desk.current.setup.mark(support))}
+          on.change={enter(support, value)}
+        />
+        "m"
+      </span>
+      <button
+        class="icon"
+        aria-label="{support.label} towards the tip"
+        on.click={desk.step(support, 1)}
+      >
+        <Icon name={icons.chevron_right}/>
+      </button>
+    </div>
+  </div>
+}
+
+view BallastSlider() {
+  live ballast = desk.current.setup.ballast
+  live weight = kg(ballast_weight(desk.current.vehicle, @ballast))
+
+  <div class="control ballast">
+    <span class="caption">
+      "Ballast"
+      <small id="ballast">"{@ballast.blocks.with_noun("block", "blocks")}, {@weight}"</small>
+    </span>
+    // A slider that's let go where it began sends no change, so the pointer's events end it too.
+    <input
+      type="range"
+      aria-label="Ballast blocks"
+      min="0"
+      max={desk.current.vehicle.blocks}
+      disabled={desk.current.vehicle.blocks == 0}
+      value={@ballast.blocks}
+      on.input={desk.try_ballast(Ballast { ..@ballast, blocks: value })}
+      on.change={desk.settle()}
+      on.pointerup={desk.settle()}
+    />
+  </div>
+}
+
+fn move_ballast(mount: Mount) {
+  desk.try_ballast(Ballast { ..desk.current.setup.ballast, mount })
+  desk.settle()
+}
+
+table effect(mount: Mount) -> Str {
+  :nose => "lifts the drive group"
+  :deck => "loads the truck's axles"
+  :root => "lifts the trailer"
+}
+
+view MountPicker() {
+  live chosen = desk.current.setup.ballast.mount
+
+  <div class="control ballast">
+    <span class="caption">"Ballast mount" <small>{effect(@chosen)}</small></span>
+    <div class="segmented" role="group" aria-label="Ballast mount">
+      for mount in Mount.all {
+        <button aria-pressed={mount == @chosen} on.click={move_ballast(mount)}>
+          {mount.label}
+        </button>
+      }
+    </div>
+  </div>
+}

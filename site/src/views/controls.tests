@@ -1,0 +1,44 @@
+import test_tabs { css, open_tab }
+import ../reading { axle_loads, supports }
+
+with test_tabs
+
+test "bringing the trailer forward moves load on to it" {
+  tab = open_tab("/")
+  reading.enter(tab, "Rear support in metres", "48")
+
+  // 26,400 × 21.6 ÷ 45 = 12,672 kg on the rear support.
+  expect axle_loads(tab) == ["7,487 kg", "17,841 kg", "24,472 kg", "49,800 kg"]
+}
+
+test "a position outside the zones is corrected each time, and the page says so" {
+  tab = open_tab("/")
+  for typed in ["51.0", "51.5"] {
+    reading.enter(tab, "Rear support in metres", typed)
+    expect supports(tab) == ("3.0", "50.5")
+    expect tab.is_visible("The rear support can't clamp at {typed} m, so it's at 50.5 m.")
+  }
+
+  reading.enter(tab, "Front support in metres", "-4")
+  reading.enter(tab, "Rear support in metres", "99999")
+  expect supports(tab) == ("0.5", "62.0")
+}
+
+test "the arrows move a support a tenth of a metre, and across a gap" {
+  tab = open_tab("/")
+  reading.enter(tab, "Front support in metres", "4")
+  tab.click("Front support towards the tip")
+  tab.click("Rear support towards the root")
+  expect supports(tab) == ("5.5", "54.9")
+}
+
+test "ballast adds to the total, and its mount decides who carries it" {
+  tab = open_tab("/")
+  tab.type("Ballast blocks", "4")
+  expect tab.texts(css("#ballast")) == ["4 blocks, 1,000 kg"]
+  expect axle_loads(tab) == ["9,064 kg", "18,970 kg", "22,766 kg", "50,800 kg"]
+  tab.click("Blade root")
+  tab.reload()
+  expect axle_loads(tab) == ["7,746 kg", "20,346 kg", "22,708 kg", "50,800 kg"]
+  expect tab.texts(css("#makeup")) == ["Blade 26,400 + vehicle 23,400 + ballast 1,000"]
+}
