@@ -9,8 +9,8 @@ pub const long_blade = Blade {
   weight: 26_400,
   balance: 2460,
   zones: [
-    Zone { from: 5, to: 40 },
-    Zone { from: 55, to: 100 },
+    Zone { from: 3, to: 17 },
+    Zone { from: 22, to: 40 },
     Zone { from: 420, to: 505 },
     Zone { from: 530, to: 620 },
   ],
@@ -21,13 +21,14 @@ pub const truck = Vehicle {
   drive: Group { axles: 2, empty: 5400 },
   trailer: Group { axles: 4, empty: 11_800 },
   steer_minimum: 7500,
-  wheelbase: 480,
-  turntable: 45,
+  wheelbase: 576,
+  turntable: 54,
+  cab_room: 400,
   shortest_span: 2000,
   block_weight: 250,
   blocks: 12,
-  nose: 200,
-  deck: 300,
+  nose: 240,
+  deck: 360,
 }
 
 pub fn loaded() -> Rig {

@@ -4,7 +4,7 @@ fn example_loads(ballast: Ballast) -> Loads {
   weigh(example.long_blade, example.truck, Setup { front: 30, rear: 550, ballast })
 }
 
-// 26,400 × 21.6 ÷ 52 = 10,966.2 on the rear support, and 15,434 × 0.45 ÷ 4.8 = 1,446.9 on the
+// 26,400 × 21.6 ÷ 52 = 10,966.2 on the rear support, and 15,434 × 0.54 ÷ 5.76 = 1,446.9 on the
 // steering axle.
 const bare = Loads {
   front_support: 15_434,

@@ -7,7 +7,7 @@ import ./blade { Blade }
 import ./loads { blade_moment, share, truck_moment, weigh }
 import ./rig { Ballast, Setup }
 import ./route { Limits, is_within }
-import ./units { Mark, max_mark }
+import ./units { Mark, cm_per_mark, max_mark }
 import ./vehicle { Vehicle }
 import ./verdict { passes }
 
@@ -47,6 +47,7 @@ fn Trial.is_past(self, edge: Edge, limits: Limits, rear: Mark) -> Bool {
   match edge {
     :start => setup.span() >= @vehicle.shortest_span
       and loads.steer >= @vehicle.steer_minimum
+      and @front * cm_per_mark <= @vehicle.cab_room
       and loads.drive > 0
       and is_within(loads.trailer, limits.trailer)
     :end => loads.rear_support <= 0

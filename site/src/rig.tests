@@ -7,7 +7,7 @@ test "a support slides freely in a zone, and stops at its edge" {
   expect rig.setup == Setup { front: 30, rear: 451 }
   rig.slide(:rear, 0)
   rig.slide(:front, 700)
-  expect rig.setup == Setup { front: 100, rear: 420 }
+  expect rig.setup == Setup { front: 40, rear: 420 }
 }
 
 test "a new blade or vehicle changes no more of the setup than it has to" {

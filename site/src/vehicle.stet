@@ -29,6 +29,8 @@ pub data Vehicle is Json {
   wheelbase: Cm,
   // How far the front support's turntable is ahead of the drive group.
   turntable: Cm,
+  // How far the root may reach ahead of the front support before it meets the cab.
+  cab_room: Cm,
   // The least distance between the supports that keeps the trailer clear of the truck.
   shortest_span: Cm,
   block_weight: Kg,

@@ -2,12 +2,14 @@
 import ./loads { Loads, Part, weigh }
 import ./rig { Rig, Setup }
 import ./route { Bridge, Limits, Route, is_within }
+import ./units { cm_per_mark }
 import ./vehicle { Vehicle }
 
 // Something that closes every route, whatever its bridges can bear.
-pub type Hazard = blade_tips | too_close | drive_lifts | light_steering
+pub type Hazard = hits_cab | blade_tips | too_close | drive_lifts | light_steering
 
 pub fn hazard(vehicle: Vehicle, setup: Setup, loads: Loads) -> Hazard? {
+  if setup.front * cm_per_mark > vehicle.cab_room { return :hits_cab }
   if loads.rear_support <= 0 { return :blade_tips }
   if setup.span() < vehicle.shortest_span { return :too_close }
   if loads.drive <= 0 { return :drive_lifts }
@@ -42,8 +44,10 @@ pub fn is_open(route: Route, rig: Rig) -> Bool {
   spec loads = loads_of(rig)
   spec keeps_rule = loads.steer >= rig.vehicle.steer_minimum
     and every bridge in route.bridges { bears(bridge, rig.vehicle, loads) }
-  spec can_travel =
-    loads.rear_support > 0 and loads.drive > 0 and rig.setup.span() >= rig.vehicle.shortest_span
+  spec can_travel = loads.rear_support > 0
+    and loads.drive > 0
+    and rig.setup.span() >= rig.vehicle.shortest_span
+    and rig.setup.front * 10 <= rig.vehicle.cab_room
   claim result == (keeps_rule and can_travel)
 
   // A load that's negative is under any limit, and must never be what gets a rig onto a bridge.

@@ -36,9 +36,16 @@ fn hazard_of(blade: Blade, vehicle: Vehicle, ballast: Ballast = Ballast {}) -> H
 
 test "a hazard closes even a route with no bridges" {
   (blade, truck) = (example.long_blade, example.truck)
-  expect hazard_of(blade, Vehicle { ..truck, steer_minimum: 7647, shortest_span: 5200 }) is none
+  expect hazard_of(blade, Vehicle {
+    ..truck,
+    steer_minimum: 7647,
+    shortest_span: 5200,
+    cab_room: 300,
+  }) is none
+
   expect hazard_of(blade, Vehicle { ..truck, steer_minimum: 7648 }) == :light_steering
   expect hazard_of(blade, Vehicle { ..truck, shortest_span: 5201 }) == :too_close
+  expect hazard_of(blade, Vehicle { ..truck, cab_room: 299 }) == :hits_cab
 
   heavy = Vehicle { ..truck, block_weight: 20_000 }
   expect hazard_of(blade, heavy, Ballast { blocks: 10, mount: :root }) == :blade_tips

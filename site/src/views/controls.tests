@@ -21,15 +21,15 @@ test "a position outside the zones is corrected each time, and the page says so"
 
   reading.enter(tab, "Front support in metres", "-4")
   reading.enter(tab, "Rear support in metres", "99999")
-  expect supports(tab) == ("0.5", "62.0")
+  expect supports(tab) == ("0.3", "62.0")
 }
 
 test "the arrows move a support a tenth of a metre, and across a gap" {
   tab = open_tab("/")
-  reading.enter(tab, "Front support in metres", "4")
+  reading.enter(tab, "Front support in metres", "1.7")
   tab.click("Front support towards the tip")
   tab.click("Rear support towards the root")
-  expect supports(tab) == ("5.5", "54.9")
+  expect supports(tab) == ("2.2", "54.9")
 }
 
 test "ballast adds to the total, and its mount decides who carries it" {
