@@ -13,7 +13,7 @@
   font-variant-numeric: tabular-nums;
 }
 
-body { background: var(--paper); }
+html, body { background: var(--paper); }
 
 main {
   display: grid;

@@ -1,10 +1,12 @@
 // A planner that trades a turbine blade's weight among the axle groups that carry it.
 import widgets/toasts
+import ./desk
 import ./views/axle_loads { AxleLoads }
 import ./views/controls { Controls }
+import ./views/scene { Scene }
 
 view Page() {
-  <main>
+  <main on.keydown.escape={desk.abandon()}>
     <header class="masthead">
       <hgroup>
         <h1>"Blade Load Across Axles"</h1>
@@ -12,6 +14,7 @@ view Page() {
       </hgroup>
     </header>
     <section class="stage" aria-label="Setup">
+      <Scene/>
       <Controls/>
     </section>
     <div class="bench">

@@ -14,6 +14,7 @@ var trying: Rig? = none
 
 pub live kept = @store.value
 pub live current = @trying else @kept.rig
+pub live is_trying = @trying is not none
 pub live loads = loads_of(@current)
 
 fn keep(changed: Job) {
