@@ -44,9 +44,13 @@ main {
 
 .stage { position: relative; overflow: hidden; }
 .panel { display: flex; flex-direction: column; gap: 0.7rem; min-width: 0; padding: 0.8rem 1.25rem 1.1rem; }
+.bench small { overflow-wrap: anywhere; }
 .panel > header { min-height: 2rem; }
 .panel h2 { margin: 0; font-size: 1.05rem; }
 .panel p { margin: 0; }
+
+.passing { color: var(--pass); }
+.failing { color: var(--fail); }
 
 .bench { display: grid; grid-template-columns: minmax(19rem, 1fr) 2fr minmax(19rem, 1fr); gap: 0.9rem; }
 

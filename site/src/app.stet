@@ -1,8 +1,11 @@
 // A planner that trades a turbine blade's weight among the axle groups that carry it.
 import widgets/toasts
+import widgets/tooltips
 import ./desk
 import ./views/axle_loads { AxleLoads }
+import ./views/bridges { Bridges }
 import ./views/controls { Controls }
+import ./views/route_list { RouteList }
 import ./views/scene { Scene }
 
 view Page() {
@@ -19,7 +22,10 @@ view Page() {
     </section>
     <div class="bench">
       <AxleLoads/>
+      <RouteList/>
     </div>
+    <Bridges/>
     <toasts.ToastList/>
+    <tooltips.Tooltips/>
   </main>
 }

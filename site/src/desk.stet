@@ -4,6 +4,7 @@ import ./blade { Support }
 import ./example
 import ./job { Job }
 import ./rig { Ballast, Rig }
+import ./route { Route }
 import ./units { Mark }
 import ./verdict { loads_of }
 
@@ -12,10 +13,19 @@ live store = storage.slot("job", example.first_job(), on.outside_change: abandon
 // The rig as it is in the middle of a drag. It joins the job when the drag ends.
 var trying: Rig? = none
 
+// The route that has been singled out. It may since have been removed.
+var picked: Text? = none
+
 pub live kept = @store.value
 pub live current = @trying else @kept.rig
 pub live is_trying = @trying is not none
 pub live loads = loads_of(@current)
+pub live focus: Route? = @kept.routes.first_where(route => route.name == @picked)
+
+// The routes that the gauges, the shading and the search are about.
+pub live in_view: List<Route> = if @focus is some(route) { [route] } else { @kept.routes }
+
+pub fn pick(route_name: Text?) { @picked = route_name }
 
 fn keep(changed: Job) {
   @trying = none

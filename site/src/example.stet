@@ -2,6 +2,7 @@
 import ./blade { Blade, Zone }
 import ./job { Job }
 import ./rig { Rig, Setup }
+import ./route { Bridge, Route }
 import ./vehicle { Group, Vehicle }
 
 pub const long_blade = Blade {
@@ -31,9 +32,42 @@ pub const truck = Vehicle {
   deck: 360,
 }
 
+// The moor wants the weight on the truck, and the valley wants it on the trailer, so no setup opens
+// all four.
+pub const routes: List<Route> = [
+  Route {
+    name: "Coast road",
+    bridges: [
+      Bridge { name: "Harbour swing bridge", per_axle: 10_500, whole: 56_000 },
+      Bridge { name: "Saltmarsh viaduct", drive: 22_000, trailer: 24_500 },
+    ],
+  },
+  Route {
+    name: "Forest road",
+    bridges: [
+      Bridge { name: "Sawmill bridge", steer: 9500, drive: 19_800, trailer: 25_500 },
+      Bridge { name: "Larch Burn culvert", per_axle: 11_000 },
+    ],
+  },
+  Route {
+    name: "Moor pass",
+    bridges: [
+      Bridge { name: "Quarry overpass", per_axle: 11_500, whole: 54_000 },
+      Bridge { name: "High Tarn arch", drive: 23_000, trailer: 22_000 },
+    ],
+  },
+  Route {
+    name: "Valley lanes",
+    bridges: [
+      Bridge { name: "Old Mill bridge", drive: 17_000, trailer: 27_000 },
+      Bridge { name: "Abbey causeway", per_axle: 10_000, whole: 52_000 },
+    ],
+  },
+]
+
 pub fn loaded() -> Rig {
   Rig.of(long_blade, truck, Setup { front: 30, rear: 550 })
     else panic("the example is out of its zones")
 }
 
-pub fn first_job() -> Job { Job { rig: loaded() } }
+pub fn first_job() -> Job { Job { rig: loaded(), routes } }

@@ -12,3 +12,7 @@ pub fn supports(tab: BrowserTab) -> (Text, Text) {
 
 // The steering, drive and trailer groups, and then the total.
 pub fn axle_loads(tab: BrowserTab) -> List<Text> { tab.texts(css(".reading .load")) }
+
+pub fn verdicts(tab: BrowserTab) -> List<Text> { tab.texts(css(".route .verdict")) }
+
+pub fn pick_route(tab: BrowserTab, name: Str) { tab.click(css(".route strong", text: name)) }

@@ -1,11 +1,14 @@
-// The load on each axle group, and what the total is made of.
+// The load on each axle group against its limits, and what the total is made of.
 import ../desk
 import ../loads { Part, ballast_weight }
 import ../units { kg }
+import ../wording
+
+data Cap { key route: Text, limit: Int }
 
 pub view AxleLoads() {
   <section class="panel">
-    <header><h2>"Axle loads"</h2></header>
+    <header><h2>"Axle loads"</h2><small>{desk.focus?.name else "All routes"}</small></header>
     for part in Part.all { <Reading part={part}/> }
   </section>
 }
@@ -16,8 +19,60 @@ view Reading(part: Part) {
       <h3>{part.label}</h3>
       <strong class="load">{kg(desk.loads.on(part))}</strong>
     </div>
+    <Gauge part={part}/>
     if part == :whole { <small id="makeup">{makeup()}</small> }
   </div>
+}
+
+fn caps_on(part: Part) -> List<Cap> {
+  desk.in_view.filter_map(route => Cap {
+    route: route.name,
+    limit: try route.limit(part, desk.current.vehicle),
+  })
+}
+
+// A bar for the load, with a tick at each route's limit. What's past the lowest limit is red.
+view Gauge(part: Part) {
+  live load = desk.loads.on(part)
+  live caps = caps_on(part)
+  live lowest: Cap? = @caps.min_by(cap => cap.limit)
+  live minimum = if part == :steer { desk.current.vehicle.steer_minimum } else { 0 }
+  live full = max(max(@load, @minimum), @caps.map(cap => cap.limit).max() else 0) + 1
+
+  fn percent(weight: Int) -> F64 { F64(max(weight, 0)) / F64(@full) * 94.0 }
+
+  <div class="gauge" aria-hidden="true">
+    <span class="excess" style.width="{percent(@load)}%"></span>
+    if @load >= @minimum {
+      <span class="borne" style.width="{percent(min(@load, @lowest?.limit else @load))}%"></span>
+    }
+    if @minimum > 0 {
+      <span
+        class="tick least"
+        style.left="{percent(@minimum)}%"
+        data-tip="Minimum: {kg(@minimum)}"
+      ></span>
+    }
+    for cap in @caps {
+      <span
+        class="tick"
+        style.left="{percent(cap.limit)}%"
+        data-tip="{cap.route}: {kg(cap.limit)}"
+      ></span>
+    }
+  </div>
+  if @lowest is some(cap) {
+    <small class.failing={@load > cap.limit}>
+      "{wording.against(cap.limit - @load)} the limit for {cap.route}"
+    </small>
+  } else {
+    <small>"No limit entered"</small>
+  }
+  if @load < @minimum and part == :steer {
+    <small class="failing">"{kg(@minimum - @load)} short of its minimum"</small>
+  } else if part == :steer {
+    <small>"{kg(@load - @minimum)} more than its minimum"</small>
+  }
 }
 
 fn makeup() -> Text {

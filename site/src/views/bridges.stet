@@ -1,0 +1,93 @@
+// A table of every bridge's limits, and how the current loads stand against them.
+import fields
+import extra/data_table
+import ../desk
+import ../loads { Part }
+import ../route { Bridge }
+import ../units { kg }
+import ../wording
+
+// Each number is what that part has to spare, so sorting a column finds its weakest bridge.
+data Crossing {
+  id: Text,
+  route: Text,
+  bridge: Text,
+  steer: Int?,
+  drive: Int?,
+  trailer: Int?,
+  whole: Int?,
+}
+
+Crossing is fields.Fields
+
+fn Crossing.spare(self, part: Part) -> Int? {
+  match part {
+    :steer => @steer
+    :drive => @drive
+    :trailer => @trailer
+    :whole => @whole
+  }
+}
+
+fn spare_at(bridge: Bridge, part: Part) -> Int? {
+  (try bridge.limit(part, desk.current.vehicle)) - desk.loads.on(part)
+}
+
+fn crossings() -> List<Crossing> {
+  var rows = List<Crossing>()
+  for route in desk.in_view {
+    for position, bridge in route.bridges {
+      rows.push(Crossing {
+        id: "{position} {route.name}",
+        route: route.name,
+        bridge: bridge.name,
+        steer: spare_at(bridge, :steer),
+        drive: spare_at(bridge, :drive),
+        trailer: spare_at(bridge, :trailer),
+        whole: spare_at(bridge, :whole),
+      })
+    }
+  }
+
+  rows
+}
+
+fn columns() -> List<data_table.Column> {
+  names: List<data_table.Column> = [
+    data_table.column("bridge", "Bridge"), data_table.column("route", "Route"),
+  ]
+  names + Part.all.map(part => data_table.column(part.name, part.label, numeric: true))
+}
+
+pub view Bridges() {
+  live table = data_table.table(crossings(), row => row.id, columns(), is_paged: false)
+
+  <section class="panel" id="bridges">
+    <header>
+      <h2>"Bridge by bridge"</h2>
+      <small class="muted">
+        "Where a group has two limits, its own and one for each axle, the lower is shown."
+      </small>
+    </header>
+    <data_table.Table table={@table} label="Bridges" empty="No bridges have been entered.">
+      view cell(row, field) {
+        if Part.from_name(field) is some(part) {
+          <Standing part={part} spare={row.spare(part)}/>
+        } else {
+          {@table.cell_text(row, field)}
+        }
+      }
+    </data_table.Table>
+  </section>
+}
+
+view Standing(part: Part, spare: Int?) {
+  if spare is some(left) {
+    <span>
+      <span class.failing={left < 0}>{wording.against(left)}</span>
+      <small class="muted">" {kg(desk.loads.on(part) + left)}"</small>
+    </span>
+  } else {
+    <small class="muted">"no limit"</small>
+  }
+}

@@ -1,0 +1,59 @@
+// The routes, and whether the current setup opens each one.
+import icons { Icon }
+import ../desk
+import ../route { Route }
+import ../verdict { is_open }
+import ../wording
+
+pub view RouteList() {
+  live routes = desk.kept.routes
+  live open_count = @routes.count(route => is_open(route, desk.current))
+
+  <section class="panel">
+    <header>
+      <h2 id="open-count" aria-live="polite">
+        if @routes.is_empty() {
+          "Routes"
+        } else {
+          "{@open_count} of {@routes.size.with_noun("route", "routes")} open"
+        }
+      </h2>
+    </header>
+    <ul tabindex="-1">
+      for route in @routes { <RouteRow route={route}/> }
+    </ul>
+    if wording.warning(desk.current) is some(warning) {
+      <p class="hazard" role="alert">{warning}</p>
+    } else if @routes.is_empty() {
+      <p class="muted">"Add a route, with the limits of its bridges."</p>
+    } else if desk.focus is none {
+      <small class="muted">"Pick a route to see just its limits and positions."</small>
+    }
+    if desk.focus is not none {
+      <button class="small" on.click={desk.pick(none)}>"Show all routes"</button>
+    }
+  </section>
+}
+
+view RouteRow(route: Route) {
+  live passes = is_open(route, desk.current)
+  live is_picked = desk.focus?.name == route.name
+
+  <li class="route" class.picked={@is_picked}>
+    <button
+      class="plain pick"
+      aria-pressed={@is_picked}
+      on.click={desk.pick(if @is_picked { none } else { route.name })}
+    >
+      <strong>{route.name}</strong>
+      <Verdict passes={@passes}/>
+      <small>{wording.reason(route, desk.current)}</small>
+    </button>
+  </li>
+}
+
+pub view Verdict(passes: Bool) {
+  <span class="verdict" class.passing={passes} class.failing={not passes}>
+    if passes { <Icon name={icons.circle_check}/>"Open" } else { <Icon name={icons.ban}/>"Closed" }
+  </span>
+}

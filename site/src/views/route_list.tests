@@ -1,0 +1,66 @@
+import test_tabs { css, open_tab }
+import ../reading { enter, pick_route, verdicts }
+
+with test_tabs
+
+test "each route has its verdict, and the limit that decides it" {
+  tab = open_tab("/")
+  expect tab.texts(css("#open-count")) == ["2 of 4 routes open"]
+  expect verdicts(tab) == ["Open", "Open", "Closed", "Closed"]
+  expect tab.texts(css(".route small")) == [
+    "Drive group 1,613 kg under at Harbour swing bridge",
+    "Drive group 413 kg under at Sawmill bridge",
+    "Trailer group 766 kg over at High Tarn arch",
+    "Drive group 2,387 kg over at Old Mill bridge",
+  ]
+}
+
+test "light steering closes a route that the bridges allow, until ballast mends it" {
+  tab = open_tab("/")
+  enter(tab, "Rear support in metres", "44")
+  expect verdicts(tab) == ["Closed", "Closed", "Closed", "Closed"]
+  expect tab.texts(css(".route small"))[3] == "The steering axle is too light"
+  expect tab.has_text(css(".hazard"), "The steering axle is 129 kg short of its minimum.")
+  expect tab.texts(css("[data-part=steer] .failing")) == ["129 kg short of its minimum"]
+
+  tab.type("Ballast blocks", "1")
+  expect verdicts(tab) == ["Closed", "Closed", "Closed", "Open"]
+  expect tab.count(css(".hazard")) == 0
+}
+
+test "the gauges go by the lowest limit of all, or by the route that's picked" {
+  tab = open_tab("/")
+  expect tab.texts(css(".reading small"))[..5] == [
+    "1,853 kg under the limit for Forest road",
+    "147 kg more than its minimum",
+    "2,387 kg over the limit for Valley lanes",
+    "766 kg over the limit for Moor pass",
+    "2,200 kg under the limit for Valley lanes",
+  ]
+
+  pick_route(tab, "Forest road")
+  expect tab.texts(css("[data-part=drive] small")) == ["413 kg under the limit for Forest road"]
+  expect tab.texts(css("[data-part=whole] small"))[0] == "No limit entered"
+  expect tab.count(css(".reading .failing")) == 0
+  tab.click("Show all routes")
+  expect tab.count(css(".reading .failing")) == 2
+}
+
+test "the table of bridges has each limit, and what's to spare" {
+  tab = open_tab("/")
+  pick_route(tab, "Moor pass")
+  expect tab.texts(css("#bridges td")) == [
+    "Quarry overpass",
+    "Moor pass",
+    "3,853 kg under 11,500 kg",
+    "3,613 kg under 23,000 kg",
+    "23,234 kg under 46,000 kg",
+    "4,200 kg under 54,000 kg",
+    "High Tarn arch",
+    "Moor pass",
+    "no limit",
+    "3,613 kg under 23,000 kg",
+    "766 kg over 22,000 kg",
+    "no limit",
+  ]
+}

@@ -1,0 +1,40 @@
+// Puts verdicts into words.
+import ./rig { Rig }
+import ./route { Route }
+import ./units { cm_per_mark, kg, metres }
+import ./verdict { Hazard, hazard, loads_of, tightest }
+
+pub fn against(spare: Int) -> Text {
+  if spare < 0 { "{kg(-spare)} over" } else { "{kg(spare)} under" }
+}
+
+pub fn warning(rig: Rig) -> Text? {
+  (vehicle, setup, loads) = (rig.vehicle, rig.setup, loads_of(rig))
+  match try hazard(vehicle, setup, loads) {
+    :hits_cab => "The root reaches {metres(setup.front * cm_per_mark - vehicle.cab_room)} into the cab. Slide the front support towards the root."
+    :blade_tips => "The blade lifts off the rear support. Slide the front support towards the root, or take ballast off the root."
+    :too_close => "The supports have to be at least {metres(vehicle.shortest_span)} apart."
+    :drive_lifts => "The drive group lifts off the road. Take ballast off the nose."
+    :light_steering => "The steering axle is {kg(vehicle.steer_minimum - loads.steer)} short of its minimum. Add ballast to the truck, or slide a support towards the tip."
+  }
+}
+
+table in_short(found: Hazard) -> Str {
+  :hits_cab       => "The root hits the cab"
+  :blade_tips     => "The blade tips"
+  :too_close      => "The supports are too close"
+  :drive_lifts    => "The drive group lifts"
+  :light_steering => "The steering axle is too light"
+}
+
+// Why a route is closed, or how near it is to closing.
+pub fn reason(route: Route, rig: Rig) -> Text {
+  margin = tightest(route, rig)
+  is_overloaded = (margin?.spare else 0) < 0
+  if not is_overloaded and hazard(rig.vehicle, rig.setup, loads_of(rig)) is some(found) {
+    return in_short(found)
+  }
+
+  nearest = margin else return "No limits entered"
+  "{nearest.part.label} {against(nearest.spare)} at {nearest.bridge}"
+}
