@@ -5,6 +5,7 @@ import ./desk
 import ./views/axle_loads { AxleLoads }
 import ./views/bridges { Bridges }
 import ./views/controls { Controls }
+import ./views/position_map { PositionMap }
 import ./views/route_list { RouteList }
 import ./views/scene { Scene }
 
@@ -22,6 +23,7 @@ view Page() {
     </section>
     <div class="bench">
       <AxleLoads/>
+      <PositionMap/>
       <RouteList/>
     </div>
     <Bridges/>

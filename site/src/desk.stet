@@ -5,6 +5,7 @@ import ./example
 import ./job { Job }
 import ./rig { Ballast, Rig }
 import ./route { Route }
+import ./survey
 import ./units { Mark }
 import ./verdict { loads_of }
 
@@ -24,6 +25,10 @@ pub live focus: Route? = @kept.routes.first_where(route => route.name == @picked
 
 // The routes that the gauges, the shading and the search are about.
 pub live in_view: List<Route> = if @focus is some(route) { [route] } else { @kept.routes }
+
+// The shading doesn't depend on where the supports are, so a drag doesn't work it out again.
+live ballast = @current.setup.ballast
+pub live patches = survey.patches(@kept.rig.blade, @kept.rig.vehicle, @ballast, @in_view)
 
 pub fn pick(route_name: Text?) { @picked = route_name }
 

@@ -1,11 +1,18 @@
 // Puts verdicts into words.
-import ./rig { Rig }
+import ./loads { ballast_weight }
+import ./rig { Ballast, Rig }
 import ./route { Route }
 import ./units { cm_per_mark, kg, metres }
+import ./vehicle { Vehicle }
 import ./verdict { Hazard, hazard, loads_of, tightest }
 
 pub fn against(spare: Int) -> Text {
   if spare < 0 { "{kg(-spare)} over" } else { "{kg(spare)} under" }
+}
+
+pub fn ballast(vehicle: Vehicle, carried: Ballast) -> Text {
+  if carried.blocks == 0 { return "no ballast" }
+  "{kg(ballast_weight(vehicle, carried))} {carried.mount.phrase}"
 }
 
 pub fn warning(rig: Rig) -> Text? {

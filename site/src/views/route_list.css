@@ -17,11 +17,3 @@ ul { display: grid; gap: 0.4rem; margin: 0; padding: 0; list-style: none; outlin
 
 .pick small { grid-column: 1 / -1; color: var(--muted-foreground); }
 .verdict { display: inline-flex; align-items: center; gap: 0.3rem; font-weight: 600; vertical-align: middle; }
-
-.hazard {
-  padding: 0.5rem 0.7rem;
-  border-radius: 0.55rem;
-  background: color-mix(in srgb, var(--fail) 10%, transparent);
-  color: var(--fail);
-  font-size: 0.82rem;
-}

@@ -22,9 +22,7 @@ pub view RouteList() {
     <ul tabindex="-1">
       for route in @routes { <RouteRow route={route}/> }
     </ul>
-    if wording.warning(desk.current) is some(warning) {
-      <p class="hazard" role="alert">{warning}</p>
-    } else if @routes.is_empty() {
+    if @routes.is_empty() {
       <p class="muted">"Add a route, with the limits of its bridges."</p>
     } else if desk.focus is none {
       <small class="muted">"Pick a route to see just its limits and positions."</small>

@@ -51,3 +51,25 @@ text { text-anchor: middle; }
 .handle::after { content: ""; height: 48%; border-left: 2px dotted #c8421b; }
 .handle:hover span { scale: 1.07; }
 .handle:focus-visible span { outline: 2px solid var(--ink); outline-offset: 2px; }
+
+/* These float in the sky, so that nothing moves when a warning appears in the middle of a drag. */
+.hint, .hazard {
+  position: absolute;
+  z-index: 1;
+  inset: 0.4rem 0.4rem auto;
+  width: fit-content;
+  margin: 0 auto;
+  padding: 0.3rem 0.8rem;
+  border-radius: 0.5rem;
+  color: var(--ink);
+  line-height: 1.25;
+  text-align: center;
+  pointer-events: none;
+}
+
+.hint mark { padding-inline: 0.25rem; border-radius: 0.25rem; background: #f5c466; color: #16303a; }
+.hazard { background: #b3261e; color: white; font-weight: 600; }
+
+@media (max-width: 42rem) {
+  .hint, .hazard { padding-block: 0.15rem; font-size: 0.75rem; font-weight: 400; }
+}

@@ -4,6 +4,7 @@ import ../blade { Support }
 import ../desk
 import ../loads { Part }
 import ../units { Mark, kg, mark_metres, mark_number, max_mark, metres }
+import ../wording
 import ./artwork { BladeArt, TrailerArt, TruckArt }
 import ./framing { Frame, from_cm, from_mark, road }
 import ./landscape { Landscape }
@@ -36,6 +37,13 @@ fn let_go(keeps_move: Bool) {
 }
 
 pub view Scene() {
+  if wording.warning(desk.current) is some(warning) {
+    <p class="hazard" role="alert">{warning}</p>
+  } else {
+    <p class="hint">
+      "Drag the truck or the trailer. They can clamp only in the " <mark>"yellow zones"</mark> "."
+    </p>
+  }
   <div class="scroller">
     <div
       class="scene"

@@ -1,0 +1,58 @@
+.map {
+  --closed: light-dark(#faf6ee, #1b2326);
+  --few: light-dark(#cfe8a9, #1d4a5a);
+  --many: light-dark(#075a6b, #c6f08c);
+}
+
+/* The plot's height is fixed, or it would shift under the pointer as the panels beside it change. */
+.chart {
+  display: grid;
+  grid-template: 16.5rem 1.3rem auto / auto 2.3rem minmax(0, 1fr);
+  color: var(--muted-foreground);
+}
+
+.title { text-align: center; }
+.title.upward { writing-mode: vertical-rl; rotate: 180deg; }
+.across { grid-column: 3; }
+.ticks { position: relative; }
+.ticks small { position: absolute; white-space: nowrap; }
+.ticks.upward small { right: 0.4rem; translate: 0 50%; }
+.ticks.across small { top: 0.2rem; translate: -50%; }
+
+.plot { position: relative; outline: 1px solid var(--border); cursor: crosshair; touch-action: none; user-select: none; }
+.plot svg { position: absolute; width: 100%; height: 100%; shape-rendering: crispEdges; }
+.hatched { background: repeating-linear-gradient(135deg, var(--card) 0 4px, var(--border) 4px 6px); }
+.plot path { fill: currentColor; }
+.allowed { color: var(--closed); }
+.shade { color: color-mix(in oklch, var(--many) var(--depth), var(--few)); }
+
+.here {
+  position: absolute;
+  width: 1.1rem;
+  height: 1.1rem;
+  translate: -50% 50%;
+  border: 3px solid white;
+  border-radius: 50%;
+  background: var(--paint);
+  box-shadow: 0 1px 5px rgb(0 0 0 / 0.5);
+}
+
+.nothing {
+  position: absolute;
+  inset: 50% auto auto 50%;
+  translate: -50% -50%;
+  padding: 0.4rem 0.8rem;
+  border-radius: 0.5rem;
+  background: var(--card);
+  text-align: center;
+}
+
+.legend { display: flex; flex-wrap: wrap; gap: 0.3rem 0.8rem; color: var(--muted-foreground); }
+.legend small { display: flex; align-items: center; gap: 0.3rem; }
+.legend .end { margin-inline-start: auto; }
+.swatch { display: grid; width: 1.1rem; height: 0.85rem; outline: 1px solid var(--border); }
+.swatch:not(.hatched) { background: currentColor; }
+
+@media (max-width: 70rem) {
+  .map { order: -1; grid-column: 1 / -1; }
+}

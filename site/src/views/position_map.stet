@@ -1,0 +1,144 @@
+// A map of every pair of support positions, shaded by how many routes each opens.
+import icons { Icon }
+import widgets/toasts
+import ../desk
+import ../reach { Stretch }
+import ../rig { Rig }
+import ../survey { allowed_stretches, best_setup }
+import ../units { mark_number }
+import ../verdict { is_open }
+import ../wording
+import ./axis { Axis }
+
+live fronts = allowed_stretches(desk.kept.rig.blade, :front)
+live rears = allowed_stretches(desk.kept.rig.blade, :rear)
+live upward = Axis.over(@fronts)
+live across = Axis.over(@rears)
+
+pub view PositionMap() {
+  <section class="panel map">
+    <header>
+      <div>
+        <h2>"Workable positions"</h2>
+        <small class="muted" id="map-subject">
+          "{desk.focus?.name else "All routes"}, with {wording.ballast(desk.current.vehicle, desk.current.setup.ballast)}"
+        </small>
+      </div>
+      <button
+        class="primary"
+        data-tip="Opens the most routes, with the least ballast"
+        disabled={desk.in_view.is_empty()}
+        on.click={find_best()}
+      >
+        <Icon name={icons.crosshair}/>"Find best setup"
+      </button>
+    </header>
+    <div class="chart">
+      <small class="title upward">"Front support (m)"</small>
+      <div class="ticks upward">
+        for mark in @upward.ticks() {
+          <small style.bottom="{@upward.percent(mark)}%">{mark_number(mark)}</small>
+        }
+      </div>
+      <Plot/>
+      <div class="ticks across">
+        for mark in @across.ticks() {
+          <small style.left="{@across.percent(mark)}%">{mark_number(mark)}</small>
+        }
+      </div>
+      <small class="title across">"Rear support (m from the root)"</small>
+    </div>
+    <Legend/>
+  </section>
+}
+
+fn find_best() {
+  (blade, vehicle) = (desk.current.blade, desk.current.vehicle)
+  setup = best_setup(blade, vehicle, desk.in_view) else {
+    toasts.show("No position or ballast opens {desk.focus?.name else "any route"}.", kind: :warning)
+    return
+  }
+
+  best = Rig.of(blade, vehicle, setup) else panic("the search left the clamping zones")
+  opened = desk.kept.routes.filter(route => is_open(route, best)).map(route => route.name)
+  toasts.show("This opens {opened.join(", ")}, with {wording.ballast(vehicle, setup.ballast)}.")
+  desk.use_rig(best)
+}
+
+fn box(front: Stretch, rear: Stretch) -> Text {
+  "M{rear.start} {front.start}H{rear.end}V{front.end}H{rear.start}Z"
+}
+
+fn shading(opens: Int) -> Text {
+  desk.patches
+    .filter(patch => patch.opens == opens)
+    .map(patch => box(Stretch { start: patch.front, end: patch.front + 1 }, patch.rear))
+    .join("")
+}
+
+// How far a shade is from the palest to the deepest, as a percentage.
+fn depth(opens: Int) -> Int {
+  if desk.in_view.size <= 1 { 60 } else { 100 * (opens - 1) / (desk.in_view.size - 1) }
+}
+
+fn point(event: PointerEvent) {
+  desk.try_support(:front, @upward.mark_at(1.0 - event.y / event.height))
+  desk.try_support(:rear, @across.mark_at(event.x / event.width))
+}
+
+view Plot() {
+  var pointer: Int? = none
+
+  <div
+    class="plot hatched"
+    on.pointerdown={
+      if event.button != 0 { return }
+      @pointer = event.id
+      point(event)
+    }
+    on.pointermove={if @pointer == event.id and desk.is_trying { point(event) }}
+    on.pointerup={if @pointer.take() is not none { desk.settle() }}
+    on.pointercancel={if @pointer.take() is not none { desk.abandon() }}
+  >
+    <svg
+      viewBox="{@across.start} {-@upward.start - @upward.size} {@across.size} {@upward.size}"
+      preserveAspectRatio="none"
+      role="img"
+      aria-label="A map of the workable positions"
+    >
+      <g transform="scale(1 -1)">
+        <path
+          class="allowed"
+          d={@fronts.flat_map(front => @rears.map(rear => box(front, rear))).join("")}
+        />
+        for opens in 1..=desk.in_view.size {
+          <path
+            class="shade"
+            data-opens={opens}
+            style.--depth="{depth(opens)}%"
+            d={shading(opens)}
+          />
+        }
+      </g>
+    </svg>
+    if desk.patches.is_empty() and not desk.in_view.is_empty() {
+      <p class="nothing">"No position works with this ballast."</p>
+    }
+    <span
+      class="here"
+      style.left="{@across.percent(desk.current.setup.rear)}%"
+      style.bottom="{@upward.percent(desk.current.setup.front)}%"
+    ></span>
+  </div>
+}
+
+view Legend() {
+  <div class="legend">
+    <small>"Routes open:"</small>
+    <small><span class="swatch allowed"></span>"0"</small>
+    for opens in 1..=desk.in_view.size {
+      <small><span class="swatch shade" style.--depth="{depth(opens)}%"></span>"{opens}"</small>
+    }
+    <small class="end"><span class="swatch hatched"></span>"No clamping"</small>
+  </div>
+}

@@ -1,0 +1,71 @@
+import test_tabs { BrowserTab, css, open_tab }
+import ../reading { pick_route, supports, verdicts }
+
+with test_tabs
+
+// The example's map runs over 201 marks from 42.0 m, and up 38 marks from 0.3 m.
+fn point_to(tab: BrowserTab, front: F64, rear: F64) {
+  plot = tab.bounding_box(css(".plot"))
+  tab.point_at(css(".plot"), (rear - 41.95) / 20.1 * plot.width, (4.05 - front) / 3.8 * plot.height)
+}
+
+// The parts of one shade that are in the row for a front support at 3.0 m.
+fn shaded_row(tab: BrowserTab, opens: Int) -> List<Text> {
+  path = tab.attribute(css(`.shade[data-opens="` + "{opens}" + `"]`), "d") else panic("no shade")
+  path.split('Z').list().filter(part => part.contains(" 30H")).map(part => Text(part))
+}
+
+test "the shading changes just where a route opens or closes" {
+  // The steering is heavy enough from 48.5 m, and the coast road opens there too. The forest road
+  // closes at 57.3 m, and the moor pass opens at 59.0 m.
+  tab = open_tab("/")
+  expect shaded_row(tab, 2) == ["M485 30H506V31H485", "M530 30H573V31H530", "M590 30H621V31H590"]
+  expect shaded_row(tab, 1) == ["M573 30H590V31H573"]
+  expect shaded_row(tab, 3) == []
+
+  pick_route(tab, "Moor pass")
+  expect shaded_row(tab, 1) == ["M590 30H621V31H590"]
+}
+
+test "the shading follows the ballast" {
+  tab = open_tab("/")
+  pick_route(tab, "Valley lanes")
+  expect tab.is_visible("No position works with this ballast.")
+  tab.type("Ballast blocks", "1")
+  expect not tab.is_visible("No position works with this ballast.")
+  expect shaded_row(tab, 1) == ["M420 30H453V31H420"]
+  expect tab.texts(css("#map-subject")) == ["Valley lanes, with 250 kg on the nose"]
+}
+
+test "dragging on the map moves both supports, and the dot stays under the pointer" {
+  tab = open_tab("/")
+  tab.resize(1440, 1000)
+  point_to(tab, 3.5, 45.0)
+  tab.pointer_down()
+  point_to(tab, 1.0, 60.0)
+  tab.pointer_up()
+  point_to(tab, 3.5, 45.0)
+  expect supports(tab) == ("1.0", "60.0")
+
+  (plot, dot) = (tab.bounding_box(css(".plot")), tab.bounding_box(css(".here")))
+  tab.point_at(css(".plot"), dot.x + dot.width / 2.0 - plot.x, dot.y + dot.height / 2.0 - plot.y)
+  tab.pointer_down()
+  expect supports(tab) == ("1.0", "60.0")
+  point_to(tab, 1.8, 52.5)
+  expect supports(tab) == ("1.7", "53.0")
+  tab.press("escape")
+  tab.pointer_up()
+  expect supports(tab) == ("1.0", "60.0")
+}
+
+test "the best setup opens three routes, or the one that's picked" {
+  tab = open_tab("/")
+  tab.click("Find best setup")
+  expect verdicts(tab) == ["Open", "Open", "Open", "Closed"]
+  expect tab.is_visible("This opens Coast road, Forest road, Moor pass, with 750 kg on the nose.")
+
+  pick_route(tab, "Valley lanes")
+  tab.click("Find best setup")
+  expect verdicts(tab)[3] == "Open"
+  expect tab.texts(css("#ballast")) == ["1 block, 250 kg"]
+}
