@@ -7,6 +7,7 @@ import ./views/bridges { Bridges }
 import ./views/controls { Controls }
 import ./views/position_map { PositionMap }
 import ./views/route_list { RouteList }
+import ./views/saved_setups { SavedSetups }
 import ./views/scene { Scene }
 
 view Page() {
@@ -26,6 +27,7 @@ view Page() {
       <PositionMap/>
       <RouteList/>
     </div>
+    <SavedSetups/>
     <Bridges/>
     <toasts.ToastList/>
     <tooltips.Tooltips/>

@@ -32,7 +32,7 @@ pub live patches = survey.patches(@kept.rig.blade, @kept.rig.vehicle, @ballast, 
 
 pub fn pick(route_name: Text?) { @picked = route_name }
 
-fn keep(changed: Job) {
+fn keep(take changed: Job) {
   @trying = none
   if changed != @kept { @store.set(changed) }
 }
@@ -61,4 +61,14 @@ pub fn abandon() { @trying = none }
 pub fn step(support: Support, count: Int) {
   try_support(support, @current.blade.step(support, @current.setup.mark(support), count))
   settle()
+}
+
+pub fn save_setup(name: Str) {
+  var changed = @kept
+  changed.save_setup(name)
+  keep(changed)
+}
+
+pub fn remove_setup(name: Str) {
+  keep(Job { ..@kept, saved: @kept.saved.filter(entry => entry.name != name) })
 }

@@ -1,7 +1,7 @@
 // The made-up job that a first visit opens with.
 import ./blade { Blade, Zone }
-import ./job { Job }
-import ./rig { Rig, Setup }
+import ./job { Job, Saved }
+import ./rig { Ballast, Rig, Setup }
 import ./route { Bridge, Route }
 import ./vehicle { Group, Vehicle }
 
@@ -65,9 +65,17 @@ pub const routes: List<Route> = [
   },
 ]
 
+const saved: List<Saved> = [
+  Saved { name: "Trailer far back", setup: Setup { front: 30, rear: 610 } },
+  Saved {
+    name: "Trailer tucked in",
+    setup: Setup { front: 10, rear: 460, ballast: Ballast { blocks: 2, mount: :nose } },
+  },
+]
+
 pub fn loaded() -> Rig {
   Rig.of(long_blade, truck, Setup { front: 30, rear: 550 })
     else panic("the example is out of its zones")
 }
 
-pub fn first_job() -> Job { Job { rig: loaded(), routes } }
+pub fn first_job() -> Job { Job { rig: loaded(), routes, saved } }

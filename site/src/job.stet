@@ -1,10 +1,24 @@
 // All that the planner has entered, which is what gets saved and undone.
 import json { Json }
-import ./rig { Rig }
+import ./rig { Rig, Setup }
 import ./route { Route }
 
-// A route is known by its name, so no two have the same one.
-pub data Job is Json { rig: Rig, routes: List<Route> }
+pub data Saved is Json { name: Text, setup: Setup }
+
+// Routes and saved setups are known by their names, so no two of a kind have the same one.
+pub data Job is Json { rig: Rig, routes: List<Route>, saved: List<Saved> }
   where are_distinct(routes.map(each_route => each_route.name))
+    and are_distinct(saved.map(entry => entry.name))
 
 fn are_distinct(names: [Text]) -> Bool { Set.of(names).size == names.size }
+
+// Saves the current setup. A name that's taken gets a number, so nothing is ever overwritten.
+pub fn Job.save_setup(edit self, wanted: Str) {
+  var name = Text(wanted), number = 1
+  while @saved.any(entry => entry.name == name) {
+    number += 1
+    name = "{wanted} ({number})"
+  }
+
+  @saved.push(Saved { name, setup: @rig.setup })
+}

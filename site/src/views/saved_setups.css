@@ -1,0 +1,4 @@
+form { display: flex; flex-flow: row wrap; align-items: center; gap: 0.5rem; }
+form input { flex: 1; width: 13rem; min-width: 8rem; }
+.title { display: grid; }
+.actions { display: flex; justify-content: end; gap: 0.3rem; }

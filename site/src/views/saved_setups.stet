@@ -1,0 +1,142 @@
+// Compares the saved setups by the routes that they open with today's blade, vehicle and limits.
+import fields
+import icons { Icon }
+import unicode
+import extra/data_table
+import ../desk
+import ../job { Saved }
+import ../loads { groups }
+import ../rig { Rig, Setup }
+import ../units { mark_metres }
+import ../verdict { is_open, loads_of }
+import ../wording
+import ./route_list { Verdict }
+
+data Contender { name: Text, opens: Int, setup: Setup }
+Contender is fields.Fields
+
+const route_prefix = "route "
+
+// This is none if the blade or the vehicle has changed, and the setup no longer suits it.
+fn rig_for(setup: Setup) -> Rig? { Rig.of(desk.kept.rig.blade, desk.kept.rig.vehicle, setup) }
+
+fn contender(saved: Saved) -> Contender {
+  opens =
+    rig_for(saved.setup).map(rig => desk.kept.routes.count(route => is_open(route, rig))) else 0
+  Contender { name: saved.name, opens, setup: saved.setup }
+}
+
+fn columns() -> List<data_table.Column> {
+  var all: List<data_table.Column> = [
+    data_table.column("name", "Setup"),
+    data_table.column("loads", "Steering / drive / trailer", has_data: false),
+  ]
+  for route in desk.kept.routes {
+    all.push(data_table.column("{route_prefix}{route.name}", route.name, has_data: false))
+  }
+
+  all.push(data_table.column("opens", "Routes open", numeric: true))
+  all.push(data_table.actions_column("Actions", width: 130))
+  all
+}
+
+pub view SavedSetups() {
+  live table = data_table.table(
+    desk.kept.saved.map(saved => contender(saved)),
+    row => row.name,
+    columns(),
+    default_sort: "-opens",
+    is_paged: false,
+  )
+
+  <section class="panel" id="saved">
+    <header><h2>"Saved setups"</h2><SaveForm/></header>
+    <data_table.Table
+      table={@table}
+      label="Saved setups"
+      empty="Save a few setups to compare the routes that they open."
+    >
+      view cell(row, field) { <Cell row={row} field={field}/> }
+    </data_table.Table>
+  </section>
+}
+
+view SaveForm() {
+  var name = ""
+  live twin: Saved? = desk.kept.saved.first_where(saved => saved.setup == desk.kept.rig.setup)
+
+  fn save() {
+    typed = unicode.trim(@name)
+    desk.save_setup(if typed.is_empty() { "Setup {desk.kept.saved.size + 1}" } else { Text(typed) })
+    @name = ""
+  }
+
+  <form on.submit={save()}>
+    if @twin is some(saved) {
+      <small class="muted" role="status">"Saved as “{saved.name}”"</small>
+    }
+    <input
+      aria-label="Setup name"
+      placeholder="Name the current setup"
+      maxlength="60"
+      value={edit @name}
+    />
+    <button disabled={@twin is not none}><Icon name={icons.bookmark_plus}/>"Save setup"</button>
+  </form>
+}
+
+view Cell(row: Contender, field: Str) {
+  live fitting = rig_for(row.setup)
+
+  match field {
+    "name" => <Title name={row.name} setup={row.setup}/>
+    "loads" => <AxleCell setup={row.setup}/>
+    "opens" => <strong class="opens">"{row.opens} of {desk.kept.routes.size}"</strong>
+    "actions" => <Actions name={row.name} fitting={@fitting}/>
+    else => {
+      route =
+        desk.kept.routes.first_where(it => it.name == field.strip_prefix(route_prefix)) else return
+      <Verdict passes={@fitting is some(rig) and is_open(route, rig)}/>
+    }
+  }
+}
+
+view Title(name: Str, setup: Setup) {
+  <div class="title">
+    <strong>{name}</strong>
+    <small class="muted">
+      "{mark_metres(setup.front)} and {mark_metres(setup.rear)}, "
+      {wording.ballast(desk.kept.rig.vehicle, setup.ballast)}
+    </small>
+  </div>
+}
+
+view AxleCell(setup: Setup) {
+  if rig_for(setup) is some(rig) {
+    <span class="axles">
+      "{groups.map(part => loads_of(rig).on(part).with_commas()).join(" / ")} kg"
+    </span>
+  } else if setup.is_clamped(desk.kept.rig.blade) {
+    <span class="axles failing">"Needs more ballast than there is"</span>
+  } else {
+    <span class="axles failing">"This blade can't be clamped there"</span>
+  }
+}
+
+view Actions(name: Str, fitting: Rig?) {
+  live is_in_use = fitting?.setup == desk.kept.rig.setup
+
+  <div class="actions">
+    <button
+      class="small"
+      aria-label="Use {name}"
+      disabled={fitting is none or @is_in_use}
+      on.click={if fitting is some(rig) { desk.use_rig(rig) }}
+    >
+      if @is_in_use { "In use" } else { "Use" }
+    </button>
+    <button class="small ghost icon" aria-label="Remove {name}" on.click={desk.remove_setup(name)}>
+      <Icon name={icons.trash_2}/>
+    </button>
+  </div>
+}

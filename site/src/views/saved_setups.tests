@@ -1,0 +1,49 @@
+import test_tabs { css, open_tab }
+import ../reading { axle_loads, supports }
+
+with test_tabs
+
+test "saved setups are compared by the routes that they open, with the best first" {
+  tab = open_tab("/")
+  reading.enter(tab, "Rear support in metres", "59.2")
+  tab.type("Ballast blocks", "4")
+  tab.type("Setup name", " Three ways ")
+  tab.click("Save setup")
+  tab.reload()
+
+  expect tab.texts(css("#saved .title strong"))
+    == ["Three ways", "Trailer far back", "Trailer tucked in"]
+  expect tab.texts(css("#saved .title small"))[0] == "3.0 m and 59.2 m, 1,000 kg on the nose"
+  expect tab.texts(css("#saved .opens")) == ["3 of 4", "2 of 4", "1 of 4"]
+  expect tab.texts(css("#saved .verdict")).join(" ")
+    == "Open Open Open Closed " + "Open Closed Open Closed " + "Closed Closed Closed Open"
+  expect tab.texts(css("#saved .axles"))[1] == "7,753 / 20,415 / 21,632 kg"
+}
+
+test "using a setup brings back its supports and its ballast" {
+  tab = open_tab("/")
+  tab.click("Use Trailer tucked in")
+  expect supports(tab) == ("1.0", "46.0")
+  expect axle_loads(tab)[3] == "50,300 kg"
+  expect tab.is_disabled("Use Trailer tucked in")
+}
+
+test "a setup can't be saved twice, and a name that's reused overwrites nothing" {
+  tab = open_tab("/")
+  tab.click("Save setup")
+  expect tab.is_disabled("Save setup") and tab.is_visible("Saved as “Setup 3”")
+  reading.enter(tab, "Setup name", "Setup 3")
+  expect tab.count(css("#saved .title")) == 3
+
+  tab.click("Rear support towards the tip")
+  tab.click("Save setup")
+  expect tab.is_visible("Saved as “Setup 3 (2)”") and tab.count(css("#saved .title")) == 4
+}
+
+test "with no saved setups, the table says what it's for" {
+  tab = open_tab("/")
+  tab.click("Remove Trailer far back")
+  expect tab.texts(css("#saved .title strong")) == ["Trailer tucked in"]
+  tab.click("Remove Trailer tucked in")
+  expect tab.is_visible("Save a few setups to compare the routes that they open.")
+}
