@@ -1,4 +1,5 @@
 // A planner that trades a turbine blade's weight among the axle groups that carry it.
+import widgets/shortcuts
 import widgets/toasts
 import widgets/tooltips
 import ./desk
@@ -9,14 +10,33 @@ import ./views/position_map { PositionMap }
 import ./views/route_list { RouteList }
 import ./views/saved_setups { SavedSetups }
 import ./views/scene { Scene }
+import ./views/toolbar { Toolbar }
+
+type Shortcut = undo | redo
+
+const commands: List<shortcuts.Command<Shortcut>> = [
+  shortcuts.Command { id: Shortcut.undo, label: "Undo", keys: "mod+z" },
+  shortcuts.Command { id: Shortcut.redo, label: "Redo", keys: "mod+shift+z" },
+]
 
 view Page() {
-  <main on.keydown.escape={desk.abandon()}>
+  var listener = shortcuts.Listener()
+
+  fn press(event: KeyEvent) {
+    if event.key == "Escape" { desk.abandon() }
+    match @listener.press(event, commands) else return {
+      :undo => desk.go_back()
+      :redo => desk.go_forward()
+    }
+  }
+
+  <main on.keydown={press(event)}>
     <header class="masthead">
       <hgroup>
         <h1>"Blade Load Across Axles"</h1>
         <p>"Slide the supports and add ballast until every bridge on a route can bear the load."</p>
       </hgroup>
+      <Toolbar/>
     </header>
     <section class="stage" aria-label="Setup">
       <Scene/>

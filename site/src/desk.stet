@@ -1,5 +1,6 @@
 // The page's state. Views read it, and change it only through the functions here.
 import storage
+import extra/undo
 import ./blade { Support }
 import ./example
 import ./job { Job }
@@ -9,7 +10,9 @@ import ./survey
 import ./units { Mark }
 import ./verdict { loads_of }
 
-live store = storage.slot("job", example.first_job(), on.outside_change: abandon())
+live store = storage.slot("job", example.first_job(), on.outside_change: forget_history())
+
+var history = undo.History<Job>.new(max_steps: 200)
 
 // The rig as it is in the middle of a drag. It joins the job when the drag ends.
 var trying: Rig? = none
@@ -18,6 +21,8 @@ var trying: Rig? = none
 var picked: Text? = none
 
 pub live kept = @store.value
+pub live can_undo = @history.can_undo()
+pub live can_redo = @history.can_redo()
 pub live current = @trying else @kept.rig
 pub live is_trying = @trying is not none
 pub live loads = loads_of(@current)
@@ -34,7 +39,27 @@ pub fn pick(route_name: Text?) { @picked = route_name }
 
 fn keep(take changed: Job) {
   @trying = none
-  if changed != @kept { @store.set(changed) }
+  if changed == @kept { return }
+  @history.record(@kept)
+  @store.set(changed)
+}
+
+// Another tab has changed the job, and going back from here would erase its work.
+fn forget_history() {
+  @trying = none
+  @history.clear()
+}
+
+pub fn go_back() {
+  @trying = none
+  var earlier = copy @kept
+  if @history.undo(edit earlier) { @store.set(earlier) }
+}
+
+pub fn go_forward() {
+  @trying = none
+  var later = copy @kept
+  if @history.redo(edit later) { @store.set(later) }
 }
 
 pub fn use_rig(chosen: Rig) { keep(Job { ..@kept, rig: chosen }) }
