@@ -52,6 +52,18 @@ main {
 .passing { color: var(--pass); }
 .failing { color: var(--fail); }
 
+.input { padding-inline-end: 0.7rem; }
+
+dialog.editor { width: 44rem; max-width: calc(100vw - 1rem); }
+dialog.editor.wide { width: 54rem; }
+.editor h3 { margin: 0; font-size: 1rem; }
+.editor input { width: 100%; min-width: 0; }
+.editor .input:has(:invalid) { border-color: var(--fail); }
+.editor footer { justify-content: end; align-items: center; }
+.mistake { flex: 1 1 14rem; margin: 0; font-weight: 600; }
+.fields { display: grid; grid-template-columns: repeat(auto-fit, minmax(7.5rem, 1fr)); gap: 0.6rem 0.8rem; align-items: start; }
+.zone-fields { display: grid; grid-template-columns: 1fr 1fr auto; gap: 0.8rem; align-items: end; }
+
 .bench { display: grid; grid-template-columns: minmax(19rem, 1fr) 2fr minmax(19rem, 1fr); gap: 0.9rem; }
 
 @media (max-width: 70rem) {

@@ -1,14 +1,17 @@
 // The page's state. Views read it, and change it only through the functions here.
 import storage
 import extra/undo
-import ./blade { Support }
+import widgets/toasts
+import ./blade { Blade, Support }
 import ./example
 import ./job { Job }
 import ./rig { Ballast, Rig }
 import ./route { Route }
 import ./survey
 import ./units { Mark }
+import ./vehicle { Vehicle }
 import ./verdict { loads_of }
+import ./wording
 
 live store = storage.slot("job", example.first_job(), on.outside_change: forget_history())
 
@@ -63,6 +66,16 @@ pub fn go_forward() {
 }
 
 pub fn use_rig(chosen: Rig) { keep(Job { ..@kept, rig: chosen }) }
+
+// Takes a new blade or vehicle, and changes the setup no more than it has to.
+pub fn refit(blade: Blade, vehicle: Vehicle) {
+  fitted = Rig.fitted(blade, vehicle, @current.setup) else panic("a support has no zone")
+  if fitted.setup != @current.setup {
+    toasts.show("The setup no longer fitted, so it's now {wording.summary(vehicle, fitted.setup)}.")
+  }
+
+  use_rig(fitted)
+}
 
 pub fn try_support(support: Support, mark: Mark) {
   var moved = @current

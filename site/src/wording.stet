@@ -1,8 +1,8 @@
 // Puts verdicts into words.
 import ./loads { ballast_weight }
-import ./rig { Ballast, Rig }
+import ./rig { Ballast, Rig, Setup }
 import ./route { Route }
-import ./units { cm_per_mark, kg, metres }
+import ./units { cm_per_mark, kg, mark_metres, metres }
 import ./vehicle { Vehicle }
 import ./verdict { Hazard, hazard, loads_of, tightest }
 
@@ -13,6 +13,10 @@ pub fn against(spare: Int) -> Text {
 pub fn ballast(vehicle: Vehicle, carried: Ballast) -> Text {
   if carried.blocks == 0 { return "no ballast" }
   "{kg(ballast_weight(vehicle, carried))} {carried.mount.phrase}"
+}
+
+pub fn summary(vehicle: Vehicle, setup: Setup) -> Text {
+  "{mark_metres(setup.front)} and {mark_metres(setup.rear)}, {ballast(vehicle, setup.ballast)}"
 }
 
 pub fn warning(rig: Rig) -> Text? {

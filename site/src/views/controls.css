@@ -9,7 +9,6 @@
 .caption { display: flex; justify-content: space-between; align-items: baseline; font-weight: 600; }
 .caption small { font-weight: 400; color: var(--muted-foreground); }
 .stepper { display: grid; grid-template-columns: auto minmax(0, 1fr) auto; gap: 0.35rem; }
-.stepper .input { padding-inline-end: 0.7rem; }
 .stepper input { min-width: 0; width: 100%; text-align: end; font-weight: 600; }
 .segmented { display: flex; width: 100%; }
 .segmented button { flex: 1; }

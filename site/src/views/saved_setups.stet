@@ -7,7 +7,6 @@ import ../desk
 import ../job { Saved }
 import ../loads { groups }
 import ../rig { Rig, Setup }
-import ../units { mark_metres }
 import ../verdict { is_open, loads_of }
 import ../wording
 import ./route_list { Verdict }
@@ -104,10 +103,7 @@ view Cell(row: Contender, field: Str) {
 view Title(name: Str, setup: Setup) {
   <div class="title">
     <strong>{name}</strong>
-    <small class="muted">
-      "{mark_metres(setup.front)} and {mark_metres(setup.rear)}, "
-      {wording.ballast(desk.kept.rig.vehicle, setup.ballast)}
-    </small>
+    <small class="muted">{wording.summary(desk.kept.rig.vehicle, setup)}</small>
   </div>
 }
 

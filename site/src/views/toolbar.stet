@@ -1,9 +1,12 @@
 // The buttons that act on the whole job.
 import icons { Icon }
 import ../desk
+import ../forms/blade_form { BladeForm }
+import ../units { kg, metres }
 
 pub view Toolbar() {
   <div class="row">
+    <BladeButton/>
     <button
       class="ghost icon"
       aria-label="Undo"
@@ -23,4 +26,16 @@ pub view Toolbar() {
       <Icon name={icons.redo_2}/>
     </button>
   </div>
+}
+
+view BladeButton() {
+  var is_editing = false
+
+  <button aria-label="Edit blade" on.click={@is_editing = true}>
+    <Icon name={icons.pencil}/>"Blade"
+    <span class="muted wide-only">
+      "{metres(desk.current.blade.length)} · {kg(desk.current.blade.weight)}"
+    </span>
+  </button>
+  if @is_editing { <BladeForm on.close={@is_editing = false}/> }
 }

@@ -1,0 +1,70 @@
+// A blade as it stands in its form, where it may be half filled in.
+import ../blade { Blade, Zone }
+import ../units { Cm, cm_per_mark }
+import ./entries { Metres, Mistake, filled, length_of }
+
+pub data ZoneDraft { key id: Int, from: Metres? = none, to: Metres? = none }
+pub data BladeDraft { length: Metres?, weight: Int?, balance: Metres?, zones: List<ZoneDraft> }
+
+pub fn BladeDraft.of(blade: Blade) -> BladeDraft {
+  var zones = List<ZoneDraft>()
+  for id, zone in blade.zones {
+    (from, to) = (Metres.units(zone.from * cm_per_mark), Metres.units(zone.to * cm_per_mark))
+    zones.push(ZoneDraft { id, from, to })
+  }
+
+  BladeDraft {
+    length: Metres.units(blade.length),
+    weight: blade.weight,
+    balance: Metres.units(blade.balance),
+    zones,
+  }
+}
+
+pub fn BladeDraft.add_zone(edit self) {
+  @zones.push(ZoneDraft { id: (@zones.map(zone => zone.id).max() else 0) + 1 })
+}
+
+pub fn BladeDraft.finish(self) -> Blade {
+  length = length_of(@length, "the blade's length")
+  weight = filled(@weight, "the blade's weight", least: 1)
+  balance = length_of(@balance, "the balance point")
+  if not (0 < balance < length) {
+    fail Mistake { message: "The balance point has to be between the root and the tip." }
+  }
+
+  var zones = List<Zone>()
+  for position, zone in @zones { zones.push(zone.finish(position + 1, length)) }
+
+  finished = Blade { length, weight, balance, zones }
+  if finished.marks(:front).is_empty() {
+    fail Mistake { message: "The truck needs a zone between the root and the balance point." }
+  }
+
+  if finished.marks(:rear).is_empty() {
+    fail Mistake { message: "The trailer needs a zone between the balance point and the tip." }
+  }
+
+  finished
+}
+
+// The ends are rounded inwards to marks, so that a support is never outside what was entered.
+fn ZoneDraft.finish(self, number: Int, blade_length: Cm) -> Zone {
+  claim if succeeds { @from is some(from) and result.from * 10 >= from.units }
+  claim if succeeds { @to is some(to) and result.to * 10 <= to.units }
+
+  start = length_of(@from, "the start of zone {number}")
+  end = length_of(@to, "the end of zone {number}")
+  if start > end {
+    fail Mistake { message: "Zone {number} ends before it starts." }
+  }
+
+  if end > blade_length { fail Mistake { message: "Zone {number} runs past the tip." } }
+
+  (first, last) = (start.ceil_div(cm_per_mark), end / cm_per_mark)
+  if first > last {
+    fail Mistake { message: "Zone {number} is too short, since supports move in steps of 0.1 m." }
+  }
+
+  Zone { from: first, to: last }
+}

@@ -1,0 +1,44 @@
+import test_tabs { css, open_tab }
+import ../reading { axle_loads, supports }
+
+with test_tabs
+
+test "a new weight and balance point change the loads" {
+  tab = open_tab("/")
+  tab.click("Edit blade")
+  tab.type("Weight", "26,000")
+  tab.type("Balance point", "29")
+  tab.click("Apply")
+
+  // The balance point is now halfway between the supports.
+  expect axle_loads(tab) == ["7,419 kg", "17,181 kg", "24,800 kg", "49,400 kg"]
+}
+
+test "new zones move the support, and close a saved setup that's left outside them" {
+  tab = open_tab("/")
+  tab.click("Edit blade")
+  tab.click("Add zone")
+  tab.type("Zone 5 starts", "57")
+  tab.type("Zone 5 ends", "58")
+  tab.click("Remove zone 4")
+  tab.click("Apply")
+
+  expect supports(tab) == ("3.0", "57.0")
+  expect tab.is_visible("The setup no longer fitted, so it's now 3.0 m and 57.0 m, no ballast.")
+  expect tab.texts(css("#saved .opens")) == ["1 of 4", "0 of 4"]
+  expect tab.texts(css("#saved .axles"))[1] == "This blade can't be clamped there"
+  expect tab.is_disabled("Use Trailer far back")
+}
+
+test "a form with a mistake changes nothing, and is forgotten when it's canceled" {
+  tab = open_tab("/")
+  tab.click("Edit blade")
+  tab.type("Weight", "30000")
+  tab.type("Length", "60")
+  tab.click("Apply")
+  expect tab.texts(css(".mistake")) == ["Zone 4 runs past the tip."]
+  tab.click("Cancel")
+  expect axle_loads(tab)[3] == "49,800 kg"
+  tab.click("Edit blade")
+  expect tab.value("Weight") == "26400"
+}
