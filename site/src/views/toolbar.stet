@@ -2,11 +2,14 @@
 import icons { Icon }
 import ../desk
 import ../forms/blade_form { BladeForm }
+import ../forms/vehicle_form { VehicleForm }
+import ../loads { groups }
 import ../units { kg, metres }
 
 pub view Toolbar() {
   <div class="row">
     <BladeButton/>
+    <VehicleButton/>
     <button
       class="ghost icon"
       aria-label="Undo"
@@ -38,4 +41,14 @@ view BladeButton() {
     </span>
   </button>
   if @is_editing { <BladeForm on.close={@is_editing = false}/> }
+}
+
+view VehicleButton() {
+  var is_editing = false
+  live axles = groups.map(part => "{part.axles(desk.current.vehicle)}").join(" + ")
+
+  <button aria-label="Edit vehicle" on.click={@is_editing = true}>
+    <Icon name={icons.pencil}/>"Vehicle" <span class="muted wide-only">"{@axles} axles"</span>
+  </button>
+  if @is_editing { <VehicleForm on.close={@is_editing = false}/> }
 }
