@@ -110,3 +110,14 @@ pub fn save_setup(name: Str) {
 pub fn remove_setup(name: Str) {
   keep(Job { ..@kept, saved: @kept.saved.filter(entry => entry.name != name) })
 }
+
+pub fn put_route(edited: Route, replacing: Text?) {
+  var changed = @kept
+  changed.put_route(edited, replacing)
+  keep(changed)
+  if replacing is not none and @picked == replacing { @picked = edited.name }
+}
+
+pub fn remove_route(name: Str) {
+  keep(Job { ..@kept, routes: @kept.routes.filter(route => route.name != name) })
+}

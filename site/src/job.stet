@@ -22,3 +22,12 @@ pub fn Job.save_setup(edit self, wanted: Str) {
 
   @saved.push(Saved { name, setup: @rig.setup })
 }
+
+// The route takes the place of the one that it replaces, or goes last if that isn't there.
+pub fn Job.put_route(edit self, take added: Route, replacing: Text?) {
+  if @routes.find_where(other => other.name == replacing) is some(position) {
+    @routes[position] = added
+  } else {
+    @routes.push(added)
+  }
+}

@@ -24,11 +24,11 @@ pub view FormDialog(
   </dialog.AlertDialog>
 }
 
-pub view NumberField(label: Str, edit number: Int?, unit: Str = "kg", hint: Str = "", ...input) {
+pub view NumberField(label: Str, edit number: Int?, unit: Str = "kg", hint: Str = "") {
   <label>
     {label}
     <span class="input">
-      <input inputmode="numeric" aria-label={label} value={edit @number} .../>{unit}
+      <input inputmode="numeric" aria-label={label} value={edit @number}/>{unit}
     </span>
     if not hint.is_empty() { <small>{hint}</small> }
   </label>

@@ -1,11 +1,14 @@
 // The routes, and whether the current setup opens each one.
 import icons { Icon }
 import ../desk
+import ../forms/route_form { RouteForm }
 import ../route { Route }
 import ../verdict { is_open }
 import ../wording
 
 pub view RouteList() {
+  var is_editing = false
+  var edited: Route? = none
   live routes = desk.kept.routes
   live open_count = @routes.count(route => is_open(route, desk.current))
 
@@ -18,9 +21,14 @@ pub view RouteList() {
           "{@open_count} of {@routes.size.with_noun("route", "routes")} open"
         }
       </h2>
+      <button class="small" on.click={(@is_editing, @edited) = (true, none)}>
+        <Icon name={icons.plus}/>"Add route"
+      </button>
     </header>
     <ul tabindex="-1">
-      for route in @routes { <RouteRow route={route}/> }
+      for route in @routes {
+        <RouteRow route={route} on.open={(@is_editing, @edited) = (true, route)}/>
+      }
     </ul>
     if @routes.is_empty() {
       <p class="muted">"Add a route, with the limits of its bridges."</p>
@@ -30,10 +38,13 @@ pub view RouteList() {
     if desk.focus is not none {
       <button class="small" on.click={desk.pick(none)}>"Show all routes"</button>
     }
+    if @is_editing {
+      <RouteForm key={@edited?.name else ""} original={@edited} on.close={@is_editing = false}/>
+    }
   </section>
 }
 
-view RouteRow(route: Route) {
+view RouteRow(route: Route, on.open) {
   live passes = is_open(route, desk.current)
   live is_picked = desk.focus?.name == route.name
 
@@ -47,6 +58,18 @@ view RouteRow(route: Route) {
       <Verdict passes={@passes}/>
       <small>{wording.reason(route, desk.current)}</small>
     </button>
+    <div class="tools">
+      <button class="ghost icon small" aria-label="Edit {route.name}" on.click={on.open()}>
+        <Icon name={icons.pencil}/>
+      </button>
+      <button
+        class="ghost icon small"
+        aria-label="Remove {route.name}"
+        on.click={desk.remove_route(route.name)}
+      >
+        <Icon name={icons.trash_2}/>
+      </button>
+    </div>
   </li>
 }
 

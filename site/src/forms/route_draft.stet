@@ -1,0 +1,94 @@
+// A route as it stands in its form, where it may be half filled in.
+import unicode
+import ../route { Bridge, Route }
+import ../units { Kg, max_kg }
+import ./entries { Mistake }
+
+// The limits are kept as text. A field that's tied to a number drops what it can't read, which
+// would turn a mistyped limit into no limit at all.
+pub data BridgeDraft {
+  id: Int,
+  name: Text = "",
+  per_axle: Text = "",
+  steer: Text = "",
+  drive: Text = "",
+  trailer: Text = "",
+  whole: Text = "",
+}
+
+pub data RouteDraft { name: Text, bridges: List<BridgeDraft> }
+
+pub fn RouteDraft.blank() -> RouteDraft {
+  RouteDraft { name: "", bridges: [BridgeDraft { id: 0 }] }
+}
+
+pub fn RouteDraft.of(route: Route) -> RouteDraft {
+  var bridges = List<BridgeDraft>()
+  for id, bridge in route.bridges {
+    bridges.push(BridgeDraft {
+      id,
+      name: bridge.name,
+      per_axle: written(bridge.per_axle),
+      steer: written(bridge.steer),
+      drive: written(bridge.drive),
+      trailer: written(bridge.trailer),
+      whole: written(bridge.whole),
+    })
+  }
+
+  RouteDraft { name: route.name, bridges }
+}
+
+pub fn RouteDraft.add_bridge(edit self) {
+  @bridges.push(BridgeDraft { id: (@bridges.map(bridge => bridge.id).max() else 0) + 1 })
+}
+
+// `others` are the job's other routes, whose names this one can't have.
+pub fn RouteDraft.finish(self, others: [Route]) -> Route {
+  name = unicode.trim(@name)
+  if name.is_empty() { fail Mistake { message: "Give the route a name." } }
+  if others.any(other => unicode.name_key(other.name) == unicode.name_key(name)) {
+    fail Mistake { message: "There's already a route called {name}." }
+  }
+
+  var bridges = List<Bridge>()
+  for position, bridge in @bridges { bridges.push(bridge.finish(position + 1)) }
+
+  Route { name, bridges }
+}
+
+fn BridgeDraft.finish(self, number: Int) -> Bridge {
+  typed = unicode.trim(@name)
+  name = if typed.is_empty() { "Bridge {number}" } else { Text(typed) }
+  Bridge {
+    per_axle: limit_at(name, @per_axle),
+    steer: limit_at(name, @steer),
+    drive: limit_at(name, @drive),
+    trailer: limit_at(name, @trailer),
+    whole: limit_at(name, @whole),
+    name,
+  }
+}
+
+fn written(limit: Kg?) -> Text { limit.map(weight => "{weight}") else "" }
+
+fn limit_at(bridge_name: Str, entered: Str) -> Kg? {
+  // Only a blank field ever means that there's no limit.
+  claim if succeeds { (result is none) == entered.is_blank() }
+
+  if entered.is_blank() { return none }
+  read_kg(entered.trim()) else fail Mistake {
+    message: "“{entered}” at {bridge_name} has to be whole kilograms, from 0 to {max_kg.with_commas()}.",
+  }
+}
+
+// Commas or spaces may group the thousands. Anywhere else a comma could be a decimal mark.
+fn read_kg(text: Str) -> Kg? {
+  grouped = text.replace(" ", ",")
+  number = try grouped.replace(",", "").to_int()
+  if grouped.contains(",") and grouped != number.with_commas() { return none }
+  Kg.of(number)
+}
+
+expect read_kg(each("22000", "22,000", "22 000")) == 22_000
+expect read_kg(each("22,5", "22.000", "22 t", "-1", "2,2000", "1000001")) is none

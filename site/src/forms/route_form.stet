@@ -1,0 +1,96 @@
+import icons { Icon }
+import extra/sortable { Sortable }
+import ../desk
+import ../route { Route }
+import ./parts { FormDialog }
+import ./route_draft { BridgeDraft, RouteDraft }
+
+// Edits `original`, or makes a new route if that's none.
+pub view RouteForm(original: Route?, on.close) {
+  var draft = original.map(it => RouteDraft.of(it)) else RouteDraft.blank()
+  var mistake: Text? = none
+
+  fn apply() {
+    others = desk.kept.routes.filter(other => other.name != original?.name)
+    finished = @draft.finish(others) catch found {
+      @mistake = found.message
+      return
+    }
+
+    desk.put_route(finished, replacing: original?.name)
+    on.close()
+  }
+
+  <FormDialog
+    title={if original is none { "A new route" } else { "The route" }}
+    is_wide
+    mistake={@mistake}
+    on.apply={apply()}
+    on.close={on.close()}
+  >
+    <label>"Route name" <input maxlength="60" value={edit @draft.name}/></label>
+    <hgroup>
+      <h3>"Bridges"</h3>
+      <p>"Leave a limit blank if the bridge doesn't have it."</p>
+    </hgroup>
+    <Sortable
+      items={@draft.bridges}
+      id={bridge => bridge.id}
+      name={bridge => bridge.name}
+      label="The route's bridges"
+      by_handle_only
+      on.move={value.apply(edit @draft.bridges, bridge => bridge.id)}
+    >
+      view row(bridge) {
+        at = @draft.bridges.find_where(other => other.id == bridge.id) else return
+        <BridgeFields
+          number={at + 1}
+          bridge={edit @draft.bridges[at]}
+          on.remove={@draft.bridges.retain(other => other.id != bridge.id)}
+        />
+      }
+    </Sortable>
+    <div>
+      <button type="button" on.click={@draft.add_bridge()}>
+        <Icon name={icons.plus}/>"Add bridge"
+      </button>
+    </div>
+  </FormDialog>
+}
+
+view BridgeFields(number: Int, edit bridge: BridgeDraft, on.remove) {
+  <div class="bridge" role="group" aria-label="Bridge {number}">
+    <div class="heading">
+      <input
+        aria-label="Bridge name"
+        placeholder="Bridge {number}"
+        maxlength="60"
+        value={edit @bridge.name}
+      />
+      <button
+        type="button"
+        class="ghost icon"
+        aria-label="Remove bridge {number}"
+        on.click={on.remove()}
+      >
+        <Icon name={icons.trash_2}/>
+      </button>
+    </div>
+    <div class="fields">
+      <LimitField label="Each axle" limit={edit @bridge.per_axle}/>
+      <LimitField label="Steering axle" limit={edit @bridge.steer}/>
+      <LimitField label="Drive group" limit={edit @bridge.drive}/>
+      <LimitField label="Trailer group" limit={edit @bridge.trailer}/>
+      <LimitField label="Total weight" limit={edit @bridge.whole}/>
+    </div>
+  </div>
+}
+
+view LimitField(label: Str, edit limit: Text) {
+  <label>
+    {label}
+    <span class="input">
+      <input inputmode="numeric" aria-label={label} placeholder="no limit" value={edit @limit}/>"kg"
+    </span>
+  </label>
+}

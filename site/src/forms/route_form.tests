@@ -1,0 +1,86 @@
+import test_tabs { BrowserTab, css, open_tab }
+import ../reading { pick_route, verdicts }
+
+with test_tabs
+
+fn fill(tab: BrowserTab, bridge: Int, field: Str, text: Str) {
+  tab.type(css("[aria-label='Bridge {bridge}'] input[aria-label='{field}']"), text)
+}
+
+test "a new route is judged by each limit that was entered" {
+  tab = open_tab("/")
+  tab.click("Add route")
+  tab.type("Route name", "Bypass")
+  fill(tab, 1, "Steering axle", "7647")
+  fill(tab, 1, "Drive group", "19,386")
+  fill(tab, 1, "Trailer group", "23000")
+  fill(tab, 1, "Total weight", "50000")
+  tab.click("Add bridge")
+  fill(tab, 2, "Bridge name", "Ford")
+  fill(tab, 2, "Each axle", "10000")
+  tab.click("Apply")
+
+  expect tab.texts(css("#open-count")) == ["2 of 5 routes open"]
+  pick_route(tab, "Bypass")
+  cells = tab.texts(css("#bridges td"))
+  expect cells[..4] == ["Bridge 1", "Bypass", "0 kg under 7,647 kg", "1 kg over 19,386 kg"]
+  expect cells[4..6] == ["234 kg under 23,000 kg", "200 kg under 50,000 kg"]
+  expect cells[6..9] == ["Ford", "Bypass", "2,353 kg under 10,000 kg"]
+
+  tab.click("Edit Bypass")
+  tab.click("Apply")
+  expect tab.texts(css("#bridges td")) == cells
+}
+
+test "a limit that can't be read is never taken for no limit" {
+  tab = open_tab("/")
+  tab.click("Edit Moor pass")
+  fill(tab, 2, "Trailer group", each("22 t", "22.5", "-1"))
+  if each(true, false) { tab.click("Add bridge") }
+  tab.click("Apply")
+  expect verdicts(tab)[2] == "Closed" and tab.is_visible("Cancel")
+}
+
+test "a route that's renamed keeps its place, and stays picked" {
+  tab = open_tab("/")
+  pick_route(tab, "Moor pass")
+  tab.click("Edit Moor pass")
+  tab.click("Remove bridge 2")
+  for (name, complaint) in [
+    (" ", "Give the route a name."),
+    ("coast road", "There's already a route called coast road."),
+  ] {
+    tab.type("Route name", name)
+    tab.click("Apply")
+    expect tab.texts(css(".mistake")) == [complaint]
+  }
+
+  tab.type("Route name", "High road")
+  tab.click("Apply")
+  expect verdicts(tab) == ["Open", "Open", "Open", "Closed"]
+  expect tab.texts(css("#map-subject")) == ["High road, with no ballast"]
+}
+
+test "the page carries on when every route is removed" {
+  tab = open_tab("/")
+  pick_route(tab, "Moor pass")
+  for name in ["Moor pass", "Coast road", "Forest road", "Valley lanes"] {
+    tab.click("Remove {name}")
+  }
+
+  expect tab.is_visible("Add a route, with the limits of its bridges.")
+  expect tab.is_disabled("Find best setup")
+  tab.click("Undo")
+  expect tab.texts(css("#open-count")) == ["0 of 1 route open"]
+}
+
+test "a bridge takes its limits with it when it's moved" {
+  tab = open_tab("/")
+  pick_route(tab, "Moor pass")
+  tab.click("Edit Moor pass")
+  tab.press_in(css("dialog button[aria-label*='Quarry overpass']"), "space")
+  tab.press("down")
+  tab.press("space")
+  tab.click("Apply")
+  expect tab.texts(css("#bridges td"))[..3] == ["High Tarn arch", "Moor pass", "no limit"]
+}
