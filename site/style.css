@@ -34,6 +34,8 @@ main {
 
 .masthead h1 { margin: 0; font-size: 1.35rem; }
 .masthead p { margin: 0; }
+.masthead .row > button:not(.ghost) { background: var(--card); border: 1px solid var(--border); }
+.masthead .row > button:not(.ghost):hover { border-color: var(--primary-text); }
 
 .stage, .panel {
   background: var(--card);

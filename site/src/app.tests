@@ -24,3 +24,13 @@ test "the page still works when the browser can't save" {
   enter(tab, "Rear support in metres", "48")
   expect axle_loads(tab)[2] == "24,472 kg"
 }
+
+test "the page fits a phone, a tablet and a laptop" {
+  tab = open_tab("/")
+  for width in [360, 800, 1280] {
+    tab.resize(width, 800)
+    expect not tab.overflows_horizontally(css("html"))
+    trailer = tab.bounding_box("Rear support")
+    expect trailer.x + trailer.width < F64(width)
+  }
+}

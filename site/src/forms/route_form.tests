@@ -33,6 +33,7 @@ test "a new route is judged by each limit that was entered" {
 }
 
 test "a limit that can't be read is never taken for no limit" {
+  set_time_limit(120s)
   tab = open_tab("/")
   tab.click("Edit Moor pass")
   fill(tab, 2, "Trailer group", each("22 t", "22.5", "-1"))

@@ -1,4 +1,4 @@
-.reading { display: grid; gap: 0.05rem; }
+.reading { display: grid; margin-bottom: 0.3rem; gap: 0.05rem; }
 .reading[data-part="whole"] { border-top: 3px double var(--border); padding-top: 0.6rem; }
 .line { display: flex; justify-content: space-between; align-items: baseline; gap: 0.5rem; }
 h3 { font-size: 1em; font-weight: 600; margin: 0; }

@@ -7,7 +7,7 @@
 /* The plot's height is fixed, or it would shift under the pointer as the panels beside it change. */
 .chart {
   display: grid;
-  grid-template: 16.5rem 1.3rem auto / auto 2.3rem minmax(0, 1fr);
+  grid-template: 18.5rem 1.3rem auto / auto 2.3rem minmax(0, 1fr);
   color: var(--muted-foreground);
 }
 

@@ -1,4 +1,5 @@
 form { display: flex; flex-flow: row wrap; align-items: center; gap: 0.5rem; }
 form input { flex: 1; width: 13rem; min-width: 8rem; }
-.title { display: grid; }
+.title { display: grid; overflow-wrap: anywhere; }
+.title, .axles { white-space: normal; }
 .actions { display: flex; justify-content: end; gap: 0.3rem; }

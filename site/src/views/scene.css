@@ -1,13 +1,8 @@
-.scroller { overflow-x: auto; }
-
 .scene {
   position: relative;
+  container-type: inline-size;
   background: linear-gradient(light-dark(#a9d3e4, #0c1c2b), light-dark(#eef5ee, #21424f) 65%);
   user-select: none;
-}
-
-@media screen {
-  .scene { min-width: 60rem; }
 }
 
 .scene > svg { display: block; width: 100%; }
@@ -22,9 +17,9 @@ text { text-anchor: middle; }
 /* A handle reaches from its label down to the road, so the vehicle itself can be grabbed. */
 .handle {
   position: absolute;
-  top: 25%;
-  bottom: 25%;
-  width: 9%;
+  bottom: 4.8cqw;
+  height: calc(7.8cqw + 1.6rem);
+  width: max(9%, 3.5rem);
   translate: -50%;
   display: flex;
   flex-direction: column;
@@ -48,7 +43,7 @@ text { text-anchor: middle; }
   transition: scale 120ms;
 }
 
-.handle::after { content: ""; height: 48%; border-left: 2px dotted #c8421b; }
+.handle::after { content: ""; height: 4.6cqw; border-left: 2px dotted #c8421b; }
 .handle:hover span { scale: 1.07; }
 .handle:focus-visible span { outline: 2px solid var(--ink); outline-offset: 2px; }
 
@@ -70,6 +65,13 @@ text { text-anchor: middle; }
 .hint mark { padding-inline: 0.25rem; border-radius: 0.25rem; background: #f5c466; color: #16303a; }
 .hazard { background: #b3261e; color: white; font-weight: 600; }
 
+@media (max-width: 70rem) {
+  .scene { padding-top: 2.4rem; }
+}
+
+/* On a phone the picture's figures would be too small to read, and the panels below have them. */
 @media (max-width: 42rem) {
+  .scene { padding-top: 4.2rem; }
+  .measure, .weight { display: none; }
   .hint, .hazard { padding-block: 0.15rem; font-size: 0.75rem; font-weight: 400; }
 }

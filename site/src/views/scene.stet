@@ -41,32 +41,30 @@ pub view Scene() {
     <p class="hazard" role="alert">{warning}</p>
   } else {
     <p class="hint">
-      "Drag the truck or the trailer. They can clamp only in the " <mark>"yellow zones"</mark> "."
+      "Drag the truck or the trailer. They can clamp only in the " <mark>"yellow zones."</mark>
     </p>
   }
-  <div class="scroller">
-    <div
-      class="scene"
-      on.pointermove={drag(event)}
-      on.pointerup={let_go(keeps_move: true)}
-      on.pointercancel={let_go(keeps_move: false)}
+  <div
+    class="scene"
+    on.pointermove={drag(event)}
+    on.pointerup={let_go(keeps_move: true)}
+    on.pointercancel={let_go(keeps_move: false)}
+  >
+    <svg
+      viewBox="0 0 {framing.width} {framing.height}"
+      role="img"
+      aria-label="The rig from the side"
     >
-      <svg
-        viewBox="0 0 {framing.width} {framing.height}"
-        role="img"
-        aria-label="The rig from the side"
-      >
-        <Landscape/>
-        <g transform="translate({@frame.root} {road}) scale({@frame.scale})">
-          <BladeArt blade={@blade}/>
-          <TrailerArt rig={desk.current}/>
-          <TruckArt rig={desk.current}/>
-        </g>
-        <Measures/>
-        <Weights/>
-      </svg>
-      for support in Support.all { <Handle support={support}/> }
-    </div>
+      <Landscape/>
+      <g transform="translate({@frame.root} {road}) scale({@frame.scale})">
+        <BladeArt blade={@blade}/>
+        <TrailerArt rig={desk.current}/>
+        <TruckArt rig={desk.current}/>
+      </g>
+      <Measures/>
+      <Weights/>
+    </svg>
+    for support in Support.all { <Handle support={support}/> }
   </div>
 }
 
