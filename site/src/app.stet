@@ -38,6 +38,11 @@ view Page() {
       </hgroup>
       <Toolbar/>
     </header>
+    if desk.is_unreadable {
+      <p class="alert danger" role="alert">
+        "The job that was saved here couldn't be read, so this is the example."
+      </p>
+    }
     <section class="stage" aria-label="Setup">
       <Scene/>
       <Controls/>

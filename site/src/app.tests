@@ -34,3 +34,10 @@ test "the page fits a phone, a tablet and a laptop" {
     expect trailer.x + trailer.width < F64(width)
   }
 }
+
+test "the example isn't passed off as a saved job that couldn't be read" {
+  tab = open_tab("/")
+  tab.store(:local, "job", "damaged")
+  tab.reload()
+  expect tab.is_visible("The job that was saved here couldn't be read, so this is the example.")
+}

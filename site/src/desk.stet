@@ -24,6 +24,7 @@ var trying: Rig? = none
 var picked: Text? = none
 
 pub live kept = @store.value
+pub live is_unreadable = @store.is_unreadable
 pub live can_undo = @history.can_undo()
 pub live can_redo = @history.can_redo()
 pub live current = @trying else @kept.rig
@@ -40,7 +41,8 @@ pub live patches = survey.patches(@kept.rig.blade, @kept.rig.vehicle, @ballast, 
 
 pub fn pick(route_name: Text?) { @picked = route_name }
 
-fn keep(take changed: Job) {
+// Saves a change, as one step for Undo.
+pub fn keep(take changed: Job) {
   @trying = none
   if changed == @kept { return }
   @history.record(@kept)

@@ -7,7 +7,7 @@ import ./entries { Mistake }
 // The limits are kept as text. A field that's tied to a number drops what it can't read, which
 // would turn a mistyped limit into no limit at all.
 pub data BridgeDraft {
-  id: Int,
+  key id: Int,
   name: Text = "",
   per_axle: Text = "",
   steer: Text = "",

@@ -5,6 +5,7 @@ import ../forms/blade_form { BladeForm }
 import ../forms/vehicle_form { VehicleForm }
 import ../loads { groups }
 import ../units { kg, metres }
+import ./file_menu { FileMenu }
 
 pub view Toolbar() {
   <div class="row">
@@ -28,6 +29,7 @@ pub view Toolbar() {
     >
       <Icon name={icons.redo_2}/>
     </button>
+    <FileMenu/>
   </div>
 }
 

@@ -1,0 +1,51 @@
+// Takes a job out of this browser as a file, and brings one in.
+import browser
+import icons { Icon }
+import json
+import uploads
+import widgets/menus
+import widgets/toasts
+import ../desk
+import ../example
+import ../job { Job }
+
+action open_job(file: File) {
+  queue if running
+
+  text = await Files.read_text(file) else ""
+
+  // The reading is strict, since a limit whose name is misspelled would otherwise be skipped.
+  opened = json.decode_strict<Job>(text) catch problem {
+    toasts.show("That file isn't a job that this page can read: {problem}", kind: :error)
+    return
+  }
+
+  desk.keep(opened)
+  toasts.show("The job is open. Undo brings back the one before.")
+}
+
+fn start_over() {
+  desk.keep(example.first_job())
+  toasts.show("This is the example again. Undo brings back your job.")
+}
+
+pub view FileMenu() {
+  <uploads.FileButton
+    class="ghost icon"
+    aria-label="Open a job"
+    data-tip="Open a job"
+    accept=".json"
+    multiple={false}
+    on.files={for file in value { open_job(file) }}
+  >
+    <Icon name={icons.folder_open}/>
+  </uploads.FileButton>
+  <menus.Menu class="ghost icon" aria-label="More">
+    view label() { <Icon name={icons.ellipsis}/> }
+    <menus.MenuItem on.click={Files.download(File([json.encode(desk.kept)], "blade-job.json"))}>
+      "Download this job"
+    </menus.MenuItem>
+    <menus.MenuItem on.click={Window.print()}>"Print"</menus.MenuItem>
+    <menus.MenuItem on.click={start_over()}>"Go back to the example"</menus.MenuItem>
+  </menus.Menu>
+}

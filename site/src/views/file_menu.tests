@@ -1,0 +1,34 @@
+import test_tabs { BrowserTab, css, open_tab }
+import ../reading { supports }
+
+with test_tabs
+
+fn open_text(tab: BrowserTab, text: Str) {
+  tab.add_file("job.json", "application/json", text.bytes)
+  tab.type("Open a job", "job.json")
+}
+
+test "a job that's downloaded can be opened again" {
+  tab = open_tab("/")
+  tab.click("Use Trailer tucked in")
+  tab.click("Remove Moor pass")
+  tab.click("More")
+  tab.click("Download this job")
+  tab.click("More")
+  tab.click("Go back to the example")
+  expect supports(tab) == ("3.0", "55.0")
+
+  open_text(tab, tab.downloads()[0].text())
+  expect supports(tab) == ("1.0", "46.0") and tab.count(css(".route")) == 3
+  tab.click("Undo")
+  expect tab.count(css(".route")) == 4
+}
+
+test "a file that breaks a rule is refused, and changes nothing" {
+  set_time_limit(120s)
+  (good, bad) =
+    each((`"rear":550`, `"rear":520`), ("per_axle", "per_axel"), ("Moor pass", "Coast road"))
+  tab = open_tab("/")
+  open_text(tab, json.encode(example.first_job()).replace(good, bad))
+  expect tab.has_text(css(".toast"), "That file isn't a job") and tab.is_disabled("Undo")
+}
