@@ -11,6 +11,7 @@ import ./views/route_list { RouteList }
 import ./views/saved_setups { SavedSetups }
 import ./views/scene { Scene }
 import ./views/toolbar { Toolbar }
+import ./views/working { Working }
 
 type Shortcut = undo | redo
 
@@ -54,6 +55,7 @@ view Page() {
     </div>
     <SavedSetups/>
     <Bridges/>
+    <Working/>
     <toasts.ToastList/>
     <tooltips.Tooltips/>
   </main>
