@@ -1,4 +1,10 @@
+import json
 import test_tabs { css, open_tab }
+import ./blade { Blade, Zone }
+import ./example
+import ./job { Job }
+import ./rig { Ballast, Rig, Setup }
+import ./vehicle { Group, Mount, Vehicle }
 import ./reading { axle_loads, enter, supports }
 
 with test_tabs
@@ -40,4 +46,55 @@ test "the example isn't passed off as a saved job that couldn't be read" {
   tab.store(:local, "job", "damaged")
   tab.reload()
   expect tab.is_visible("The job that was saved here couldn't be read, so this is the example.")
+}
+
+fn job_text(shape: Blade, truck: Vehicle, mount: Mount) -> Text {
+  wanted = Setup { front: 999, rear: 1000, ballast: Ballast { blocks: 24, mount } }
+  fitted = Rig.fitted(shape, truck, wanted) else panic("it should fit")
+  json.encode(Job { ..example.first_job(), rig: fitted })
+}
+
+test "the loads that are shown add up for the largest and smallest rigs too" {
+  set_time_limit(180s)
+  group = Group { axles: 24, empty: 1_000_000 }
+  (shape, truck) = each(
+    (
+      Blade {
+        length: 20_000,
+        weight: 1_000_000,
+        balance: 10_000,
+        zones: [Zone { from: 0, to: 2000 }],
+      },
+      Vehicle {
+        ..example.truck,
+        steer: group,
+        trailer: group,
+        wheelbase: 1,
+        turntable: 1,
+        block_weight: 1_000_000,
+        blocks: 24,
+        nose: 20_000,
+      },
+    ),
+    (
+      Blade { length: 10, weight: 1, balance: 5, zones: [Zone { from: 0, to: 1 }] },
+      Vehicle { ..example.truck, steer: Group { axles: 1, empty: 0 }, steer_minimum: 0, blocks: 0 },
+    ),
+  )
+
+  tab = open_tab("/")
+  for mount in Mount.all {
+    tab.store(:local, "job", job_text(shape, truck, mount))
+    shown = axle_loads(tab).filter_map(text => text.replace(",", "").replace(" kg", "").to_int())
+    empty = truck.steer.empty + truck.drive.empty + truck.trailer.empty
+    expect shown[..3].sum() == shown[3]
+    expect shown[3] == shape.weight + empty + truck.blocks * truck.block_weight
+  }
+
+  tab.click("Find best setup")
+}
+
+test "random use never breaks the page" {
+  set_time_limit(180s)
+  open_tab("/").run_random_steps(80)
 }
