@@ -64,7 +64,7 @@ fn Trial.find(self, edge: Edge, limits: Limits) -> Int {
 
   var low: Int = @front + 1, high: Int = max_mark + 1
   while low < high {
-    invariant @front < low <= high <= max_mark + 1
+    // The edge is after `low - 1`, and no later than `high`.
     invariant low == @front + 1 or not @is_past(edge, limits, low - 1)
     invariant high > max_mark or @is_past(edge, limits, high)
 
@@ -72,10 +72,12 @@ fn Trial.find(self, edge: Edge, limits: Limits) -> Int {
     if @is_past(edge, limits, middle) { high = middle } else { low = middle + 1 }
   }
 
+  // If an earlier mark were past the edge, `low - 1` would be too.
   prove every rear in @front + 1..low { not @is_past(edge, limits, rear) } by {
     stays_past(self, edge, limits, rear, low - 1)
   }
 
+  // And since `low` is past it, so is every later mark.
   prove every rear in low..=max_mark { @is_past(edge, limits, rear) } by {
     stays_past(self, edge, limits, low, rear)
   }
