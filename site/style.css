@@ -47,6 +47,7 @@ main {
 .stage { position: relative; overflow: hidden; }
 .panel { display: flex; flex-direction: column; gap: 0.7rem; min-width: 0; padding: 0.8rem 1.25rem 1.1rem; }
 .bench small { overflow-wrap: anywhere; }
+.panel tr { --row-background: var(--card); }
 .panel > header { min-height: 2rem; }
 .panel h2 { margin: 0; font-size: 1.05rem; }
 .panel p { margin: 0; }

@@ -39,6 +39,9 @@ test "the page fits a phone, a tablet and a laptop" {
     trailer = tab.bounding_box("Rear support")
     expect trailer.x + trailer.width < F64(width)
   }
+
+  button = tab.bounding_box("Remove Trailer far back")
+  expect button.x + button.width < 1250.0
 }
 
 test "the example isn't passed off as a saved job that couldn't be read" {

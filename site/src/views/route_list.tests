@@ -64,3 +64,13 @@ test "the table of bridges has each limit, and what's to spare" {
     "no limit",
   ]
 }
+
+test "a gauge's bar turns red at the limit's tick, and is as long as the load" {
+  tab = open_tab("/")
+  pick_route(tab, "Valley lanes")
+  whole = tab.bounding_box(css("[data-part=drive] .excess"))
+  borne = tab.bounding_box(css("[data-part=drive] .borne"))
+  tick = tab.bounding_box(css("[data-part=drive] .tick"))
+  expect (borne.width - whole.width * 17_000.0 / 19_387.0).abs() < 1.0
+  expect (borne.x + borne.width - tick.x - tick.width / 2.0).abs() < 1.0
+}

@@ -27,15 +27,15 @@ fn contender(saved: Saved) -> Contender {
 
 fn columns() -> List<data_table.Column> {
   var all: List<data_table.Column> = [
-    data_table.column("name", "Setup", width: 290),
-    data_table.column("loads", "Steering / drive / trailer", width: 240, has_data: false),
+    data_table.column("name", "Setup", width: 215),
+    data_table.column("opens", "Routes open", width: 125),
   ]
   for route in desk.kept.routes {
     all.push(data_table.column("{route_prefix}{route.name}", route.name, has_data: false))
   }
 
-  all.push(data_table.column("opens", "Routes open", width: 130, numeric: true))
-  all.push(data_table.actions_column("Actions", width: 130))
+  all.push(data_table.column("loads", "Steering / drive / trailer", width: 215, has_data: false))
+  all.push(data_table.actions_column("Actions", width: 120))
   all
 }
 

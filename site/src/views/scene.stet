@@ -119,7 +119,7 @@ view Measure(from: Int, to: Int, words: Str) {
 
   <g class="measure">
     <path d="M{@left} 76v10m0 -5H{@right}m0 -5v10"/>
-    if @right - @left > 130.0 {
+    if @right - @left > 200.0 {
       <text x={(@left + @right) / 2.0} y="75">
         if @right - @left > 270.0 { "{metres(to - from)} {words}" } else { {metres(to - from)} }
       </text>

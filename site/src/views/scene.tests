@@ -3,7 +3,7 @@ import ../reading { supports }
 
 with test_tabs
 
-// A metre is 1400 ÷ 92.92 of the picture's 1400 units, or at most 15 of them.
+// The example is drawn at 15 of the picture's 1400 units to a metre.
 fn pull_trailer(tab: BrowserTab, distance: F64) {
   scene = tab.bounding_box(css(".scene"))
   handle = tab.bounding_box("Rear support")
@@ -53,4 +53,14 @@ test "the keys move a support" {
   tab.press("left")
   tab.press_in("Front support", "home")
   expect supports(tab) == ("0.3", "55.9")
+}
+
+test "a support at the end of a zone is drawn at the end of that zone" {
+  tab = open_tab("/")
+  tab.press_in("Rear support", "end")
+  zone = tab.bounding_box(css(".zone[d^='M53.00']"))
+  handle = tab.bounding_box("Rear support")
+  expect (zone.x + zone.width - handle.x - handle.width / 2.0).abs() < 2.0
+  expect tab.count(css(".zone")) == 4
+  expect tab.count(css(".balance[transform^='translate(24.6 ']")) == 1
 }
