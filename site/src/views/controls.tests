@@ -42,3 +42,10 @@ test "ballast adds to the total, and its mount decides who carries it" {
   expect axle_loads(tab) == ["7,746 kg", "20,346 kg", "22,708 kg", "50,800 kg"]
   expect tab.texts(css("#makeup")) == ["Blade 26,400 + vehicle 23,400 + ballast 1,000"]
 }
+
+test "ballast that's set by the keys is kept" {
+  tab = open_tab("/")
+  tab.press_in("Ballast blocks", "right")
+  tab.reload()
+  expect tab.texts(css("#ballast")) == ["1 block, 250 kg"]
+}

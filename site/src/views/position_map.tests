@@ -69,3 +69,13 @@ test "the best setup opens three routes, or the one that's picked" {
   expect verdicts(tab)[3] == "Open"
   expect tab.texts(css("#ballast")) == ["1 block, 250 kg"]
 }
+
+test "the shading is drawn where the axes say" {
+  // The moor pass needs the front support at 1.1 m or more, and the rear at 57.4 m or more.
+  tab = open_tab("/")
+  pick_route(tab, "Moor pass")
+  (plot, shade) = (tab.bounding_box(css(".plot")), tab.bounding_box(css("path.shade")))
+  expect (shade.y - plot.y).abs() < 1.0
+  expect (shade.height - plot.height * 30.0 / 38.0).abs() < 1.0
+  expect (shade.x - plot.x - plot.width * 154.0 / 201.0).abs() < 1.0
+}
