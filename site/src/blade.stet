@@ -16,12 +16,22 @@ pub data Blade is Json { length: Cm, weight: Kg, balance: Cm, zones: List<Zone> 
 
 // A support has to be in a zone, and on its own side of the balance point.
 pub fn Blade.allows(self, support: Support, mark: Mark) -> Bool {
+  // Many claims lean on this function, and would all still hold if it refused too much.
+  spec is_in_zone = any zone in @zones { zone.from <= mark <= zone.to }
+  claim if support == :front { result == (is_in_zone and mark * 10 < @balance) }
+  claim if support == :rear { result == (is_in_zone and mark * 10 > @balance) }
+
   is_on_its_side = match support {
     :front => mark * cm_per_mark < @balance
     :rear => mark * cm_per_mark > @balance
   }
 
   is_on_its_side and @zones.any(zone => zone.from <= mark <= zone.to)
+}
+
+// Each support has somewhere to stand.
+pub spec fn Blade.can_be_carried(self) -> Bool {
+  (any mark: Mark { @allows(:front, mark) }) and (any mark: Mark { @allows(:rear, mark) })
 }
 
 // Every mark that a support may stand on, from the root to the tip.

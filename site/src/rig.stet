@@ -39,8 +39,27 @@ pub fn Rig.of(blade: Blade, vehicle: Vehicle, setup: Setup) -> Rig? {
   Rig { blade, vehicle, setup }
 }
 
+// The support may stand on `found`, and on no mark that's nearer to `wanted`.
+spec fn is_nearest(blade: Blade, support: Support, wanted: Mark, found: Mark) -> Bool {
+  blade.allows(support, found) and every mark: Mark {
+    if blade.allows(support, mark) { (found - wanted).abs() <= (mark - wanted).abs() }
+  }
+}
+
 // The rig whose setup is nearest to `wanted`, or none if a support has no zone to stand in.
 pub fn Rig.fitted(blade: Blade, vehicle: Vehicle, wanted: Setup) -> Rig? {
+  claim (result is not none) == blade.can_be_carried()
+  claim if result is some(rig) { rig.blade == blade and rig.vehicle == vehicle }
+  claim if result is some(rig) {
+    is_nearest(blade, :front, wanted.front, rig.setup.front)
+      and is_nearest(blade, :rear, wanted.rear, rig.setup.rear)
+      and rig.setup.ballast.mount == wanted.ballast.mount
+      and rig.setup.ballast.blocks == min(wanted.ballast.blocks, vehicle.blocks)
+  }
+
+  // A setup that still fits isn't touched.
+  claim if Rig.of(blade, vehicle, wanted) is not none { result?.setup == wanted }
+
   front = try blade.nearest(:front, wanted.front)
   rear = try blade.nearest(:rear, wanted.rear)
   ballast = Ballast { ..wanted.ballast, blocks: min(wanted.ballast.blocks, vehicle.blocks) }
@@ -50,6 +69,15 @@ pub fn Rig.fitted(blade: Blade, vehicle: Vehicle, wanted: Setup) -> Rig? {
 // Moves one support as near to `wanted` as the zones allow.
 pub fn Rig.slide(edit self, support: Support, wanted: Mark) {
   claim if @blade.allows(support, wanted) { @setup.mark(support) == wanted }
+  claim is_nearest(@blade, support, wanted, @setup.mark(support))
+
+  // Nothing else changes.
+  claim every other: Support {
+    other == support or @setup.mark(other) == (old @setup).mark(other)
+  }
+
+  claim @setup.ballast == old @setup.ballast
+  claim @blade == old @blade and @vehicle == old @vehicle
 
   mark = @blade.nearest(support, wanted) else panic("a support is standing outside the zones")
   match support {
@@ -60,5 +88,12 @@ pub fn Rig.slide(edit self, support: Support, wanted: Mark) {
 
 // Takes on this ballast, or as much of it as there is.
 pub fn Rig.set_ballast(edit self, wanted: Ballast) {
+  claim @setup.ballast.mount == wanted.mount
+  claim @setup.ballast.blocks == min(wanted.blocks, @vehicle.blocks)
+
+  // Nothing else changes.
+  claim @setup.front == old @setup.front and @setup.rear == old @setup.rear
+  claim @blade == old @blade and @vehicle == old @vehicle
+
   @setup.ballast = Ballast { ..wanted, blocks: min(wanted.blocks, @vehicle.blocks) }
 }
