@@ -1,6 +1,6 @@
 // A blade as it stands in its form, where it may be half filled in.
 import ../blade { Blade, Zone }
-import ../units { Cm, cm_per_mark }
+import ../units { Cm, Mark, cm_per_mark }
 import ./entries { Metres, Mistake, filled, length_of }
 
 pub data ZoneDraft { key id: Int, from: Metres? = none, to: Metres? = none }
@@ -25,7 +25,48 @@ pub fn BladeDraft.add_zone(edit self) {
   @zones.push(ZoneDraft { id: (@zones.map(zone => zone.id).max() else 0) + 1 })
 }
 
+// The mark is between the ends that were typed.
+spec fn ZoneDraft.covers(self, mark: Mark) -> Bool {
+  @from is some(from) and @to is some(to) and from.units <= mark * 10 <= to.units
+}
+
+// The zone is on the blade, and has a mark in it.
+spec fn ZoneDraft.is_sound(self, blade_length: Int) -> Bool {
+  @from is some(from)
+    and @to is some(to)
+    and 0 <= from.units <= to.units / 10 * 10 <= to.units <= blade_length
+}
+
+spec fn BladeDraft.covers(self, mark: Mark) -> Bool {
+  any zone in @zones { zone.covers(mark) }
+}
+
+spec fn BladeDraft.is_sound(self) -> Bool {
+  (some(length), some(weight), some(balance)) = (@length, @weight, @balance) else return false
+  0 < balance.units < length.units <= 20_000
+    and 1 <= weight <= 1_000_000
+    and (every zone in @zones { zone.is_sound(length.units) })
+    and (any mark: Mark { @covers(mark) and mark * 10 < balance.units })
+    and (any mark: Mark { @covers(mark) and mark * 10 > balance.units })
+}
+
 pub fn BladeDraft.finish(self) -> Blade {
+  claim succeeds == @is_sound()
+  claim if succeeds {
+    @length?.units == result.length
+      and @weight == result.weight
+      and @balance?.units == result.balance
+  }
+
+  // A mark is in one of the blade's zones just when it's in one that was typed.
+  claim if succeeds {
+    every mark: Mark {
+      (any zone in result.zones { zone.from <= mark <= zone.to }) == @covers(mark)
+    }
+  }
+
+  claim if succeeds { result.can_be_carried() }
+
   length = length_of(@length, "the blade's length")
   weight = filled(@weight, "the blade's weight", least: 1)
   balance = length_of(@balance, "the balance point")
@@ -50,8 +91,12 @@ pub fn BladeDraft.finish(self) -> Blade {
 
 // The ends are rounded inwards to marks, so that a support is never outside what was entered.
 fn ZoneDraft.finish(self, number: Int, blade_length: Cm) -> Zone {
+  claim succeeds == @is_sound(blade_length)
   claim if succeeds { @from is some(from) and result.from * 10 >= from.units }
   claim if succeeds { @to is some(to) and result.to * 10 <= to.units }
+  claim if succeeds {
+    every mark: Mark { (result.from <= mark <= result.to) == @covers(mark) }
+  }
 
   start = length_of(@from, "the start of zone {number}")
   end = length_of(@to, "the end of zone {number}")

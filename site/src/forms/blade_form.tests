@@ -42,3 +42,18 @@ test "a form with a mistake changes nothing, and is forgotten when it's canceled
   tab.click("Edit blade")
   expect tab.value("Weight") == "26400"
 }
+
+test "a figure that its field can't hold is refused, and never rounded" {
+  set_time_limit(120s)
+  tab = open_tab("/")
+  for (field, typed) in [
+    ("Zone 1 starts", "0.304"), ("Zone 1 starts", "0,5"), ("Weight", "26.000"),
+  ] {
+    tab.click("Edit blade")
+    tab.type(field, typed)
+    tab.click("Apply")
+    expect tab.is_visible("Cancel")
+    tab.click("Cancel")
+    expect tab.is_disabled("Undo")
+  }
+}

@@ -47,7 +47,27 @@ pub fn VehicleDraft.of(vehicle: Vehicle) -> VehicleDraft {
   }
 }
 
+spec fn GroupDraft.describes(self, group: Group) -> Bool {
+  @axles == group.axles and @empty == group.empty
+}
+
 pub fn VehicleDraft.finish(self) -> Vehicle {
+  // Each figure is the one that was typed in its own field.
+  claim if succeeds {
+    @steer.describes(result.steer)
+      and @drive.describes(result.drive)
+      and @trailer.describes(result.trailer)
+      and @steer_minimum == result.steer_minimum
+      and @wheelbase?.units == result.wheelbase
+      and @turntable?.units == result.turntable
+      and @cab_room?.units == result.cab_room
+      and @shortest_span?.units == result.shortest_span
+      and @block_weight == result.block_weight
+      and @blocks == result.blocks
+      and @nose?.units == result.nose
+      and @deck?.units == result.deck
+  }
+
   wheelbase = length_of(@wheelbase, "the wheelbase")
   turntable = length_of(@turntable, "the turntable's position")
   if wheelbase == 0 { fail Mistake { message: "The wheelbase can't be zero." } }
@@ -69,6 +89,11 @@ pub fn VehicleDraft.finish(self) -> Vehicle {
     nose: length_of(@nose, "the nose mount's position"),
     deck: length_of(@deck, "the deck mount's position"),
   }
+}
+
+// A form that's applied untouched is accepted, and changes nothing.
+pub proof fn vehicle_reads_back(original: Vehicle) {
+  claim VehicleDraft.of(original).finish() == original
 }
 
 test "a form that's applied untouched changes nothing" (any_vehicle: Vehicle) {
