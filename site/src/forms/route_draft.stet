@@ -43,8 +43,29 @@ pub fn RouteDraft.add_bridge(edit self) {
   @bridges.push(BridgeDraft { id: (@bridges.map(bridge => bridge.id).max() else 0) + 1 })
 }
 
+// A blank field is no limit. Any other spells its limit, plainly or with the thousands grouped.
+spec fn is_typed_as(limit: Kg?, entered: Str) -> Bool {
+  weight = limit else return entered.is_blank()
+  figure = entered.trim().replace(" ", ",")
+  parsed_int(figure) == weight or figure.bytes == decimal_with_commas(weight)
+}
+
+spec fn BridgeDraft.describes(self, bridge: Bridge) -> Bool {
+  is_typed_as(bridge.per_axle, @per_axle)
+    and is_typed_as(bridge.steer, @steer)
+    and is_typed_as(bridge.drive, @drive)
+    and is_typed_as(bridge.trailer, @trailer)
+    and is_typed_as(bridge.whole, @whole)
+}
+
 // `others` are the job's other routes, whose names this one can't have.
 pub fn RouteDraft.finish(self, others: [Route]) -> Route {
+  // Every bridge is kept, in order, and each figure goes into its own limit.
+  claim if succeeds { result.bridges.size == @bridges.size }
+  claim if succeeds {
+    every at in 0..@bridges.size { @bridges[at].describes(result.bridges[at]) }
+  }
+
   name = unicode.trim(@name)
   if name.is_empty() { fail Mistake { message: "Give the route a name." } }
   if others.any(other => unicode.name_key(other.name) == unicode.name_key(name)) {
@@ -58,6 +79,8 @@ pub fn RouteDraft.finish(self, others: [Route]) -> Route {
 }
 
 fn BridgeDraft.finish(self, number: Int) -> Bridge {
+  claim if succeeds { @describes(result) }
+
   typed = unicode.trim(@name)
   name = if typed.is_empty() { "Bridge {number}" } else { Text(typed) }
   Bridge {
@@ -75,6 +98,7 @@ fn written(limit: Kg?) -> Text { limit.map(weight => "{weight}") else "" }
 fn limit_at(bridge_name: Str, entered: Str) -> Kg? {
   // Only a blank field ever means that there's no limit.
   claim if succeeds { (result is none) == entered.is_blank() }
+  claim if succeeds { is_typed_as(result, entered) }
 
   if entered.is_blank() { return none }
   read_kg(entered.trim()) else fail Mistake {
