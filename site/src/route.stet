@@ -25,8 +25,26 @@ fn lower(first: Int?, second: Int?) -> Int? {
   if first is some(limit) and is_within(limit, second) { first } else { second }
 }
 
+// The figure was entered as a limit on this part, in its own field or as one for each axle.
+pub spec fn Bridge.sets(self, part: Part, vehicle: Vehicle, figure: Int) -> Bool {
+  (own, axles) = match part {
+    :steer => (@steer, vehicle.steer.axles)
+    :drive => (@drive, vehicle.drive.axles)
+    :trailer => (@trailer, vehicle.trailer.axles)
+    :whole => return @whole is some(total) and figure == total
+  }
+
+  (own is some(group) and figure == group)
+    or (@per_axle is some(each_axle) and figure == each_axle * axles)
+}
+
 // The axles of a group share its load equally, so a limit for each axle is a limit for the group.
 pub fn Bridge.limit(self, part: Part, vehicle: Vehicle) -> Int? {
+  claim if result is some(lowest) { @sets(part, vehicle, lowest) }
+  claim every figure: Int {
+    if @sets(part, vehicle, figure) { result is some(lowest) and lowest <= figure }
+  }
+
   by_axles: Int? = if @per_axle is some(each_axle) { each_axle * part.axles(vehicle) } else { none }
   match part {
     :steer => lower(@steer, by_axles)
@@ -38,6 +56,14 @@ pub fn Bridge.limit(self, part: Part, vehicle: Vehicle) -> Int? {
 
 // The lowest of the bridges' limits.
 pub fn Route.limit(self, part: Part, vehicle: Vehicle) -> Int? {
+  claim if result is some(lowest) {
+    any bridge in @bridges { bridge.sets(part, vehicle, lowest) }
+  }
+
+  claim every bridge in @bridges {
+    if bridge.limit(part, vehicle) is some(figure) { result is some(lowest) and lowest <= figure }
+  }
+
   @bridges.filter_map(bridge => bridge.limit(part, vehicle)).min()
 }
 

@@ -9,6 +9,17 @@ import ./vehicle { Vehicle }
 pub type Hazard = hits_cab | blade_tips | too_close | drive_lifts | light_steering
 
 pub fn hazard(vehicle: Vehicle, setup: Setup, loads: Loads) -> Hazard? {
+  // The hazard that's named is really there.
+  claim if result is some(found) {
+    match found {
+      :hits_cab => setup.front * 10 > vehicle.cab_room
+      :blade_tips => loads.rear_support <= 0
+      :too_close => (setup.rear - setup.front) * 10 < vehicle.shortest_span
+      :drive_lifts => loads.drive <= 0
+      :light_steering => loads.steer < vehicle.steer_minimum
+    }
+  }
+
   if setup.front * cm_per_mark > vehicle.cab_room { return :hits_cab }
   if loads.rear_support <= 0 { return :blade_tips }
   if setup.span() < vehicle.shortest_span { return :too_close }
@@ -63,14 +74,69 @@ pub data Margin { bridge: Text, part: Part, spare: Int }
 
 // The limit that's broken by the most, or else is nearest to being broken.
 pub fn tightest(route: Route, rig: Rig) -> Margin? {
-  loads = loads_of(rig)
-  var margins = List<Margin>()
-  for bridge in route.bridges {
-    for part in Part.all {
-      limit = bridge.limit(part, rig.vehicle) else continue
-      margins.push(Margin { bridge: bridge.name, part, spare: limit - loads.on(part) })
+  // It's a limit that was entered for the bridge and the part that it names.
+  spec carried = loads_of(rig)
+  claim if result is some(margin) {
+    any bridge in route.bridges {
+      bridge.name == margin.bridge
+        and bridge.sets(margin.part, rig.vehicle, carried.on(margin.part) + margin.spare)
     }
   }
 
+  // No limit has less to spare.
+  claim every bridge in route.bridges {
+    every part: Part {
+      if bridge.limit(part, rig.vehicle) is some(limit) {
+        result is some(margin) and margin.spare <= limit - carried.on(part)
+      }
+    }
+  }
+
+  claim ((result?.spare else 0) >= 0)
+    == every bridge in route.bridges { bears(bridge, rig.vehicle, carried) }
+
+  loads = loads_of(rig)
+  route.bridges
+    .filter_map(bridge => tightest_at(bridge, rig.vehicle, loads))
+    .min_by(margin => margin.spare)
+}
+
+fn tightest_at(bridge: Bridge, vehicle: Vehicle, loads: Loads) -> Margin? {
+  claim if result is some(margin) {
+    margin.bridge == bridge.name
+      and bridge.sets(margin.part, vehicle, loads.on(margin.part) + margin.spare)
+  }
+
+  claim every part: Part {
+    if bridge.limit(part, vehicle) is some(limit) {
+      result is some(margin) and margin.spare <= limit - loads.on(part)
+    }
+  }
+
+  margins = Part.all.filter_map(part => Margin {
+    bridge: bridge.name,
+    part,
+    spare: (try bridge.limit(part, vehicle)) - loads.on(part),
+  })
+
   margins.min_by(margin => margin.spare)
+}
+
+// What the page says under a route's verdict.
+pub type Reason = over(Margin) | stopped(Hazard) | under(Margin) | no_limits
+
+pub fn reason_for(route: Route, rig: Rig) -> Reason {
+  // The reason never contradicts the verdict beside it.
+  claim (result is :under(_) | :no_limits) == is_open(route, rig)
+  claim match result {
+    :over(margin) => tightest(route, rig) == margin and margin.spare < 0
+    :stopped(found) => hazard(rig.vehicle, rig.setup, loads_of(rig)) == found
+    :under(margin) => tightest(route, rig) == margin and margin.spare >= 0
+    :no_limits => tightest(route, rig) is none
+  }
+
+  nearest = tightest(route, rig)
+  if nearest is some(margin) and margin.spare < 0 { return :over(margin) }
+  if hazard(rig.vehicle, rig.setup, loads_of(rig)) is some(found) { return :stopped(found) }
+  if nearest is some(margin) { :under(margin) } else { :no_limits }
 }

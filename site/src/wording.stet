@@ -4,7 +4,7 @@ import ./rig { Ballast, Rig, Setup }
 import ./route { Route }
 import ./units { cm_per_mark, kg, mark_metres, metres }
 import ./vehicle { Vehicle }
-import ./verdict { Hazard, hazard, loads_of, tightest }
+import ./verdict { Hazard, hazard, loads_of, reason_for }
 
 pub fn against(spare: Int) -> Text {
   if spare < 0 { "{kg(-spare)} over" } else { "{kg(spare)} under" }
@@ -40,12 +40,10 @@ table in_short(found: Hazard) -> Str {
 
 // Why a route is closed, or how near it is to closing.
 pub fn reason(route: Route, rig: Rig) -> Text {
-  margin = tightest(route, rig)
-  is_overloaded = (margin?.spare else 0) < 0
-  if not is_overloaded and hazard(rig.vehicle, rig.setup, loads_of(rig)) is some(found) {
-    return in_short(found)
+  match reason_for(route, rig) {
+    :over(margin) | :under(margin) =>
+      "{margin.part.label} {against(margin.spare)} at {margin.bridge}"
+    :stopped(found) => in_short(found)
+    :no_limits => "No limits entered"
   }
-
-  nearest = margin else return "No limits entered"
-  "{nearest.part.label} {against(nearest.spare)} at {nearest.bridge}"
 }
