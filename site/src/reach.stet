@@ -30,8 +30,7 @@ pub fn Trial.setup(self, rear: Mark) -> Setup {
 // The rear positions that pass these limits, whether or not they're in a clamping zone.
 pub fn Trial.workable(self, limits: Limits) -> Stretch {
   claim every rear in @front + 1..=max_mark {
-    result.has(rear)
-      == passes(@vehicle, @setup(rear), weigh(@blade, @vehicle, @setup(rear)), limits)
+    result.has(rear) == passes(@blade, @vehicle, @setup(rear), limits)
   }
 
   // The ballast at the root tips the blade, wherever the trailer is.

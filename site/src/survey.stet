@@ -2,17 +2,53 @@
 import ./blade { Blade, Support }
 import ./reach { Stretch, Trial }
 import ./rig { Ballast, Setup }
-import ./route { Route }
-import ./units { Mark }
+import ./route { Limits, Route }
+import ./units { Mark, max_mark }
 import ./vehicle { Mount, Vehicle }
+import ./verdict { lowest_limits_decide, open_count, passes }
 
 // With the front support at `front`, each mark in `rear` opens just `opens` routes.
 pub data Patch { front: Mark, rear: Stretch, opens: Int }
 
+spec fn Patch.covers(self, setup: Setup) -> Bool { @front == setup.front and @rear.has(setup.rear) }
+
+// The patch isn't empty, and each setup in it is in the zones and opens as many routes as it says.
+spec fn is_true(
+  patch: Patch,
+  blade: Blade,
+  vehicle: Vehicle,
+  ballast: Ballast,
+  routes: [Route],
+) -> Bool {
+  is_real = patch.front < patch.rear.start < patch.rear.end <= max_mark + 1 and patch.opens > 0
+  is_real and every setup: Setup {
+    if patch.covers(setup) and setup.ballast == ballast {
+      setup.is_clamped(blade) and patch.opens == open_count(blade, vehicle, setup, routes)
+    }
+  }
+}
+
 // The marks that a support may stand on, joined into unbroken stretches.
 pub fn allowed_stretches(blade: Blade, support: Support) -> List<Stretch> {
+  claim every stretch in result { 0 <= stretch.start < stretch.end <= max_mark + 1 }
+  claim every mark: Mark {
+    (any stretch in result { stretch.has(mark) }) == blade.allows(support, mark)
+  }
+
+  marks = blade.marks(support)
   var stretches = List<Stretch>()
-  for mark in blade.marks(support) {
+  for at, mark in marks {
+    invariant every stretch in stretches { 0 <= stretch.start < stretch.end <= max_mark + 1 }
+    invariant every stretch in stretches {
+      every other: Mark {
+        if stretch.has(other) { blade.allows(support, other) }
+      }
+    }
+
+    invariant every other in marks[..at] {
+      any stretch in stretches { stretch.has(other) }
+    }
+
     if edit stretches.last() is some(last) and last.end == mark {
       last.end += 1
     } else {
@@ -25,25 +61,130 @@ pub fn allowed_stretches(blade: Blade, support: Support) -> List<Stretch> {
 
 // Every allowed pair of positions that opens at least one of the routes.
 pub fn patches(blade: Blade, vehicle: Vehicle, ballast: Ballast, routes: [Route]) -> List<Patch> {
+  claim every patch in result { is_true(patch, blade, vehicle, ballast, routes) }
+
+  // No workable position is left unshaded.
+  claim every setup: Setup {
+    if setup.ballast == ballast and open_count(blade, vehicle, setup, routes) > 0 {
+      any patch in result { patch.covers(setup) }
+    }
+  }
+
   all_limits = routes.map(route => route.limits(vehicle))
+  prove every setup: Setup {
+    if setup.is_clamped(blade) {
+      pass_count(blade, vehicle, setup, all_limits) == open_count(blade, vehicle, setup, routes)
+    }
+  } by {
+    limits_count_alike(blade, vehicle, setup, routes, all_limits)
+  }
+
   allowed = allowed_stretches(blade, :rear)
+  fronts = blade.marks(:front)
   var trial = Trial { blade, vehicle, ballast, front: 0 }, patched = List<Patch>()
-  for front in blade.marks(:front) {
+  for at, front in fronts {
+    invariant trial.blade == blade and trial.vehicle == vehicle and trial.ballast == ballast
+    invariant every patch in patched { is_true(patch, blade, vehicle, ballast, routes) }
+    invariant every setup: Setup {
+      if fronts[..at].has(setup.front)
+          and setup.ballast == ballast
+          and open_count(blade, vehicle, setup, routes) > 0 {
+        any patch in patched { patch.covers(setup) }
+      }
+    }
+
     trial.front = front
-    workable =
-      all_limits.map(limits => trial.workable(limits)).filter(found => found.start < found.end)
-    for stretch in allowed { patched.append(cut_up(front, stretch, workable)) }
+    patched.append(row(front, allowed, workable_stretches(trial, all_limits)))
   }
 
   patched
 }
 
+spec fn pass_count(blade: Blade, vehicle: Vehicle, setup: Setup, all_limits: [Limits]) -> Int {
+  all_limits.count(limits => passes(blade, vehicle, setup, limits))
+}
+
+spec fn count_at(stretches: [Stretch], mark: Int) -> Int {
+  stretches.count(stretch => stretch.start <= mark < stretch.end)
+}
+
+// A stretch for each route that some rear position opens.
+fn workable_stretches(trial: Trial, all_limits: [Limits]) -> List<Stretch> {
+  claim every rear in trial.front + 1..=max_mark {
+    count_at(result, rear) == pass_count(trial.blade, trial.vehicle, trial.setup(rear), all_limits)
+  }
+
+  var found = List<Stretch>()
+  for at, limits in all_limits {
+    invariant every rear in trial.front + 1..=max_mark {
+      count_at(found, rear)
+        == pass_count(trial.blade, trial.vehicle, trial.setup(rear), all_limits[..at])
+    }
+
+    stretch = trial.workable(limits)
+    if stretch.start < stretch.end { found.push(stretch) }
+  }
+
+  found
+}
+
+spec fn Patch.is_cut_from(self, allowed: Stretch, workable: [Stretch]) -> Bool {
+  allowed.start <= @rear.start < @rear.end <= allowed.end
+    and @opens > 0
+    and every mark in @rear.start..@rear.end { count_at(workable, mark) == @opens }
+}
+
+// The patches for one position of the front support.
+fn row(front: Mark, allowed: [Stretch], workable: [Stretch]) -> List<Patch> {
+  claim every patch in result {
+    patch.front == front and any stretch in allowed { patch.is_cut_from(stretch, workable) }
+  }
+
+  claim every stretch in allowed {
+    every mark in stretch.start..stretch.end {
+      if count_at(workable, mark) > 0 {
+        any patch in result { patch.rear.has(mark) }
+      }
+    }
+  }
+
+  var found = List<Patch>()
+  for stretch in allowed { found.append(cut_up(front, stretch, workable)) }
+  found
+}
+
 // Cuts an allowed stretch wherever a route opens or closes.
 fn cut_up(front: Mark, allowed: Stretch, workable: [Stretch]) -> List<Patch> {
+  claim every patch in result {
+    patch.front == front and patch.is_cut_from(allowed, workable)
+  }
+
+  claim every mark in allowed.start..allowed.end {
+    if count_at(workable, mark) > 0 {
+      any patch in result { patch.rear.has(mark) }
+    }
+  }
+
   edges = workable.flat_map(stretch => [stretch.start, stretch.end])
   var found = List<Patch>(), start = allowed.start
   while start < allowed.end {
+    invariant start >= allowed.start
+    invariant every patch in found {
+      patch.front == front and patch.is_cut_from(allowed, workable)
+    }
+
+    invariant every mark in allowed.start..start {
+      if count_at(workable, mark) > 0 {
+        any patch in found { patch.rear.has(mark) }
+      }
+    }
+
     end = edges.filter(edge => start < edge < allowed.end).min() else allowed.end
+    prove every stretch in workable { edges.has(stretch.start) and edges.has(stretch.end) }
+    prove every mark in start..end { count_at(workable, mark) == count_at(workable, start) } by {
+      count_is_steady(workable, start, mark)
+    }
+
     opens = workable.count(stretch => stretch.has(start))
     if opens > 0 {
       found.push(Patch { front, rear: Stretch { start, end }, opens })
@@ -80,4 +221,30 @@ fn ballast_choices(vehicle: Vehicle) -> List<Ballast> {
   }
 
   choices
+}
+
+proof fn limits_count_alike(
+  blade: Blade,
+  vehicle: Vehicle,
+  setup: Setup,
+  routes: [Route],
+  all_limits: [Limits],
+) {
+  require setup.is_clamped(blade) and all_limits.size == routes.size
+  require every at in 0..routes.size {
+    routes[at].limits(vehicle) returns _ and routes[at].limits(vehicle) == all_limits[at]
+  }
+
+  claim pass_count(blade, vehicle, setup, all_limits) == open_count(blade, vehicle, setup, routes)
+
+  if routes.size > 0 {
+    spec last = routes.size - 1
+    limits_count_alike(blade, vehicle, setup, routes[..last], all_limits[..last])
+    lowest_limits_decide(routes[last], blade, vehicle, setup)
+  }
+}
+
+proof fn count_is_steady(stretches: [Stretch], from: Int, to: Int) {
+  require every stretch in stretches { stretch.has(from) == stretch.has(to) }
+  claim count_at(stretches, from) == count_at(stretches, to)
 }

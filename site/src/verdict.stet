@@ -1,4 +1,5 @@
 // Whether a rig may take a route, and why not.
+import ./blade { Blade }
 import ./loads { Loads, Part, weigh }
 import ./rig { Rig, Setup }
 import ./route { Bridge, Limits, Route, is_within }
@@ -28,7 +29,10 @@ pub fn hazard(vehicle: Vehicle, setup: Setup, loads: Loads) -> Hazard? {
   none
 }
 
-pub fn passes(vehicle: Vehicle, setup: Setup, loads: Loads, limits: Limits) -> Bool {
+pub fn passes(blade: Blade, vehicle: Vehicle, setup: Setup, limits: Limits) -> Bool {
+  claim never panics
+
+  loads = weigh(blade, vehicle, setup)
   hazard(vehicle, setup, loads) is none
     and is_within(loads.steer, limits.steer)
     and is_within(loads.drive, limits.drive)
@@ -51,22 +55,39 @@ spec fn bears(bridge: Bridge, vehicle: Vehicle, loads: Loads) -> Bool {
     })
 }
 
+pub spec fn may_take(route: Route, vehicle: Vehicle, setup: Setup, loads: Loads) -> Bool {
+  keeps_rule = loads.steer >= vehicle.steer_minimum
+    and every bridge in route.bridges { bears(bridge, vehicle, loads) }
+  can_travel = loads.rear_support > 0
+    and loads.drive > 0
+    and setup.span() >= vehicle.shortest_span
+    and setup.front * 10 <= vehicle.cab_room
+  keeps_rule and can_travel
+}
+
+// A route's lowest limits give the same verdict as all of its bridges do.
+pub proof fn lowest_limits_decide(route: Route, blade: Blade, vehicle: Vehicle, setup: Setup) {
+  spec loads = weigh(blade, vehicle, setup)
+  claim passes(blade, vehicle, setup, route.limits(vehicle))
+    == may_take(route, vehicle, setup, loads)
+}
+
 pub fn is_open(route: Route, rig: Rig) -> Bool {
   spec loads = loads_of(rig)
-  spec keeps_rule = loads.steer >= rig.vehicle.steer_minimum
-    and every bridge in route.bridges { bears(bridge, rig.vehicle, loads) }
-  spec can_travel = loads.rear_support > 0
-    and loads.drive > 0
-    and rig.setup.span() >= rig.vehicle.shortest_span
-    and rig.setup.front * 10 <= rig.vehicle.cab_room
-  claim result == (keeps_rule and can_travel)
+  claim result == may_take(route, rig.vehicle, rig.setup, loads)
 
   // A load that's negative is under any limit, and must never be what gets a rig onto a bridge.
   claim if result {
     loads.front_support >= 0 and every part: Part { loads.on(part) >= 0 }
   }
 
-  passes(rig.vehicle, rig.setup, loads_of(rig), route.limits(rig.vehicle))
+  passes(rig.blade, rig.vehicle, rig.setup, route.limits(rig.vehicle))
+}
+
+// How many of the routes a setup opens. One that's outside the zones opens none.
+pub spec fn open_count(blade: Blade, vehicle: Vehicle, setup: Setup, routes: [Route]) -> Int {
+  if not setup.is_clamped(blade) { return 0 }
+  routes.count(route => may_take(route, vehicle, setup, weigh(blade, vehicle, setup)))
 }
 
 // How much more a part could weigh at a bridge. It's negative if the part is too heavy.
