@@ -1,5 +1,6 @@
 // Which pairs of positions open how many routes, and the search for the best setup.
 import ./blade { Blade, Support }
+import ./loads { weigh }
 import ./reach { Stretch, Trial }
 import ./rig { Ballast, Setup }
 import ./route { Limits, Route }
@@ -196,25 +197,94 @@ fn cut_up(front: Mark, allowed: Stretch, workable: [Stretch]) -> List<Patch> {
   found
 }
 
+// `other` opens more routes than `best`, or as many with fewer blocks.
+spec fn beats(other: Setup, best: Setup?, blade: Blade, vehicle: Vehicle, routes: [Route]) -> Bool {
+  opens = open_count(blade, vehicle, other, routes)
+  chosen = best else return opens > 0
+  most = open_count(blade, vehicle, chosen, routes)
+  opens > most or (opens == most and other.ballast.blocks < chosen.ballast.blocks)
+}
+
 // The setup that opens the most routes with the fewest blocks, or none if nothing opens any. It's
 // in the middle of the widest patch, where the trailer has the most room to be a little off.
 pub fn best_setup(blade: Blade, vehicle: Vehicle, routes: [Route]) -> Setup? {
+  // It fits the blade and the vehicle, and opens something.
+  claim if result is some(chosen) {
+    chosen.is_clamped(blade)
+      and chosen.ballast.blocks <= vehicle.blocks
+      and open_count(blade, vehicle, chosen, routes) > 0
+  }
+
+  claim every other: Setup {
+    if other.ballast.blocks <= vehicle.blocks { not beats(other, result, blade, vehicle, routes) }
+  }
+
+  choices = ballast_choices(vehicle)
   var best: Setup? = none, most = 0
-  for ballast in ballast_choices(vehicle) {
-    if most == routes.size { break }
-    found = patches(blade, vehicle, ballast, routes)
-    patch = found.max_by(it => (it.opens, it.rear.end - it.rear.start)) else continue
-    if patch.opens > most {
-      most = patch.opens
-      best = Setup { front: patch.front, rear: (patch.rear.start + patch.rear.end) / 2, ballast }
+  for at, ballast in choices {
+    invariant match best {
+      none => most == 0
+      some(chosen) => most > 0
+        and most == open_count(blade, vehicle, chosen, routes)
+        and choices[..at].has(chosen.ballast)
     }
+
+    invariant every other: Setup {
+      if choices[..at].has(other.ballast) { not beats(other, best, blade, vehicle, routes) }
+    }
+
+    if most == routes.size { break }
+    (setup, opens) = best_with(blade, vehicle, ballast, routes) else continue
+    if opens > most {
+      most = opens
+      best = setup
+    }
+  }
+
+  prove every other: Setup {
+    if choices.has(other.ballast) { not beats(other, best, blade, vehicle, routes) }
+  }
+
+  // With no blocks, only one mount was tried, since they all give the same loads.
+  prove every other: Setup {
+    if other.ballast.blocks == 0 { not beats(other, best, blade, vehicle, routes) }
+  } by {
+    bare_mounts_are_alike(blade, vehicle, other, routes)
   }
 
   best
 }
 
+// The best setup that has this ballast, and how many routes it opens.
+fn best_with(blade: Blade, vehicle: Vehicle, ballast: Ballast, routes: [Route]) -> (Setup, Int)? {
+  claim if result is some((chosen, opens)) {
+    chosen.ballast == ballast and opens > 0 and opens == open_count(blade, vehicle, chosen, routes)
+  }
+
+  claim every other: Setup {
+    if other.ballast == ballast {
+      open_count(blade, vehicle, other, routes) <= (result?.1 else 0)
+    }
+  }
+
+  found = patches(blade, vehicle, ballast, routes)
+  patch = try found.max_by(it => (it.opens, it.rear.end - it.rear.start))
+  (
+    Setup { front: patch.front, rear: (patch.rear.start + patch.rear.end) / 2, ballast },
+    patch.opens,
+  )
+}
+
 // From the lightest to the heaviest.
 fn ballast_choices(vehicle: Vehicle) -> List<Ballast> {
+  claim every ballast: Ballast {
+    result.has(ballast) == (ballast == Ballast {} or 0 < ballast.blocks <= vehicle.blocks)
+  }
+
+  claim every later in 0..result.size {
+    every earlier in 0..later { result[earlier].blocks <= result[later].blocks }
+  }
+
   var choices: List<Ballast> = [Ballast {}]
   for blocks in 1..=vehicle.blocks {
     for mount in Mount.all { choices.push(Ballast { blocks, mount }) }
@@ -247,4 +317,13 @@ proof fn limits_count_alike(
 proof fn count_is_steady(stretches: [Stretch], from: Int, to: Int) {
   require every stretch in stretches { stretch.has(from) == stretch.has(to) }
   claim count_at(stretches, from) == count_at(stretches, to)
+}
+
+proof fn bare_mounts_are_alike(blade: Blade, vehicle: Vehicle, setup: Setup, routes: [Route]) {
+  require setup.ballast.blocks == 0
+
+  spec tried = Setup { ..setup, ballast: Ballast {} }
+  claim open_count(blade, vehicle, setup, routes) == open_count(blade, vehicle, tried, routes)
+
+  prove weigh(blade, vehicle, setup) == weigh(blade, vehicle, tried)
 }
