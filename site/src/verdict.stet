@@ -90,6 +90,19 @@ pub spec fn open_count(blade: Blade, vehicle: Vehicle, setup: Setup, routes: [Ro
   routes.count(route => may_take(route, vehicle, setup, weigh(blade, vehicle, setup)))
 }
 
+// What the saved setups are compared by. One that no longer fits opens nothing.
+pub fn routes_opened(blade: Blade, vehicle: Vehicle, setup: Setup, routes: [Route]) -> Int {
+  claim result
+    == if setup.ballast.blocks > vehicle.blocks {
+      0
+    } else {
+      open_count(blade, vehicle, setup, routes)
+    }
+
+  fitting = Rig.of(blade, vehicle, setup) else return 0
+  routes.count(route => is_open(route, fitting))
+}
+
 // How much more a part could weigh at a bridge. It's negative if the part is too heavy.
 pub data Margin { bridge: Text, part: Part, spare: Int }
 

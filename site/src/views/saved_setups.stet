@@ -7,7 +7,7 @@ import ../desk
 import ../job { Saved }
 import ../loads { groups }
 import ../rig { Rig, Setup }
-import ../verdict { is_open, loads_of }
+import ../verdict { is_open, loads_of, routes_opened }
 import ../wording
 import ./route_list { Verdict }
 
@@ -20,8 +20,7 @@ const route_prefix = "route "
 fn rig_for(setup: Setup) -> Rig? { Rig.of(desk.kept.rig.blade, desk.kept.rig.vehicle, setup) }
 
 fn contender(saved: Saved) -> Contender {
-  opens =
-    rig_for(saved.setup).map(rig => desk.kept.routes.count(route => is_open(route, rig))) else 0
+  opens = routes_opened(desk.kept.rig.blade, desk.kept.rig.vehicle, saved.setup, desk.kept.routes)
   Contender { name: saved.name, opens, setup: saved.setup }
 }
 
