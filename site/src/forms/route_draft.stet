@@ -58,8 +58,18 @@ spec fn BridgeDraft.describes(self, bridge: Bridge) -> Bool {
     and is_typed_as(bridge.whole, @whole)
 }
 
+// A route may have this name beside those routes.
+pub spec fn is_free(name: Str, others: [Route]) -> Bool {
+  not name.is_empty()
+    and every other in others { unicode.name_key(other.name) != unicode.name_key(name) }
+}
+
 // `others` are the job's other routes, whose names this one can't have.
 pub fn RouteDraft.finish(self, others: [Route]) -> Route {
+  claim if succeeds {
+    result.name == unicode.trim(@name) and is_free(result.name, others)
+  }
+
   // Every bridge is kept, in order, and each figure goes into its own limit.
   claim if succeeds { result.bridges.size == @bridges.size }
   claim if succeeds {

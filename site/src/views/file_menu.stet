@@ -7,16 +7,14 @@ import widgets/menus
 import widgets/toasts
 import ../desk
 import ../example
-import ../job { Job }
+import ../job_file { read_job }
 
 action open_job(file: File) {
   queue if running
 
   text = await Files.read_text(file) else ""
-
-  // The reading is strict, since a limit whose name is misspelled would otherwise be skipped.
-  opened = json.decode_strict<Job>(text) catch problem {
-    toasts.show("That file isn't a job that this page can read: {problem}", kind: :error)
+  opened = read_job(text) catch mistake {
+    toasts.show("That file isn't a job that this page can read: {mistake.message}", kind: :error)
     return
   }
 

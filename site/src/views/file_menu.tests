@@ -32,3 +32,18 @@ test "a file that breaks a rule is refused, and changes nothing" {
   open_text(tab, json.encode(example.first_job()).replace(good, bad))
   expect tab.has_text(css(".toast"), "That file isn't a job") and tab.is_disabled("Undo")
 }
+
+test "a file that a form would refuse says why, and changes nothing" {
+  tab = open_tab("/")
+  open_text(tab, json.encode(example.first_job()).replace("Moor pass", "coast road"))
+  expect tab.has_text(css(".toast"), "There's already a route called coast road.")
+  expect tab.is_disabled("Undo")
+}
+
+test "a job that was kept before files were held to the forms' rules isn't lost" {
+  tab = open_tab("/")
+  tab.store(:local, "job", json.encode(example.first_job()).replace("Moor pass", "coast road"))
+  tab.reload()
+  expect tab.texts(css(".route strong"))
+    == ["Coast road", "Forest road", "coast road", "Valley lanes"]
+}
