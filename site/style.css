@@ -76,3 +76,22 @@ dialog.editor.wide { width: 54rem; }
 @media (max-width: 42rem) {
   .bench { grid-template-columns: minmax(0, 1fr); }
 }
+
+@media screen {
+  .paper-only { display: none; }
+}
+
+@media print {
+  .screen-only { display: none !important; }
+
+  /* The comparison keeps its first two columns and its loads, which are last but one. */
+  #saved tr > :nth-child(n + 3):not(:nth-last-child(2)) { display: none; }
+
+  /* Browsers leave out backgrounds, and the gauges, the legend and the warning are made of them. */
+  main { print-color-adjust: exact; }
+
+  /* Paper doesn't scroll, so a table has to wrap to fit. */
+  .panel td { white-space: normal; overflow-wrap: anywhere; }
+  #bridges td:nth-child(-n + 2) { min-width: 6rem; }
+  #bridges td span > * { display: block; overflow-wrap: normal; }
+}

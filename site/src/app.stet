@@ -3,6 +3,7 @@ import widgets/shortcuts
 import widgets/toasts
 import widgets/tooltips
 import ./desk
+import ./printer { BrowserPrinter, Printer }
 import ./views/axle_loads { AxleLoads }
 import ./views/bridges { Bridges }
 import ./views/controls { Controls }
@@ -12,6 +13,8 @@ import ./views/saved_setups { SavedSetups }
 import ./views/scene { Scene }
 import ./views/toolbar { Toolbar }
 import ./views/working { Working }
+
+with Printer = BrowserPrinter {}
 
 type Shortcut = undo | redo
 

@@ -8,6 +8,7 @@ import widgets/toasts
 import ../desk
 import ../example
 import ../job_file { read_job }
+import ../printer { Printer }
 
 action open_job(file: File) {
   queue if running
@@ -43,7 +44,7 @@ pub view FileMenu() {
     <menus.MenuItem on.click={Files.download(File([json.encode(desk.kept)], "blade-job.json"))}>
       "Download this job"
     </menus.MenuItem>
-    <menus.MenuItem on.click={Window.print()}>"Print"</menus.MenuItem>
+    <menus.MenuItem on.click={Printer.print()}>"Print"</menus.MenuItem>
     <menus.MenuItem on.click={start_over()}>"Go back to the example"</menus.MenuItem>
   </menus.Menu>
 }

@@ -3,3 +3,8 @@ form input { flex: 1; width: 13rem; min-width: 8rem; }
 .title { display: grid; overflow-wrap: anywhere; }
 .title, .axles { white-space: normal; }
 .actions { display: flex; justify-content: end; gap: 0.3rem; }
+
+@media print {
+  .title { min-width: 9rem; }
+  .opens, .axles { white-space: nowrap; }
+}

@@ -69,7 +69,7 @@ view SaveForm() {
     @name = ""
   }
 
-  <form on.submit={save()}>
+  <form class="screen-only" on.submit={save()}>
     if @twin is some(saved) {
       <small class="muted" role="status">"Saved as “{saved.name}”"</small>
     }
@@ -89,7 +89,7 @@ view Cell(row: Contender, field: Str) {
   match field {
     "name" => <Title name={row.name} setup={row.setup}/>
     "loads" => <AxleCell setup={row.setup}/>
-    "opens" => <strong class="opens">"{row.opens} of {desk.kept.routes.size}"</strong>
+    "opens" => <Opens count={row.opens} fitting={@fitting}/>
     "actions" => <Actions name={row.name} fitting={@fitting}/>
     else => {
       route =
@@ -104,6 +104,14 @@ view Title(name: Str, setup: Setup) {
     <strong>{name}</strong>
     <small class="muted">{wording.summary(desk.kept.rig.vehicle, setup)}</small>
   </div>
+}
+
+// A sheet of paper has no room for a column for each route, so there the open ones are listed.
+view Opens(count: Int, fitting: Rig?) {
+  live opened = desk.kept.routes.filter(route => fitting is some(rig) and is_open(route, rig))
+
+  <strong class="opens">"{count} of {desk.kept.routes.size}"</strong>
+  <div class="opened paper-only">{@opened.map(route => route.name).join(", ")}</div>
 }
 
 view AxleCell(setup: Setup) {
