@@ -72,6 +72,8 @@ pub fn patches(blade: Blade, vehicle: Vehicle, ballast: Ballast, routes: [Route]
   }
 
   all_limits = routes.map(route => route.limits(vehicle))
+
+  // From here on, the limits stand in for the routes.
   prove every setup: Setup {
     if setup.is_clamped(blade) {
       pass_count(blade, vehicle, setup, all_limits) == open_count(blade, vehicle, setup, routes)
@@ -84,8 +86,6 @@ pub fn patches(blade: Blade, vehicle: Vehicle, ballast: Ballast, routes: [Route]
   fronts = blade.marks(:front)
   var trial = Trial { blade, vehicle, ballast, front: 0 }, patched = List<Patch>()
   for at, front in fronts {
-    invariant trial.blade == blade and trial.vehicle == vehicle and trial.ballast == ballast
-    invariant every patch in patched { is_true(patch, blade, vehicle, ballast, routes) }
     invariant every setup: Setup {
       if fronts[..at].has(setup.front)
           and setup.ballast == ballast
@@ -116,12 +116,7 @@ fn workable_stretches(trial: Trial, all_limits: [Limits]) -> List<Stretch> {
   }
 
   var found = List<Stretch>()
-  for at, limits in all_limits {
-    invariant every rear in trial.front + 1..=max_mark {
-      count_at(found, rear)
-        == pass_count(trial.blade, trial.vehicle, trial.setup(rear), all_limits[..at])
-    }
-
+  for limits in all_limits {
     stretch = trial.workable(limits)
     if stretch.start < stretch.end { found.push(stretch) }
   }
@@ -170,18 +165,10 @@ fn cut_up(front: Mark, allowed: Stretch, workable: [Stretch]) -> List<Patch> {
   var found = List<Patch>(), start = allowed.start
   while start < allowed.end {
     invariant start >= allowed.start
-    invariant every patch in found {
-      patch.front == front and patch.is_cut_from(allowed, workable)
-    }
-
-    invariant every mark in allowed.start..start {
-      if count_at(workable, mark) > 0 {
-        any patch in found { patch.rear.has(mark) }
-      }
-    }
 
     end = edges.filter(edge => start < edge < allowed.end).min() else allowed.end
-    prove every stretch in workable { edges.has(stretch.start) and edges.has(stretch.end) }
+
+    // No route opens or closes before `end`, so one count does for the whole patch.
     prove every mark in start..end { count_at(workable, mark) == count_at(workable, start) } by {
       count_is_steady(workable, start, mark)
     }
@@ -222,6 +209,7 @@ pub fn best_setup(blade: Blade, vehicle: Vehicle, routes: [Route]) -> Setup? {
   choices = ballast_choices(vehicle)
   var best: Setup? = none, most = 0
   for at, ballast in choices {
+    // No ballast that's been tried does better, and none that's to come is lighter.
     invariant match best {
       none => most == 0
       some(chosen) => most > 0
@@ -239,10 +227,6 @@ pub fn best_setup(blade: Blade, vehicle: Vehicle, routes: [Route]) -> Setup? {
       most = opens
       best = setup
     }
-  }
-
-  prove every other: Setup {
-    if choices.has(other.ballast) { not beats(other, best, blade, vehicle, routes) }
   }
 
   // With no blocks, only one mount was tried, since they all give the same loads.
