@@ -85,3 +85,15 @@ test "a bridge takes its limits with it when it's moved" {
   tab.click("Apply")
   expect tab.texts(css("#bridges td"))[..3] == ["High Tarn arch", "Moor pass", "no limit"]
 }
+
+test "a form that was left open doesn't put back a limit that another tab has lowered" {
+  (tab, other) = (open_tab("/"), open_tab("/"))
+  tab.click("Edit Coast road")
+  other.click("Edit Coast road")
+  fill(other, 1, "Total weight", "40000")
+  other.click("Apply")
+
+  fill(tab, 2, "Bridge name", "New viaduct")
+  tab.click("Apply")
+  expect verdicts(other)[0] == "Closed"
+}
