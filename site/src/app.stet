@@ -1,4 +1,5 @@
 // A planner that trades a turbine blade's weight among the axle groups that carry it.
+import widgets/dialog
 import widgets/shortcuts
 import widgets/toasts
 import widgets/tooltips
@@ -59,6 +60,7 @@ view Page() {
     <SavedSetups/>
     <Bridges/>
     <Working/>
+    <dialog.ConfirmDialog/>
     <toasts.ToastList/>
     <tooltips.Tooltips/>
   </main>

@@ -17,7 +17,13 @@ pub view BladeForm(on.close) {
     on.close()
   }
 
-  <FormDialog title="The blade" mistake={@mistake} on.apply={apply()} on.close={on.close()}>
+  <FormDialog
+    title="The blade"
+    subject={desk.current.blade}
+    mistake={@mistake}
+    on.apply={apply()}
+    on.close={on.close()}
+  >
     <div class="fields">
       <LengthField label="Length" length={edit @draft.length}/>
       <NumberField label="Weight" number={edit @draft.weight} hint="With any frames fixed to it"/>

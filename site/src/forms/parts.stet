@@ -3,16 +3,26 @@ import widgets/dialog
 import ./entries { Metres }
 
 // A form in a dialog. A click outside does nothing, so that it can't lose what has been typed.
-pub view FormDialog(
+// `subject` is the part of the job that Apply replaces, as it stands now.
+pub view FormDialog<Subject: Copy + Equal + Owned>(
   title: Str,
+  subject: Subject,
   mistake: Text?,
   children: view(),
   on.apply,
   on.close,
   is_wide: Bool = false,
 ) {
+  var first_subject = copy subject
+
+  action apply() {
+    skip if running
+
+    if subject == @first_subject or await may_overwrite() { await on.apply() }
+  }
+
   <dialog.AlertDialog aria-label={title} class="editor" class.wide={is_wide} on.close={on.close()}>
-    <form on.submit={on.apply()}>
+    <form on.submit={apply()}>
       <h2>{title}</h2>
       children()
       <footer>
@@ -22,6 +32,16 @@ pub view FormDialog(
       </footer>
     </form>
   </dialog.AlertDialog>
+}
+
+fn may_overwrite() -> Bool {
+  await dialog.confirm(
+    "Replace another tab's changes?",
+    detail: "Since you opened this form, another tab has changed or removed what it shows.",
+    accept: "Replace them",
+    decline: "Keep editing",
+    is_destructive: true,
+  )
 }
 
 pub view NumberField(label: Str, edit number: Int?, unit: Str = "kg", hint: Str = "") {

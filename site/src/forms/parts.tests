@@ -15,29 +15,34 @@ fn Editor.fill(self, tab: BrowserTab, figure: Int) {
   tab.type(css(@field), "{figure}")
 }
 
-// The field's figure in the job that the browser keeps.
-fn Editor.kept(self) -> Text {
-  tab = open_tab("/")
+// The figure that the form has when it's opened afresh.
+fn Editor.kept(self, tab: BrowserTab) -> Int? {
   tab.click(@button)
-  tab.value(css(@field))
+  figure = tab.value(css(@field)).to_int()
+  tab.click("Cancel")
+  figure
 }
 
 test "any two forms that are open at once keep both changes, unless the planner says otherwise" {
-  set_time_limit(180s)
-  (early, late) = (each(Editor.all), each(Editor.all))
+  set_time_limit(300s)
   (tab, other) = (open_tab("/"), open_tab("/"))
-  late.fill(tab, 2222)
-  early.fill(other, 1111)
-  other.click("Apply")
-  tab.click("Apply")
-  expect early.kept() == "1111"
+  var figure = 1000
+  for early in Editor.all {
+    for late in Editor.all {
+      figure += 2
+      late.fill(tab, figure + 1)
+      early.fill(other, figure)
+      other.click("Apply")
+      tab.click("Apply")
+      if early == late { tab.click("Keep editing") }
+      expect early.kept(other) == figure
 
-  if early == late {
-    tab.click("Keep editing")
-    expect early.kept() == "1111"
-    tab.click("Apply")
-    tab.click("Replace them")
+      if early == late {
+        tab.click("Apply")
+        tab.click("Replace them")
+      }
+
+      expect late.kept(other) == figure + 1
+    }
   }
-
-  expect late.kept() == "2222" and not tab.is_visible("Apply")
 }

@@ -23,6 +23,7 @@ pub view RouteForm(original: Route?, on.close) {
 
   <FormDialog
     title={if original is none { "A new route" } else { "The route" }}
+    subject={desk.kept.routes.filter(other => other.name == original?.name)}
     is_wide
     mistake={@mistake}
     on.apply={apply()}

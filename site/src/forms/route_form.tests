@@ -97,3 +97,13 @@ test "a form that was left open doesn't put back a limit that another tab has lo
   tab.click("Apply")
   expect verdicts(other)[0] == "Closed"
 }
+
+test "a route that another tab has removed comes back only if the planner says so" {
+  (tab, other) = (open_tab("/"), open_tab("/"))
+  tab.click("Edit Coast road")
+  other.click("Remove Coast road")
+  tab.click("Apply")
+  expect other.count(css(".route")) == 3
+  tab.click("Replace them")
+  expect other.texts(css(".route strong"))[3..] == ["Coast road"]
+}

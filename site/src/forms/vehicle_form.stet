@@ -18,6 +18,7 @@ pub view VehicleForm(on.close) {
 
   <FormDialog
     title="The vehicle"
+    subject={desk.current.vehicle}
     is_wide
     mistake={@mistake}
     on.apply={apply()}
