@@ -107,3 +107,13 @@ test "a route that another tab has removed comes back only if the planner says s
   tab.click("Replace them")
   expect other.texts(css(".route strong"))[3..] == ["Coast road"]
 }
+
+test "a second Escape, after the one that drops a bridge, doesn't lose what was typed" {
+  tab = open_tab("/")
+  tab.click("Edit Moor pass")
+  fill(tab, 1, "Total weight", "40000")
+  tab.press_in(css("dialog button[aria-label*='Quarry overpass']"), "space")
+  tab.press("escape")
+  tab.press("escape")
+  expect tab.count(css(".editor")) == 1
+}
