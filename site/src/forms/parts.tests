@@ -46,3 +46,45 @@ test "any two forms that are open at once keep both changes, unless the planner 
     }
   }
 }
+
+test "no form loses what was typed to Escape, unless the planner agrees" {
+  set_time_limit(120s)
+  tab = open_tab("/")
+  for editor in Editor.all {
+    editor.fill(tab, 1234)
+    for _ in 0..5 { tab.press("escape") }
+    expect tab.count(css(".editor")) == 1
+    tab.click("Keep editing")
+    expect tab.value(css(editor.field)) == "1234"
+
+    tab.press("escape")
+    tab.click("Discard")
+    expect tab.count(css(".editor")) == 0 and tab.is_disabled("Undo")
+  }
+}
+
+test "the browser asks before it leaves any form that has been typed in" {
+  set_time_limit(120s)
+  tab = open_tab("/")
+  for earlier, editor in Editor.all {
+    editor.fill(tab, 1234)
+    tab.reload()
+    expect tab.browser_messages() == List.filled(earlier + 1, "Leave site?")
+  }
+}
+
+test "nothing is asked when there's nothing to lose" {
+  set_time_limit(120s)
+  tab = open_tab("/")
+  for editor in Editor.all {
+    tab.click(editor.button)
+    tab.press("escape")
+    expect tab.count(css("dialog")) == 0
+
+    editor.fill(tab, 1234)
+    tab.click("Apply")
+    tab.click(editor.button)
+    tab.reload()
+    expect tab.browser_messages() == []
+  }
+}
