@@ -20,6 +20,7 @@ pub view BladeForm(on.close) {
   <FormDialog
     title="The blade"
     subject={desk.current.blade}
+    draft={@draft}
     mistake={@mistake}
     on.apply={apply()}
     on.close={on.close()}

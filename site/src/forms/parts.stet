@@ -1,12 +1,16 @@
 // What the three forms share.
+import router
 import widgets/dialog
 import ./entries { Metres }
 
-// A form in a dialog. A click outside does nothing, so that it can't lose what has been typed.
+const discard_question = "Discard what you've typed?"
+
+// A form in a dialog. Only Cancel drops what has been typed into `draft` without asking.
 // `subject` is the part of the job that Apply replaces, as it stands now.
-pub view FormDialog<Subject: Copy + Equal + Owned>(
+pub view FormDialog<Subject: Copy + Equal + Owned, Draft: Copy + Equal + Owned>(
   title: Str,
   subject: Subject,
+  draft: Draft,
   mistake: Text?,
   children: view(),
   on.apply,
@@ -14,6 +18,19 @@ pub view FormDialog<Subject: Copy + Equal + Owned>(
   is_wide: Bool = false,
 ) {
   var first_subject = copy subject
+  var first_draft = copy draft
+
+  task guard_typing {
+    run while draft != @first_draft
+
+    await router.ask_before_leaving(discard_question)
+  }
+
+  action dismiss() {
+    skip if running
+
+    if draft == @first_draft or await may_discard() { await on.close() }
+  }
 
   action apply() {
     skip if running
@@ -21,7 +38,7 @@ pub view FormDialog<Subject: Copy + Equal + Owned>(
     if subject == @first_subject or await may_overwrite() { await on.apply() }
   }
 
-  <dialog.AlertDialog aria-label={title} class="editor" class.wide={is_wide} on.close={on.close()}>
+  <dialog.AlertDialog aria-label={title} class="editor" class.wide={is_wide} on.close={dismiss()}>
     <form on.submit={apply()}>
       <h2>{title}</h2>
       children()
@@ -32,6 +49,15 @@ pub view FormDialog<Subject: Copy + Equal + Owned>(
       </footer>
     </form>
   </dialog.AlertDialog>
+}
+
+fn may_discard() -> Bool {
+  await dialog.confirm(
+    discard_question,
+    accept: "Discard",
+    decline: "Keep editing",
+    is_destructive: true,
+  )
 }
 
 fn may_overwrite() -> Bool {

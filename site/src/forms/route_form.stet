@@ -25,6 +25,7 @@ pub view RouteForm(original: Route?, on.close) {
     title={if original is none { "A new route" } else { "The route" }}
     subject={desk.kept.routes.filter(other => other.name == original?.name)}
     is_wide
+    draft={@draft}
     mistake={@mistake}
     on.apply={apply()}
     on.close={on.close()}

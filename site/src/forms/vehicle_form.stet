@@ -20,6 +20,7 @@ pub view VehicleForm(on.close) {
     title="The vehicle"
     subject={desk.current.vehicle}
     is_wide
+    draft={@draft}
     mistake={@mistake}
     on.apply={apply()}
     on.close={on.close()}
