@@ -49,3 +49,13 @@ test "ballast that's set by the keys is kept" {
   tab.reload()
   expect tab.texts(css("#ballast")) == ["1 block, 250 kg"]
 }
+
+test "the setup that's saved is the one that's shown, after a touch on the slider is cut short" {
+  tab = open_tab("/")
+  tab.finger_down("Ballast blocks", 8.0, 8.0)
+  tab.finger_move("Ballast blocks", 150.0, 8.0)
+  tab.cancel_touch()
+  shown = axle_loads(tab)
+  tab.click("Save setup")
+  expect tab.is_disabled("Use Setup 3") and axle_loads(tab) == shown
+}
