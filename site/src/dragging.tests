@@ -1,0 +1,70 @@
+// What has to hold for everything that can be dragged.
+import test_tabs { BrowserTab, css, open_tab }
+import ./reading { axle_loads }
+
+with test_tabs
+
+table Grip | selector: Str                         | pull: F64 {
+  truck    | ".handle[aria-label='Front support']" | -20.0
+  trailer  | ".handle[aria-label='Rear support']"  | 40.0
+  dot      | ".plot"                               | 100.0
+  ballast  | "input[type=range]"                   | 100.0
+}
+
+type Ending = let_go | escaped | lifted | interrupted
+
+// Returns the loads that were shown just before the drag ended.
+fn drag(tab: BrowserTab, grip: Grip, ending: Ending) -> List<Text> {
+  (target, start, end) = (css(grip.selector), 8.0, 8.0 + grip.pull)
+  if ending is :let_go | :escaped {
+    tab.point_at(target, start, 8.0)
+    tab.pointer_down()
+    tab.point_at(target, end, 8.0)
+  } else {
+    tab.finger_down(target, start, 8.0)
+    tab.finger_move(target, end, 8.0)
+  }
+
+  during = axle_loads(tab)
+  match ending {
+    :let_go => tab.pointer_up()
+    :lifted => tab.finger_up()
+    :interrupted => tab.cancel_touch()
+    :escaped => {
+      tab.press("escape")
+      tab.point_at(target, end + 1.0, 8.0)
+      tab.pointer_up()
+    }
+  }
+
+  during
+}
+
+test "a drag is either kept or put back, and what's then shown is what was saved" {
+  set_time_limit(120s)
+  grip = each(Grip.all)
+  tab = open_tab("/")
+  before = axle_loads(tab)
+  for ending in Ending.all {
+    during = drag(tab, grip, ending)
+    expect during != before
+
+    expected = if ending is :let_go | :lifted { during } else { before }
+    expect axle_loads(tab) == expected
+    tab.reload()
+    expect axle_loads(tab) == expected
+
+    tab.click("More")
+    tab.click("Go back to the example")
+  }
+}
+
+test "the slider still takes keys, however its last drag ended" {
+  set_time_limit(120s)
+  tab = open_tab("/")
+  for ending in Ending.all {
+    _ = drag(tab, :ballast, ending)
+    tab.press_in("Ballast blocks", "end")
+    expect tab.texts(css("#ballast")) == ["12 blocks, 3,000 kg"]
+  }
+}
