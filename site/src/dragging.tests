@@ -68,3 +68,25 @@ test "the slider still takes keys, however its last drag ended" {
     expect tab.texts(css("#ballast")) == ["12 blocks, 3,000 kg"]
   }
 }
+
+test "the slider is let go even if the pointer has left it" {
+  tab = open_tab("/")
+  tab.point_at("Ballast blocks", 8.0, 8.0)
+  tab.pointer_down()
+  tab.point_at("Ballast blocks", -60.0, 120.0)
+  tab.press("escape")
+  tab.pointer_up()
+  tab.press_in("Ballast blocks", "right")
+  expect tab.texts(css("#ballast")) == ["1 block, 250 kg"]
+}
+
+test "a finger that scrolls the page from the slider adds no ballast, but a tap does" {
+  tab = open_tab("/")
+  tab.finger_down("Ballast blocks", 150.0, 8.0)
+  tab.finger_move("Ballast blocks", 150.0, -150.0)
+  tab.finger_up()
+  expect tab.texts(css("#ballast")) == ["0 blocks, 0 kg"] and tab.value("Ballast blocks") == "0"
+  tab.tap("Ballast blocks")
+  tab.reload()
+  expect tab.texts(css("#ballast")) == ["6 blocks, 1,500 kg"]
+}

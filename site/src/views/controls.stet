@@ -6,7 +6,7 @@ import ../desk
 import ../loads { ballast_weight }
 import ../rig { Ballast }
 import ../units { kg, mark_metres, max_mark }
-import ../vehicle { Mount }
+import ../vehicle { Blocks, Mount }
 
 type Tenths = Decimal(1)
 
@@ -61,8 +61,25 @@ view SupportField(support: Support) {
 }
 
 view BallastSlider() {
+  var is_held = false
   live ballast = desk.current.setup.ballast
   live weight = kg(ballast_weight(desk.current.vehicle, @ballast))
+
+  fn grab(event: PointerEvent) {
+    if event.button != 0 { return }
+    @is_held = true
+    desk.try_ballast(@ballast)
+  }
+
+  fn slide(blocks: Blocks) {
+    is_abandoned = @is_held and not desk.is_trying
+    if not is_abandoned { desk.try_ballast(Ballast { ..@ballast, blocks }) }
+  }
+
+  fn let_go(keeps_move: Bool) {
+    @is_held = false
+    if keeps_move { desk.settle() } else { desk.abandon() }
+  }
 
   <div class="control ballast">
     <span class="caption">
@@ -77,9 +94,11 @@ view BallastSlider() {
       max={desk.current.vehicle.blocks}
       disabled={desk.current.vehicle.blocks == 0}
       value={@ballast.blocks}
-      on.input={desk.try_ballast(Ballast { ..@ballast, blocks: value })}
+      on.input={slide(value)}
       on.change={desk.settle()}
-      on.pointerup={desk.settle()}
+      on.pointerdown={grab(event)}
+      on.pointerup={let_go(keeps_move: true)}
+      on.pointercancel={let_go(keeps_move: false)}
     />
   </div>
 }
