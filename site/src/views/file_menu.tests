@@ -47,3 +47,15 @@ test "a job that was kept before files were held to the forms' rules isn't lost"
   expect tab.texts(css(".route strong"))
     == ["Coast road", "Forest road", "coast road", "Valley lanes"]
 }
+
+fn download(tab: BrowserTab) {
+  tab.click("More")
+  tab.click("Download this job")
+}
+
+test "a download that won't open again says what to mend" {
+  tab = open_tab("/")
+  tab.store(:local, "job", json.encode(example.first_job()).replace("Moor pass", "coast road"))
+  download(tab)
+  expect tab.texts(css(".toast")).any(text => text.contains("already a route called coast road."))
+}
