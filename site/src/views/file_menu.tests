@@ -1,4 +1,5 @@
 import test_tabs { BrowserTab, css, open_tab }
+import ../job { Job }
 import ../reading { supports }
 
 with test_tabs
@@ -58,4 +59,27 @@ test "a download that won't open again says what to mend" {
   tab.store(:local, "job", json.encode(example.first_job()).replace("Moor pass", "coast road"))
   download(tab)
   expect tab.texts(css(".toast")).any(text => text.contains("already a route called coast road."))
+}
+
+test "any kept job is downloaded whole, with a warning just when the file would be refused" {
+  set_time_limit(120s)
+  (good, odd) = each(
+    (`"weight":26400`, `"weight":0`),
+    (`"weight":26400`, `"weight":1`),
+    ("Moor pass", ""),
+    ("Moor pass", " Moor  pass "),
+    ("High Tarn arch", " "),
+    ("Trailer tucked in", ""),
+    (`"saved":[`, `"saved":[{"name":"Twin","setup":{"front":30,"rear":610}},`),
+  )
+  kept = json.encode(json.decode<Job>(json.encode(example.first_job()).replace(good, odd)))
+  tab = open_tab("/")
+  tab.store(:local, "job", kept)
+  download(tab)
+  expect tab.downloads()[0].text() == kept
+
+  was_warned = tab.is_visible(css(".toast"))
+  tab.reload()
+  open_text(tab, kept)
+  expect was_warned == tab.has_text(css(".toast"), "That file isn't a job")
 }
