@@ -23,6 +23,19 @@ action open_job(file: File) {
   toasts.show("The job is open. Undo brings back the one before.")
 }
 
+// The job that a browser keeps isn't held to a file's rules, so it may not open again.
+fn download_job() {
+  text = json.encode(desk.kept)
+  Files.download(File([text], "blade-job.json"))
+  _ = read_job(text) catch mistake {
+    toasts.show(
+      "That file won't open. Mend this, and download it again: {mistake.message}",
+      kind: :warning,
+      duration: 0s,
+    )
+  }
+}
+
 fn start_over() {
   desk.keep(example.first_job())
   toasts.show("This is the example again. Undo brings back your job.")
@@ -41,9 +54,7 @@ pub view FileMenu() {
   </uploads.FileButton>
   <menus.Menu class="ghost icon" aria-label="More">
     view label() { <Icon name={icons.ellipsis}/> }
-    <menus.MenuItem on.click={Files.download(File([json.encode(desk.kept)], "blade-job.json"))}>
-      "Download this job"
-    </menus.MenuItem>
+    <menus.MenuItem on.click={download_job()}>"Download this job"</menus.MenuItem>
     <menus.MenuItem on.click={Printer.print()}>"Print"</menus.MenuItem>
     <menus.MenuItem on.click={start_over()}>"Go back to the example"</menus.MenuItem>
   </menus.Menu>
