@@ -24,6 +24,16 @@ test "a change is there after a reload, and in another tab" {
   expect supports(other) == ("3.0", "48.0")
 }
 
+test "a change is there after the browser has been killed" {
+  tab = open_tab("/")
+  enter(tab, "Rear support in metres", "48")
+
+  // A test can't kill its browser, so it takes what that would. Only `:unsent` outlasts a crash.
+  for key in tab.stored_keys(:local) { tab.store(:local, key, none, is_heard: false) }
+  tab.reload()
+  expect supports(tab) == ("3.0", "48.0")
+}
+
 test "the page still works when the browser can't save" {
   tab = open_tab("/")
   tab.set_storage_full(true)
