@@ -54,11 +54,27 @@ test "the page fits a phone, a tablet and a laptop" {
   expect button.x + button.width < 1250.0
 }
 
+fn older_job() -> Text {
+  json.encode(example.first_job()).replace("Moor pass", "High road")
+}
+
+test "a job that an older version of the page kept is carried on" {
+  tab = open_tab("/")
+  tab.store(:local, "job", older_job())
+  tab.reload()
+  enter(tab, "Rear support in metres", "48")
+  tab.reload()
+  expect supports(tab) == ("3.0", "48.0") and tab.texts(css(".route strong"))[2] == "High road"
+  expect tab.stored(:local, "job") == older_job()
+}
+
 test "the example isn't passed off as a saved job that couldn't be read" {
   tab = open_tab("/")
-  tab.store(:local, "job", "damaged")
+  tab.store(:local, "job", older_job())
+  tab.store(each(:local, :unsent), "job", "damaged")
   tab.reload()
   expect tab.is_visible("The job that was saved here couldn't be read, so this is the example.")
+  expect tab.texts(css(".route strong"))[2] == "Moor pass"
 }
 
 fn job_text(shape: Blade, truck: Vehicle, mount: Mount) -> Text {
@@ -97,7 +113,7 @@ test "the loads that are shown add up for the largest and smallest rigs too" {
 
   tab = open_tab("/")
   for mount in Mount.all {
-    tab.store(:local, "job", job_text(shape, truck, mount))
+    tab.store(:unsent, "job", job_text(shape, truck, mount))
     shown = axle_loads(tab).filter_map(text => text.replace(",", "").replace(" kg", "").to_int())
     empty = truck.steer.empty + truck.drive.empty + truck.trailer.empty
     expect shown[..3].sum() == shown[3]

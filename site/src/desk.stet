@@ -13,7 +13,13 @@ import ./vehicle { Vehicle }
 import ./verdict { loads_of }
 import ./wording
 
-live store = storage.slot("job", example.first_job(), on.outside_change: forget_history())
+// Of the browser's areas, only `:unsent` keeps the latest saves through a crash.
+live store =
+  storage.slot("job", example.first_job(), area: :unsent, on.outside_change: forget_history())
+
+// Older versions of the page kept the job here. It's never written, and stands in until a save.
+live older_store = storage.slot("job", example.first_job())
+live has_saved = @store.found is not none or @store.is_unreadable
 
 var history = undo.History<Job>.new(max_steps: 200)
 
@@ -23,8 +29,8 @@ var trying: Rig? = none
 // The route that has been singled out. It may since have been removed.
 var picked: Text? = none
 
-pub live kept = @store.value
-pub live is_unreadable = @store.is_unreadable
+pub live kept = if @has_saved { @store.value } else { @older_store.value }
+pub live is_unreadable = if @has_saved { @store.is_unreadable } else { @older_store.is_unreadable }
 pub live can_undo = @history.can_undo()
 pub live can_redo = @history.can_redo()
 pub live current = @trying else @kept.rig

@@ -63,7 +63,7 @@ test "a printout of a large job loses no route and no bridge" {
   })
 
   tab = open_tab("/")
-  tab.store(:local, "job", json.encode(Job { ..example.first_job(), routes }))
+  tab.store(:unsent, "job", json.encode(Job { ..example.first_job(), routes }))
   put_on_paper(tab)
 
   expect verdicts(tab).size == 14
