@@ -96,6 +96,10 @@ pub proof fn levers_balance(blade: Blade, vehicle: Vehicle, setup: Setup) {
   spec loads = weigh(blade, vehicle, setup)
   spec added = setup.ballast.blocks * vehicle.block_weight
 
+  // Ballast at the root has no moment about it, so only this keeps it on the blade's supports.
+  spec at_root = if setup.ballast.mount == :root { added } else { 0 }
+  claim loads.front_support + loads.rear_support == blade.weight + at_root
+
   spec holding_blade = 10 * (loads.front_support * setup.front + loads.rear_support * setup.rear)
   claim 2 * (holding_blade - blade.weight * blade.balance).abs() <= 10 * (setup.rear - setup.front)
   claim loads.trailer == vehicle.trailer.empty + loads.rear_support
