@@ -7,6 +7,14 @@ pub data ZoneDraft { key id: Int, from: Metres? = none, to: Metres? = none }
 pub data BladeDraft { length: Metres?, weight: Int?, balance: Metres?, zones: List<ZoneDraft> }
 
 pub fn BladeDraft.of(blade: Blade) -> BladeDraft {
+  // The form opens with the blade's own figures, and no zone has grown or shrunk.
+  claim result.length?.units == blade.length
+    and result.weight == blade.weight
+    and result.balance?.units == blade.balance
+  claim every mark: Mark {
+    result.covers(mark) == any zone in blade.zones { zone.from <= mark <= zone.to }
+  }
+
   var zones = List<ZoneDraft>()
   for id, zone in blade.zones {
     (from, to) = (Metres.units(zone.from * cm_per_mark), Metres.units(zone.to * cm_per_mark))

@@ -22,7 +22,25 @@ pub fn RouteDraft.blank() -> RouteDraft {
   RouteDraft { name: "", bridges: [BridgeDraft { id: 0 }] }
 }
 
+spec fn is_shown_as(limit: Kg?, field: Str) -> Bool {
+  weight = limit else return field.is_empty()
+  parsed_int(field) == weight
+}
+
+spec fn BridgeDraft.shows(self, bridge: Bridge) -> Bool {
+  @name == bridge.name
+    and is_shown_as(bridge.per_axle, @per_axle)
+    and is_shown_as(bridge.steer, @steer)
+    and is_shown_as(bridge.drive, @drive)
+    and is_shown_as(bridge.trailer, @trailer)
+    and is_shown_as(bridge.whole, @whole)
+}
+
 pub fn RouteDraft.of(route: Route) -> RouteDraft {
+  // The form opens with every bridge and every limit, since Apply drops whatever isn't in it.
+  claim result.name == route.name and result.bridges.size == route.bridges.size
+  claim every at in 0..route.bridges.size { result.bridges[at].shows(route.bridges[at]) }
+
   var bridges = List<BridgeDraft>()
   for id, bridge in route.bridges {
     bridges.push(BridgeDraft {
@@ -58,6 +76,10 @@ spec fn BridgeDraft.describes(self, bridge: Bridge) -> Bool {
     and is_typed_as(bridge.whole, @whole)
 }
 
+spec fn BridgeDraft.names(self, bridge: Bridge) -> Bool {
+  unicode.trim(@name).is_empty() or bridge.name == unicode.trim(@name)
+}
+
 // A route may have this name beside those routes.
 pub spec fn is_free(name: Str, others: [Route]) -> Bool {
   not name.is_empty()
@@ -76,6 +98,11 @@ pub fn RouteDraft.finish(self, others: [Route]) -> Route {
     every at in 0..@bridges.size { @bridges[at].describes(result.bridges[at]) }
   }
 
+  // A bridge keeps the name that was typed for it.
+  claim if succeeds {
+    every at in 0..@bridges.size { @bridges[at].names(result.bridges[at]) }
+  }
+
   name = unicode.trim(@name)
   if name.is_empty() { fail Mistake { message: "Give the route a name." } }
   if others.any(other => unicode.name_key(other.name) == unicode.name_key(name)) {
@@ -89,7 +116,7 @@ pub fn RouteDraft.finish(self, others: [Route]) -> Route {
 }
 
 fn BridgeDraft.finish(self, number: Int) -> Bridge {
-  claim if succeeds { @describes(result) }
+  claim if succeeds { @describes(result) and @names(result) }
 
   typed = unicode.trim(@name)
   name = if typed.is_empty() { "Bridge {number}" } else { Text(typed) }
