@@ -90,3 +90,19 @@ test "a finger that scrolls the page from the slider adds no ballast, but a tap 
   tab.reload()
   expect tab.texts(css("#ballast")) == ["6 blocks, 1,500 kg"]
 }
+
+test "a press on the slider while there are no blocks starts no drag" {
+  tab = open_tab("/")
+  tab.click("Edit vehicle")
+  tab.type("Blocks available", "0")
+  tab.click("Apply")
+  (controls, slider) = (tab.bounding_box(css(".controls")), tab.bounding_box("Ballast blocks"))
+  tab.point_at(css(".controls"), slider.x - controls.x + 8.0, slider.y - controls.y + 8.0)
+  tab.pointer_down()
+  tab.point_at(css(".controls"), 5.0, 5.0)
+  tab.pointer_up()
+
+  tab.click("Undo")
+  tab.press_in("Ballast blocks", "right")
+  expect tab.texts(css("#ballast")) == ["1 block, 250 kg"]
+}
