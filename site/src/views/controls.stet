@@ -66,7 +66,8 @@ view BallastSlider() {
   live weight = kg(ballast_weight(desk.current.vehicle, @ballast))
 
   fn grab(event: PointerEvent) {
-    if event.button != 0 { return }
+    // A disabled slider hears a press, but may never hear its release.
+    if event.button != 0 or desk.current.vehicle.blocks == 0 { return }
     @is_held = true
     desk.try_ballast(@ballast)
   }
