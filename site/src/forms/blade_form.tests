@@ -1,5 +1,5 @@
-import test_tabs { css, open_tab }
-import ../reading { axle_loads, supports }
+import test_tabs { css, open_tab, role }
+import ../reading { axle_loads, supports, verdicts }
 
 with test_tabs
 
@@ -55,5 +55,34 @@ test "a figure that its field can't hold is refused, and never rounded" {
     expect tab.is_visible("Cancel")
     tab.click("Cancel")
     expect tab.is_disabled("Undo")
+  }
+}
+
+test "a weight may have a space between its thousands" {
+  tab = open_tab("/")
+  tab.click("Edit blade")
+  tab.type("Weight", "31 500")
+  tab.click("Apply")
+  expect axle_loads(tab) == ["7,926 kg", "22,089 kg", "24,885 kg", "54,900 kg"]
+  expect verdicts(tab) == ["Closed", "Closed", "Closed", "Closed"]
+}
+
+test "refused text is explained, outlasts Add zone, and goes quietly with Cancel" {
+  set_time_limit(120s)
+  tab = open_tab("/")
+  for (field, typed, complaint) in [
+    ("Weight", "26.400", "the blade's weight in whole kilograms"),
+    ("Balance point", "24,6", "the balance point as a length"),
+    ("Balance point", "24.655", "up to two places after a decimal point"),
+  ] {
+    tab.click("Edit blade")
+    tab.type(field, typed)
+    tab.click("Apply")
+    tab.click("Add zone")
+    expect tab.value(field) == typed
+    expect tab.has_text(role(:alert), complaint)
+
+    tab.click("Cancel")
+    expect tab.texts(role(:alert)) == [] and tab.is_disabled("Undo")
   }
 }
