@@ -61,7 +61,6 @@ dialog.editor { width: 44rem; max-width: calc(100vw - 1rem); }
 dialog.editor.wide { width: 54rem; }
 .editor h3 { margin: 0; font-size: 1rem; }
 .editor input { width: 100%; min-width: 0; }
-.editor .input:has(:invalid) { border-color: var(--fail); }
 .editor footer { justify-content: end; align-items: center; }
 .mistake { flex: 1 1 14rem; margin: 0; font-weight: 600; }
 .fields { display: grid; grid-template-columns: repeat(auto-fit, minmax(7.5rem, 1fr)); gap: 0.6rem 0.8rem; align-items: start; }

@@ -14,7 +14,7 @@ fn complaint(good: Str, bad: Str) -> Text? {
 
 test "a file is refused for what a form would refuse" {
   expect complaint(`"weight":26400`, `"weight":0`)
-    == "Enter the blade's weight as a number from 1 to 1,000,000."
+    == "Enter the blade's weight in whole kilograms from 1 to 1,000,000, such as 31,500."
   expect complaint(`"weight":26400`, `"weight":1`) is none
   for name in ["Coast road", "Valley lanes"] {
     expect complaint(name, "") == "Give the route a name."
@@ -62,7 +62,7 @@ type Step = weigh(Kg) | swap(Vehicle) | add_route(Name, List<Bridge>) | save(Nam
 fn take_step(edit planned: Job, step: Step) {
   var (shape, truck) = (planned.rig.blade, planned.rig.vehicle)
   match step {
-    :weigh(weight) => shape = BladeDraft { ..BladeDraft.of(shape), weight }.finish()
+    :weigh(weight) => shape = BladeDraft { ..BladeDraft.of(shape), weight: "{weight}" }.finish()
     :swap(other) => truck = VehicleDraft.of(other).finish()
     :add_route(name, bridges) => {
       added = RouteDraft.of(Route { name: name.typed, bridges }).finish(planned.routes)

@@ -1,30 +1,30 @@
 // A blade as it stands in its form, where it may be half filled in.
 import ../blade { Blade, Zone }
 import ../units { Cm, Mark, cm_per_mark }
-import ./entries { Metres, Mistake, filled, length_of }
+import ./entries { Mistake, length_of, length_text, read_cm, read_whole, weight_of, whole_text }
 
-pub data ZoneDraft { key id: Int, from: Metres? = none, to: Metres? = none }
-pub data BladeDraft { length: Metres?, weight: Int?, balance: Metres?, zones: List<ZoneDraft> }
+pub data ZoneDraft { key id: Int, from: Text = "", to: Text = "" }
+pub data BladeDraft { length: Text, weight: Text, balance: Text, zones: List<ZoneDraft> }
 
 pub fn BladeDraft.of(blade: Blade) -> BladeDraft {
   // The form opens with the blade's own figures, and no zone has grown or shrunk.
-  claim result.length?.units == blade.length
-    and result.weight == blade.weight
-    and result.balance?.units == blade.balance
+  claim read_cm(result.length) == blade.length
+    and read_whole(result.weight) == blade.weight
+    and read_cm(result.balance) == blade.balance
   claim every mark: Mark {
     result.covers(mark) == any zone in blade.zones { zone.from <= mark <= zone.to }
   }
 
   var zones = List<ZoneDraft>()
   for id, zone in blade.zones {
-    (from, to) = (Metres.units(zone.from * cm_per_mark), Metres.units(zone.to * cm_per_mark))
+    (from, to) = (length_text(zone.from * cm_per_mark), length_text(zone.to * cm_per_mark))
     zones.push(ZoneDraft { id, from, to })
   }
 
   BladeDraft {
-    length: Metres.units(blade.length),
-    weight: blade.weight,
-    balance: Metres.units(blade.balance),
+    length: length_text(blade.length),
+    weight: whole_text(blade.weight),
+    balance: length_text(blade.balance),
     zones,
   }
 }
@@ -35,14 +35,14 @@ pub fn BladeDraft.add_zone(edit self) {
 
 // The mark is between the ends that were typed.
 spec fn ZoneDraft.covers(self, mark: Mark) -> Bool {
-  @from is some(from) and @to is some(to) and from.units <= mark * 10 <= to.units
+  read_cm(@from) is some(from) and read_cm(@to) is some(to) and from <= mark * 10 <= to
 }
 
 // The zone is on the blade, and has a mark in it.
 spec fn ZoneDraft.is_sound(self, blade_length: Int) -> Bool {
-  @from is some(from)
-    and @to is some(to)
-    and 0 <= from.units <= to.units / 10 * 10 <= to.units <= blade_length
+  read_cm(@from) is some(from)
+    and read_cm(@to) is some(to)
+    and 0 <= from <= to / 10 * 10 <= to <= blade_length
 }
 
 spec fn BladeDraft.covers(self, mark: Mark) -> Bool {
@@ -50,20 +50,21 @@ spec fn BladeDraft.covers(self, mark: Mark) -> Bool {
 }
 
 spec fn BladeDraft.is_sound(self) -> Bool {
-  (some(length), some(weight), some(balance)) = (@length, @weight, @balance) else return false
-  0 < balance.units < length.units <= 20_000
+  (some(length), some(weight), some(balance)) =
+    (read_cm(@length), read_whole(@weight), read_cm(@balance)) else return false
+  0 < balance < length <= 20_000
     and 1 <= weight <= 1_000_000
-    and (every zone in @zones { zone.is_sound(length.units) })
-    and (any mark: Mark { @covers(mark) and mark * 10 < balance.units })
-    and (any mark: Mark { @covers(mark) and mark * 10 > balance.units })
+    and (every zone in @zones { zone.is_sound(length) })
+    and (any mark: Mark { @covers(mark) and mark * 10 < balance })
+    and (any mark: Mark { @covers(mark) and mark * 10 > balance })
 }
 
 pub fn BladeDraft.finish(self) -> Blade {
   claim succeeds == @is_sound()
   claim if succeeds {
-    @length?.units == result.length
-      and @weight == result.weight
-      and @balance?.units == result.balance
+    read_cm(@length) == result.length
+      and read_whole(@weight) == result.weight
+      and read_cm(@balance) == result.balance
   }
 
   // A mark is in one of the blade's zones just when it's in one that was typed.
@@ -76,7 +77,7 @@ pub fn BladeDraft.finish(self) -> Blade {
   claim if succeeds { result.can_be_carried() }
 
   length = length_of(@length, "the blade's length")
-  weight = filled(@weight, "the blade's weight", least: 1)
+  weight = weight_of(@weight, "the blade's weight", least: 1)
   balance = length_of(@balance, "the balance point")
   if not (0 < balance < length) {
     fail Mistake { message: "The balance point has to be between the root and the tip." }
@@ -94,14 +95,17 @@ pub fn BladeDraft.finish(self) -> Blade {
     fail Mistake { message: "The trailer needs a zone between the balance point and the tip." }
   }
 
+  // Each support's first mark shows that it has somewhere to stand.
+  prove @covers(finished.marks(:front)[0]) and finished.marks(:front)[0] * 10 < balance
+  prove @covers(finished.marks(:rear)[0]) and finished.marks(:rear)[0] * 10 > balance
   finished
 }
 
 // The ends are rounded inwards to marks, so that a support is never outside what was entered.
 fn ZoneDraft.finish(self, number: Int, blade_length: Cm) -> Zone {
   claim succeeds == @is_sound(blade_length)
-  claim if succeeds { @from is some(from) and result.from * 10 >= from.units }
-  claim if succeeds { @to is some(to) and result.to * 10 <= to.units }
+  claim if succeeds { read_cm(@from) is some(from) and result.from * 10 >= from }
+  claim if succeeds { read_cm(@to) is some(to) and result.to * 10 <= to }
   claim if succeeds {
     every mark: Mark { (result.from <= mark <= result.to) == @covers(mark) }
   }

@@ -1,7 +1,6 @@
 // What the three forms share.
 import router
 import widgets/dialog
-import ./entries { Metres }
 
 const discard_question = "Discard what you've typed?"
 
@@ -70,7 +69,7 @@ fn may_overwrite() -> Bool {
   )
 }
 
-pub view NumberField(label: Str, edit number: Int?, unit: Str = "kg", hint: Str = "") {
+pub view NumberField(label: Str, edit number: Text, unit: Str = "kg", hint: Str = "") {
   <label>
     {label}
     <span class="input">
@@ -80,7 +79,7 @@ pub view NumberField(label: Str, edit number: Int?, unit: Str = "kg", hint: Str 
   </label>
 }
 
-pub view LengthField(label: Str, edit length: Metres?, hint: Str = "") {
+pub view LengthField(label: Str, edit length: Text, hint: Str = "") {
   <label>
     {label}
     <span class="input">

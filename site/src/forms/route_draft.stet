@@ -1,11 +1,9 @@
 // A route as it stands in its form, where it may be half filled in.
 import unicode
 import ../route { Bridge, Route }
-import ../units { Kg, max_kg }
-import ./entries { Mistake }
+import ../units { Kg }
+import ./entries { Mistake, spells, weight_of }
 
-// The limits are kept as text. A field that's tied to a number drops what it can't read, which
-// would turn a mistyped limit into no limit at all.
 pub data BridgeDraft {
   key id: Int,
   name: Text = "",
@@ -61,11 +59,10 @@ pub fn RouteDraft.add_bridge(edit self) {
   @bridges.push(BridgeDraft { id: (@bridges.map(bridge => bridge.id).max() else 0) + 1 })
 }
 
-// A blank field is no limit. Any other spells its limit, plainly or with the thousands grouped.
+// A blank field is no limit. Any other spells its limit.
 spec fn is_typed_as(limit: Kg?, entered: Str) -> Bool {
   weight = limit else return entered.is_blank()
-  figure = entered.trim().replace(" ", ",")
-  parsed_int(figure) == weight or figure.bytes == decimal_with_commas(weight)
+  spells(entered, weight)
 }
 
 spec fn BridgeDraft.describes(self, bridge: Bridge) -> Bool {
@@ -120,36 +117,24 @@ fn BridgeDraft.finish(self, number: Int) -> Bridge {
 
   typed = unicode.trim(@name)
   name = if typed.is_empty() { "Bridge {number}" } else { Text(typed) }
+  place = if typed.is_empty() { "bridge {number}" } else { "{typed} (bridge {number})" }
   Bridge {
-    per_axle: limit_at(name, @per_axle),
-    steer: limit_at(name, @steer),
-    drive: limit_at(name, @drive),
-    trailer: limit_at(name, @trailer),
-    whole: limit_at(name, @whole),
+    per_axle: limit_of(@per_axle, "the limit for each axle at {place}"),
+    steer: limit_of(@steer, "the steering limit at {place}"),
+    drive: limit_of(@drive, "the drive group's limit at {place}"),
+    trailer: limit_of(@trailer, "the trailer group's limit at {place}"),
+    whole: limit_of(@whole, "the total weight limit at {place}"),
     name,
   }
 }
 
 fn written(limit: Kg?) -> Text { limit.map(weight => "{weight}") else "" }
 
-fn limit_at(bridge_name: Str, entered: Str) -> Kg? {
+fn limit_of(entered: Str, what: Str) -> Kg? {
   // Only a blank field ever means that there's no limit.
   claim if succeeds { (result is none) == entered.is_blank() }
   claim if succeeds { is_typed_as(result, entered) }
 
   if entered.is_blank() { return none }
-  read_kg(entered.trim()) else fail Mistake {
-    message: "“{entered}” at {bridge_name} has to be whole kilograms, from 0 to {max_kg.with_commas()}.",
-  }
+  weight_of(entered, what)
 }
-
-// Commas or spaces may group the thousands. Anywhere else a comma could be a decimal mark.
-fn read_kg(text: Str) -> Kg? {
-  grouped = text.replace(" ", ",")
-  number = try grouped.replace(",", "").to_int()
-  if grouped.contains(",") and grouped != number.with_commas() { return none }
-  Kg.of(number)
-}
-
-expect read_kg(each("22000", "22,000", "22 000")) == 22_000
-expect read_kg(each("22,5", "22.000", "22 t", "-1", "2,2000", "1000001")) is none

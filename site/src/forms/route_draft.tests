@@ -14,7 +14,7 @@ test "a form that's applied untouched changes nothing" (any_bridges: List<Bridge
 test "a limit may be typed plainly, or with its thousands grouped" (weight: Kg) {
   grouped = weight.with_commas()
   for typed in ["{weight}", " {weight} ", grouped, grouped.replace(",", " ")] {
-    expect limit_at("Ford", typed) == weight
+    expect limit_of(typed, "it") == weight
   }
 }
 
@@ -42,13 +42,13 @@ test "a blank bridge is kept, and a limit of zero isn't taken for a blank" {
 
 test "one limit that can't be read stops the whole route, and says where it is" {
   blank = BridgeDraft { id: 0 }
-  mistyped = each(
-    BridgeDraft { id: 1, per_axle: "22 t" },
-    BridgeDraft { id: 1, steer: "22 t" },
-    BridgeDraft { id: 1, drive: "22 t" },
-    BridgeDraft { id: 1, trailer: "22 t" },
-    BridgeDraft { id: 1, whole: "22 t" },
+  (mistyped, field) = each(
+    (BridgeDraft { id: 1, per_axle: "22 t" }, "limit for each axle"),
+    (BridgeDraft { id: 1, steer: "22 t" }, "steering limit"),
+    (BridgeDraft { id: 1, drive: "22 t" }, "drive group's limit"),
+    (BridgeDraft { id: 1, trailer: "22 t" }, "trailer group's limit"),
+    (BridgeDraft { id: 1, whole: "22 t" }, "total weight limit"),
   )
   expect complaint(RouteDraft { name: "Bypass", bridges: [blank, mistyped] })
-    == "“22 t” at Bridge 2 has to be whole kilograms, from 0 to 1,000,000."
+    == "Enter the {field} at bridge 2 in whole kilograms from 0 to 1,000,000, such as 31,500."
 }

@@ -1,32 +1,34 @@
 // A vehicle as it stands in its form, where it may be half filled in.
 import ../vehicle { Group, Vehicle, max_axles, max_blocks }
-import ./entries { Metres, Mistake, filled, length_of }
+import ./entries {
+  Mistake, count_of, length_of, length_text, read_cm, read_whole, weight_of, whole_text,
+}
 
-pub data GroupDraft { axles: Int?, empty: Int? }
+pub data GroupDraft { axles: Text, empty: Text }
 
 pub data VehicleDraft {
   steer: GroupDraft,
   drive: GroupDraft,
   trailer: GroupDraft,
-  steer_minimum: Int?,
-  wheelbase: Metres?,
-  turntable: Metres?,
-  cab_room: Metres?,
-  shortest_span: Metres?,
-  block_weight: Int?,
-  blocks: Int?,
-  nose: Metres?,
-  deck: Metres?,
+  steer_minimum: Text,
+  wheelbase: Text,
+  turntable: Text,
+  cab_room: Text,
+  shortest_span: Text,
+  block_weight: Text,
+  blocks: Text,
+  nose: Text,
+  deck: Text,
 }
 
 fn GroupDraft.of(group: Group) -> GroupDraft {
-  GroupDraft { axles: group.axles, empty: group.empty }
+  GroupDraft { axles: whole_text(group.axles), empty: whole_text(group.empty) }
 }
 
 fn GroupDraft.finish(self, name: Str) -> Group {
   Group {
-    axles: filled(@axles, "the {name} axles", least: 1, most: max_axles),
-    empty: filled(@empty, "the {name} group's empty weight"),
+    axles: count_of(@axles, "the {name} axles", least: 1, most: max_axles),
+    empty: weight_of(@empty, "the {name} group's empty weight"),
   }
 }
 
@@ -35,20 +37,20 @@ pub fn VehicleDraft.of(vehicle: Vehicle) -> VehicleDraft {
     steer: GroupDraft.of(vehicle.steer),
     drive: GroupDraft.of(vehicle.drive),
     trailer: GroupDraft.of(vehicle.trailer),
-    steer_minimum: vehicle.steer_minimum,
-    wheelbase: Metres.units(vehicle.wheelbase),
-    turntable: Metres.units(vehicle.turntable),
-    cab_room: Metres.units(vehicle.cab_room),
-    shortest_span: Metres.units(vehicle.shortest_span),
-    block_weight: vehicle.block_weight,
-    blocks: vehicle.blocks,
-    nose: Metres.units(vehicle.nose),
-    deck: Metres.units(vehicle.deck),
+    steer_minimum: whole_text(vehicle.steer_minimum),
+    wheelbase: length_text(vehicle.wheelbase),
+    turntable: length_text(vehicle.turntable),
+    cab_room: length_text(vehicle.cab_room),
+    shortest_span: length_text(vehicle.shortest_span),
+    block_weight: whole_text(vehicle.block_weight),
+    blocks: whole_text(vehicle.blocks),
+    nose: length_text(vehicle.nose),
+    deck: length_text(vehicle.deck),
   }
 }
 
 spec fn GroupDraft.describes(self, group: Group) -> Bool {
-  @axles == group.axles and @empty == group.empty
+  read_whole(@axles) == group.axles and read_whole(@empty) == group.empty
 }
 
 pub fn VehicleDraft.finish(self) -> Vehicle {
@@ -57,15 +59,15 @@ pub fn VehicleDraft.finish(self) -> Vehicle {
     @steer.describes(result.steer)
       and @drive.describes(result.drive)
       and @trailer.describes(result.trailer)
-      and @steer_minimum == result.steer_minimum
-      and @wheelbase?.units == result.wheelbase
-      and @turntable?.units == result.turntable
-      and @cab_room?.units == result.cab_room
-      and @shortest_span?.units == result.shortest_span
-      and @block_weight == result.block_weight
-      and @blocks == result.blocks
-      and @nose?.units == result.nose
-      and @deck?.units == result.deck
+      and read_whole(@steer_minimum) == result.steer_minimum
+      and read_cm(@wheelbase) == result.wheelbase
+      and read_cm(@turntable) == result.turntable
+      and read_cm(@cab_room) == result.cab_room
+      and read_cm(@shortest_span) == result.shortest_span
+      and read_whole(@block_weight) == result.block_weight
+      and read_whole(@blocks) == result.blocks
+      and read_cm(@nose) == result.nose
+      and read_cm(@deck) == result.deck
   }
 
   wheelbase = length_of(@wheelbase, "the wheelbase")
@@ -79,13 +81,13 @@ pub fn VehicleDraft.finish(self) -> Vehicle {
     steer: @steer.finish("steering"),
     drive: @drive.finish("drive"),
     trailer: @trailer.finish("trailer"),
-    steer_minimum: filled(@steer_minimum, "the steering minimum"),
+    steer_minimum: weight_of(@steer_minimum, "the steering minimum"),
     wheelbase,
     turntable,
     cab_room: length_of(@cab_room, "the room behind the cab"),
     shortest_span: length_of(@shortest_span, "the shortest span"),
-    block_weight: filled(@block_weight, "the block weight"),
-    blocks: filled(@blocks, "the blocks available", most: max_blocks),
+    block_weight: weight_of(@block_weight, "the block weight"),
+    blocks: count_of(@blocks, "the blocks available", least: 0, most: max_blocks),
     nose: length_of(@nose, "the nose mount's position"),
     deck: length_of(@deck, "the deck mount's position"),
   }

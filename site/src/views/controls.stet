@@ -3,12 +3,11 @@ import icons { Icon }
 import widgets/toasts
 import ../blade { Support }
 import ../desk
+import ../forms/entries { read_position }
 import ../loads { ballast_weight }
 import ../rig { Ballast }
-import ../units { kg, mark_metres, max_mark }
+import ../units { kg, mark_metres, mark_number, max_mark }
 import ../vehicle { Blocks, Mount }
-
-type Tenths = Decimal(1)
 
 pub view Controls() {
   <div class="controls">
@@ -18,13 +17,22 @@ pub view Controls() {
   </div>
 }
 
-fn enter(support: Support, typed: Tenths) {
-  desk.try_support(support, typed.units.clamp(0, max_mark))
+fn enter(support: Support, typed: Str) {
+  wanted = read_position(typed) else {
+    now = mark_number(desk.current.setup.mark(support))
+    toasts.show(
+      "Enter the {support.name} support in steps of 0.1 m, with up to one place after a decimal point, such as {now}.",
+      kind: :error,
+    )
+    return
+  }
+
+  desk.try_support(support, wanted.units.clamp(0, max_mark))
   desk.settle()
   mark = desk.current.setup.mark(support)
-  if mark != typed.units {
+  if mark != wanted.units {
     toasts.show(
-      "The {support.name} support can't clamp at {typed} m, so it's at {mark_metres(mark)}."
+      "The {support.name} support can't clamp at {wanted} m, so it's at {mark_metres(mark)}."
     )
   }
 }
@@ -44,7 +52,7 @@ view SupportField(support: Support) {
         <input
           inputmode="decimal"
           aria-label="{support.label} in metres"
-          value={Tenths.units(desk.current.setup.mark(support))}
+          value={mark_number(desk.current.setup.mark(support))}
           on.change={enter(support, value)}
         />
         "m"
