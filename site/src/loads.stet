@@ -4,18 +4,13 @@
 import ./blade { Blade }
 import ./rig { Ballast, Setup }
 import ./units { Mark, cm_per_mark }
-import ./vehicle { Mount, Vehicle }
+import ./vehicle { Mount, Vehicle, steering_noun }
 
 // All in kilograms. A negative load is the weight that it would take to hold that part down.
 pub data Loads { front_support: Int, rear_support: Int, steer: Int, drive: Int, trailer: Int }
 
 // The things that a bridge can put a limit on.
-pub table Part | label: Str {
-  steer        | "Steering axle"
-  drive        | "Drive group"
-  trailer      | "Trailer group"
-  whole        | "Total weight"
-}
+pub type Part = steer | drive | trailer | whole
 
 pub const groups: List<Part> = [:steer, :drive, :trailer]
 
@@ -34,6 +29,15 @@ pub fn Part.axles(self, vehicle: Vehicle) -> Int {
     :drive => vehicle.drive.axles
     :trailer => vehicle.trailer.axles
     :whole => vehicle.steer.axles + vehicle.drive.axles + vehicle.trailer.axles
+  }
+}
+
+pub fn Part.label(self, vehicle: Vehicle) -> Text {
+  match self {
+    :steer => "Steering {steering_noun(vehicle.steer.axles)}"
+    :drive => "Drive group"
+    :trailer => "Trailer group"
+    :whole => "Total weight"
   }
 }
 

@@ -40,3 +40,8 @@ pub data Vehicle is Json {
   // How far the deck mount is ahead of the drive group.
   deck: Cm,
 } where wheelbase > 0 and turntable <= wheelbase
+
+// The steering's figures are for all of its axles together, so several are never called an axle.
+pub fn steering_noun(axles: Int) -> Text {
+  if axles >= 2 { "group" } else { "axle" }
+}

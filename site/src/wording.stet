@@ -3,7 +3,7 @@ import ./loads { ballast_weight }
 import ./rig { Ballast, Rig, Setup }
 import ./route { Route }
 import ./units { cm_per_mark, kg, mark_metres, metres }
-import ./vehicle { Vehicle }
+import ./vehicle { Vehicle, steering_noun }
 import ./verdict { Hazard, hazard, loads_of, reason_for }
 
 pub fn against(spare: Int) -> Text {
@@ -26,24 +26,26 @@ pub fn warning(rig: Rig) -> Text? {
     :blade_tips => "The blade lifts off the rear support. Slide the front support towards the root, or take ballast off the root."
     :too_close => "The supports have to be at least {metres(vehicle.shortest_span)} apart."
     :drive_lifts => "The drive group lifts off the road. Take ballast off the nose."
-    :light_steering => "The steering axle is {kg(vehicle.steer_minimum - loads.steer)} short of its minimum. Add ballast to the truck, or slide a support towards the tip."
+    :light_steering => "The steering {steering_noun(vehicle.steer.axles)} is {kg(vehicle.steer_minimum - loads.steer)} short of its minimum. Add ballast to the truck, or slide a support towards the tip."
   }
 }
 
-table in_short(found: Hazard) -> Str {
-  :hits_cab       => "The root hits the cab"
-  :blade_tips     => "The blade tips"
-  :too_close      => "The supports are too close"
-  :drive_lifts    => "The drive group lifts"
-  :light_steering => "The steering axle is too light"
+fn in_short(found: Hazard, vehicle: Vehicle) -> Text {
+  match found {
+    :hits_cab => "The root hits the cab"
+    :blade_tips => "The blade tips"
+    :too_close => "The supports are too close"
+    :drive_lifts => "The drive group lifts"
+    :light_steering => "The steering {steering_noun(vehicle.steer.axles)} is too light"
+  }
 }
 
 // Why a route is closed, or how near it is to closing.
 pub fn reason(route: Route, rig: Rig) -> Text {
   match reason_for(route, rig) {
     :over(margin) | :under(margin) =>
-      "{margin.part.label} {against(margin.spare)} at {margin.bridge}"
-    :stopped(found) => in_short(found)
+      "{margin.part.label(rig.vehicle)} {against(margin.spare)} at {margin.bridge}"
+    :stopped(found) => in_short(found, rig.vehicle)
     :no_limits => "No limits entered"
   }
 }

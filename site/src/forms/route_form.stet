@@ -1,6 +1,7 @@
 import icons { Icon }
 import extra/sortable { Sortable }
 import ../desk
+import ../loads { Part }
 import ../route { Route }
 import ./parts { FormDialog }
 import ./route_draft { BridgeDraft, RouteDraft }
@@ -80,7 +81,7 @@ view BridgeFields(number: Int, edit bridge: BridgeDraft, on.remove) {
     </div>
     <div class="fields">
       <LimitField label="Each axle" limit={edit @bridge.per_axle}/>
-      <LimitField label="Steering axle" limit={edit @bridge.steer}/>
+      <LimitField label={Part.steer.label(desk.current.vehicle)} limit={edit @bridge.steer} hint="For all steering axles together"/>
       <LimitField label="Drive group" limit={edit @bridge.drive}/>
       <LimitField label="Trailer group" limit={edit @bridge.trailer}/>
       <LimitField label="Total weight" limit={edit @bridge.whole}/>
@@ -88,11 +89,12 @@ view BridgeFields(number: Int, edit bridge: BridgeDraft, on.remove) {
   </div>
 }
 
-view LimitField(label: Str, edit limit: Text) {
+view LimitField(label: Str, edit limit: Text, hint: Str = "") {
   <label>
     {label}
     <span class="input">
       <input inputmode="numeric" aria-label={label} placeholder="no limit" value={edit @limit}/>"kg"
     </span>
+    if not hint.is_empty() { <small>{hint}</small> }
   </label>
 }

@@ -1,4 +1,6 @@
 import ../desk
+import ../vehicle { steering_noun }
+import ./entries { read_whole }
 import ./parts { FormDialog, LengthField, NumberField }
 import ./vehicle_draft { VehicleDraft }
 
@@ -43,7 +45,7 @@ view TruckFields(edit draft: VehicleDraft) {
     <NumberField
       label="Steering minimum"
       number={edit @draft.steer_minimum}
-      hint="The least load it must keep"
+      hint="The least load on all steering axles together"
     />
     <LengthField label="Wheelbase" length={edit @draft.wheelbase} hint="From steering to drive"/>
     <LengthField label="Turntable" length={edit @draft.turntable} hint="Ahead of the drive group"/>
@@ -69,11 +71,17 @@ view TrailerFields(edit draft: VehicleDraft) {
 }
 
 view BallastFields(edit draft: VehicleDraft) {
+  live steering_axles = read_whole(@draft.steer.axles) else desk.current.vehicle.steer.axles
+
   <h3>"Ballast"</h3>
   <div class="fields">
     <NumberField label="Blocks available" unit="" number={edit @draft.blocks}/>
     <NumberField label="Block weight" number={edit @draft.block_weight}/>
-    <LengthField label="Nose mount" length={edit @draft.nose} hint="Ahead of the steering axle"/>
+    <LengthField
+      label="Nose mount"
+      length={edit @draft.nose}
+      hint="Ahead of the steering {steering_noun(@steering_axles)}"
+    />
     <LengthField label="Deck mount" length={edit @draft.deck} hint="Ahead of the drive group"/>
   </div>
 }

@@ -59,3 +59,69 @@ test "a truck that can't be built is refused" {
   change(tab, [("Wheelbase", typed)])
   expect tab.texts(css(".mistake")) == [expected]
 }
+
+test "two steering axles are weighed together against the minimum" {
+  tab = open_tab("/")
+  gauge = css("[data-part=steer] :is(h3, .load, small)")
+  expect tab.texts(gauge)[0] == "Steering axle" and not tab.has_text(gauge, "together")
+  change(tab, [("Steering axles", "2")])
+  expect tab.texts(gauge) == [
+    "Steering group",
+    "7,647 kg",
+    "on 2 axles together",
+    "1,853 kg under the limit for Forest road",
+    "147 kg more than its minimum",
+  ]
+  expect verdicts(tab) == ["Open", "Open", "Closed", "Closed"]
+
+  change(tab, [("Steering minimum", "7,648")])
+  expect verdicts(tab) == ["Closed", "Closed", "Closed", "Closed"]
+  expect tab.has_text(css(".hazard"), "The steering group is 1 kg short of its minimum.")
+
+  // The other two still give the limits that had closed them.
+  expect tab.texts(css(".route small"))[..2] == List.filled(2, "The steering group is too light")
+}
+
+// All that the page and two of its forms say, in lower case.
+fn all_words(tab: BrowserTab) -> Text {
+  var words = tab.texts(css("main"))
+  for button in ["Edit vehicle", "Add route"] {
+    tab.click(button)
+    words += tab.texts(css(".editor"))
+    tab.click("Cancel")
+  }
+
+  words.join(" ").lower_ascii()
+}
+
+fn mentions(words: Str, phrase: Str) -> Int { words.split_text(phrase).list().size - 1 }
+
+test "with several steering axles, each mention of the steering axle becomes the group" {
+  set_time_limit(120s)
+  tab = open_tab("/")
+  tab.click("Add route")
+  tab.type("Route name", "Bypass")
+  tab.type("Steering axle", "7000")
+  tab.click("Apply")
+  change(tab, [("Steering minimum", "8000")])
+  with_one = all_words(tab).replace("steering axles", "")
+  change(tab, [("Steering axles", "3")])
+  with_three = all_words(tab).replace("steering axles", "")
+
+  // They're in the warning, the gauge, three reasons, the table, the arithmetic and both forms.
+  expect mentions(with_one, "steering axle") == 9 and mentions(with_one, "steering group") == 0
+  expect mentions(with_three, "steering axle") == 0 and mentions(with_three, "steering group") == 9
+  expect tab.is_visible("on 3 axles together")
+}
+
+test "both forms always say that a steering figure is for all steering axles together" {
+  tab = open_tab("/")
+  for (axles, limit) in [("1", "Steering axle"), ("2", "Steering group")] {
+    change(tab, [("Steering axles", axles)])
+    for (button, field) in [("Edit vehicle", "Steering minimum"), ("Add route", limit)] {
+      tab.click(button)
+      expect tab.has_text(css("label:has([aria-label='{field}'])"), "all steering axles together")
+      tab.click("Cancel")
+    }
+  }
+}

@@ -3,6 +3,7 @@
 .line { display: flex; justify-content: space-between; align-items: baseline; gap: 0.5rem; }
 h3 { font-size: 1em; font-weight: 600; margin: 0; }
 .load { font-size: 1.25rem; line-height: 1.2; white-space: nowrap; }
+.spread { text-align: end; }
 small { color: var(--muted-foreground); }
 small.failing { color: var(--fail); }
 

@@ -14,11 +14,14 @@ pub view AxleLoads() {
 }
 
 view Reading(part: Part) {
+  live axles = part.axles(desk.current.vehicle)
+
   <div class="reading" data-part={part}>
     <div class="line">
-      <h3>{part.label}</h3>
+      <h3>{part.label(desk.current.vehicle)}</h3>
       <strong class="load">{kg(desk.loads.on(part))}</strong>
     </div>
+    if part == :steer and @axles >= 2 { <small class="spread">"on {@axles} axles together"</small> }
     <Gauge part={part}/>
     if part == :whole { <small id="makeup">{makeup()}</small> }
   </div>

@@ -1,6 +1,6 @@
 // The lever arithmetic written out, so that the planner can check it with a calculator.
 import ../desk
-import ../loads { ballast_on }
+import ../loads { Part, ballast_on }
 import ../units { cm_per_mark, kg, metres_number }
 import ../vehicle { Mount }
 
@@ -77,7 +77,7 @@ view TruckLever() {
         answer={share}
       />
       <Sum
-        name="Steering axle"
+        name={Part.steer.label(@vehicle)}
         sum="{@vehicle.steer.empty.with_commas()} + {share.with_commas()}"
         answer={now.steer}
       />
