@@ -17,6 +17,11 @@ import ./views/working { Working }
 
 with Printer = BrowserPrinter {}
 
+// Neither a file nor the example takes the place of the planner's own job without her yes.
+claim before desk.replace_job(incoming) {
+  desk.would_lose_work(incoming) returned false or dialog.confirm returned true
+}
+
 type Shortcut = undo | redo
 
 const commands: List<shortcuts.Command<Shortcut>> = [

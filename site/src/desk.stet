@@ -48,11 +48,19 @@ pub live patches = survey.patches(@kept.rig.blade, @kept.rig.vehicle, @ballast, 
 pub fn pick(route_name: Text?) { @picked = route_name }
 
 // Saves a change, as one step for Undo.
-pub fn keep(take changed: Job) {
+fn keep(take changed: Job) {
   @trying = none
   if changed == @kept { return }
   @history.record(@kept)
   @store.set(changed)
+}
+
+pub fn replace_job(incoming: Job) { keep(incoming) }
+
+pub fn would_lose_work(incoming: Job) -> Bool {
+  // A job that can't be read is still the planner's, though the example stands in for it.
+  is_her_own = @is_unreadable or @kept != example.first_job()
+  is_her_own and incoming != @kept
 }
 
 // Another tab has changed the job, and going back from here would erase its work.

@@ -3,23 +3,50 @@ import browser
 import icons { Icon }
 import json
 import uploads
+import widgets/dialog
 import widgets/menus
 import widgets/toasts
 import ../desk
 import ../example
+import ../job { Job }
 import ../job_file { read_job }
 import ../printer { Printer }
 
-action open_job(file: File) {
-  queue if running
+var chosen: File? = none
 
+// A question that the file button's own handler asks may be declined, as if its field had gone.
+task open_chosen {
+  restart on @chosen
+
+  if @chosen is some(file) { await open_job(file) }
+}
+
+fn may_replace(incoming: Job, name: Str) -> Bool {
+  if not desk.would_lose_work(incoming) { return true }
+  loss = if desk.is_unreadable {
+    "The job that couldn't be read will be gone"
+  } else {
+    "Undo brings your job back until the page is reloaded. Then it's gone"
+  }
+
+  await dialog.confirm(
+    "Replace your job with {name}?",
+    detail: "{loss}, unless you've downloaded it.",
+    accept: "Replace my job",
+    decline: "Keep my job",
+    is_destructive: true,
+  )
+}
+
+fn open_job(file: File) {
   text = await Files.read_text(file) else ""
   opened = read_job(text) catch mistake {
     toasts.show("That file isn't a job that this page can read: {mistake.message}", kind: :error)
     return
   }
 
-  desk.keep(opened)
+  if not await may_replace(opened, "the one in this file") { return }
+  desk.replace_job(opened)
   toasts.show("The job is open. Undo brings back the one before.")
 }
 
@@ -36,8 +63,11 @@ fn download_job() {
   }
 }
 
-fn start_over() {
-  desk.keep(example.first_job())
+action start_over() {
+  skip if running
+
+  if not await may_replace(example.first_job(), "the example") { return }
+  desk.replace_job(example.first_job())
   toasts.show("This is the example again. Undo brings back your job.")
 }
 
@@ -48,7 +78,7 @@ pub view FileMenu() {
     data-tip="Open a job"
     accept=".json"
     multiple={false}
-    on.files={for file in value { open_job(file) }}
+    on.files={@chosen = value.first()}
   >
     <Icon name={icons.folder_open}/>
   </uploads.FileButton>

@@ -1,6 +1,5 @@
 import test_tabs { BrowserTab, css, open_tab }
-import ../job { Job }
-import ../reading { supports }
+import ../reading { enter, supports }
 
 with test_tabs
 
@@ -17,6 +16,7 @@ test "a job that's downloaded can be opened again" {
   tab.click("Download this job")
   tab.click("More")
   tab.click("Go back to the example")
+  tab.click("Replace my job")
   expect supports(tab) == ("3.0", "55.0")
 
   open_text(tab, tab.downloads()[0].text())
@@ -82,4 +82,101 @@ test "any kept job is downloaded whole, with a warning just when the file would 
   tab.reload()
   open_text(tab, kept)
   expect was_warned == tab.has_text(css(".toast"), "That file isn't a job")
+}
+
+fn go_back_to_example(tab: BrowserTab) {
+  tab.click("More")
+  tab.click("Go back to the example")
+}
+
+fn is_asking(tab: BrowserTab) -> Bool { tab.is_visible("Keep my job") }
+
+// The example's file, with the rear support on this mark.
+fn job_at(rear: Int) -> Text {
+  json.encode(example.first_job()).replace(`"rear":550`, `"rear":` + "{rear}")
+}
+
+test "going back to the example asks only if the job is the planner's own" {
+  set_time_limit(120s)
+  tab = open_tab("/")
+  go_back_to_example(tab)
+  expect not is_asking(tab)
+
+  enter(tab, "Rear support in metres", "60")
+  go_back_to_example(tab)
+  expect is_asking(tab)
+  match each("decline", "escape", "leave") {
+    "decline" => tab.click("Keep my job")
+    "escape" => tab.press("escape")
+    else => {}
+  }
+
+  tab.reload()
+  expect supports(tab) == ("3.0", "60.0")
+}
+
+test "a file that's declined changes nothing, and one that's accepted can be undone" {
+  tab = open_tab("/")
+  enter(tab, "Rear support in metres", "60")
+  tab.click("Rear support towards the tip")
+  tab.click("Undo")
+  open_text(tab, job_at(480))
+  tab.click("Keep my job")
+  expect tab.stored(:unsent, "job") == job_at(600)
+  expect tab.is_enabled("Redo") and tab.count(css(".toast")) == 0
+
+  open_text(tab, job_at(480))
+  tab.click("Replace my job")
+  expect supports(tab) == ("3.0", "48.0")
+  tab.click("Undo")
+  expect supports(tab) == ("3.0", "60.0")
+}
+
+test "a change to any part of the example makes Open ask, unless the file has that same job" {
+  set_time_limit(120s)
+  tab = open_tab("/")
+  for (was, now) in [
+    (`"weight":26400`, `"weight":26401`),
+    (`"deck":360`, `"deck":361`),
+    (`"mount":"nose"`, `"mount":"deck"`),
+    ("High Tarn arch", "High Tarn Arch"),
+    ("Trailer tucked in", "Tucked in"),
+  ] {
+    own = job_at(550).replace(was, now)
+    tab.store(:unsent, "job", own)
+    open_text(tab, own)
+    expect not is_asking(tab)
+    open_text(tab, job_at(550))
+    tab.click("Keep my job")
+    expect tab.stored(:unsent, "job") == own
+  }
+}
+
+test "Open asks before it replaces a job that couldn't be read" {
+  tab = open_tab("/")
+  tab.store(:unsent, "job", "damaged")
+  go_back_to_example(tab)
+  expect not is_asking(tab)
+  open_text(tab, job_at(480))
+  tab.click("Keep my job")
+  expect tab.stored(:unsent, "job") == "damaged"
+}
+
+test "what another tab changes while the question is open can be had back by Undo" {
+  (tab, other) = (open_tab("/"), open_tab("/"))
+  enter(tab, "Rear support in metres", "60")
+  go_back_to_example(tab)
+  enter(other, "Front support in metres", "1")
+  tab.click("Replace my job")
+  tab.click("Undo")
+  expect supports(other) == ("1.0", "60.0")
+}
+
+test "Undo's keys do nothing behind the question" {
+  tab = open_tab("/")
+  enter(tab, "Rear support in metres", "60")
+  go_back_to_example(tab)
+  tab.press("ctrl+z")
+  tab.click("Keep my job")
+  expect supports(tab) == ("3.0", "60.0")
 }
