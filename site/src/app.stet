@@ -8,6 +8,7 @@ import ./printer { BrowserPrinter, Printer }
 import ./views/axle_loads { AxleLoads }
 import ./views/bridges { Bridges }
 import ./views/controls { Controls }
+import ./views/file_menu { UnreadableNotice }
 import ./views/position_map { PositionMap }
 import ./views/route_list { RouteList }
 import ./views/saved_setups { SavedSetups }
@@ -48,11 +49,7 @@ view Page() {
       </hgroup>
       <Toolbar/>
     </header>
-    if desk.is_unreadable {
-      <p class="alert danger" role="alert">
-        "The job that was saved here couldn't be read, so this is the example."
-      </p>
-    }
+    if desk.is_unreadable { <UnreadableNotice/> }
     <section class="stage" aria-label="Setup">
       <Scene/>
       <Controls/>

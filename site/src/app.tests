@@ -77,6 +77,21 @@ test "the example isn't passed off as a saved job that couldn't be read" {
   expect tab.texts(css(".route strong"))[2] == "Moor pass"
 }
 
+test "the notice of a job that can't be read offers its text, unchanged" {
+  whole = older_job().replace("High road", " Höhenweg \u{2028}").replace(",", ",\r\n")
+  damaged = whole.first_bytes(whole.size - 5)
+  tab = open_tab("/")
+  tab.store(:local, "job", older_job())
+  expect not tab.is_visible("Download the kept text")
+
+  area = each(test_tabs.TabStorageArea.local, :unsent)
+  tab.store(area, "job", damaged)
+  tab.reload()
+  expect supports(tab) == ("3.0", "55.0") and tab.texts(css(".route strong"))[2] == "Moor pass"
+  tab.click("Download the kept text")
+  expect tab.downloads()[0].text() == damaged and tab.stored(area, "job") == damaged
+}
+
 fn job_text(shape: Blade, truck: Vehicle, mount: Mount) -> Text {
   wanted = Setup { front: 999, rear: 1000, ballast: Ballast { blocks: 24, mount } }
   fitted = Rig.fitted(shape, truck, wanted) else panic("it should fit")

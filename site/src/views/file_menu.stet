@@ -89,3 +89,15 @@ pub view FileMenu() {
     <menus.MenuItem on.click={start_over()}>"Go back to the example"</menus.MenuItem>
   </menus.Menu>
 }
+
+fn download_unreadable() {
+  if desk.stored_text() is some(text) { Files.download(File([text], "unreadable-blade-job.json")) }
+}
+
+pub view UnreadableNotice() {
+  <div class="alert danger unreadable" role="alert">
+    <span>"The job that was saved here couldn't be read, so this is the example."</span>
+    <span class="screen-only">"Your next change replaces it."</span>
+    <button class="small screen-only" on.click={download_unreadable()}>"Download the kept text"</button>
+  </div>
+}
