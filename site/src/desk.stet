@@ -46,7 +46,9 @@ live ballast = @current.setup.ballast
 pub live patches = survey.patches(@kept.rig.blade, @kept.rig.vehicle, @ballast, @in_view)
 
 // The job's text just as the browser has it, even if it can't be read.
-pub fn stored_text() -> Text? { Storage.get(if @has_saved { :unsent } else { :local }, "job") }
+pub fn stored_text() -> Text? {
+  Storage.get(if @has_saved { :unsent } else { :local }, "job")
+}
 
 pub fn pick(route_name: Text?) { @picked = route_name }
 

@@ -9,6 +9,7 @@ import ./forms/entries { Mistake }
 import ./forms/route_draft { RouteDraft }
 import ./forms/vehicle_draft { VehicleDraft }
 import ./job { Job, Saved }
+import ./job_outline
 import ./route { Route }
 
 pub fn read_job(text: Str) -> Job {
@@ -17,7 +18,10 @@ pub fn read_job(text: Str) -> Job {
   }
 
   // The reading is strict, since a limit whose name is misspelled would otherwise be skipped.
-  opened = json.decode_strict<Job>(text) catch problem { fail Mistake { message: "{problem}" } }
+  opened = json.decode_strict<Job>(text) catch problem {
+    job_outline.check_rules(text)
+    fail Mistake { message: "{problem}" }
+  }
 
   // Each part goes through its own form, so a rule that's added to a form holds for files too.
   _ = BladeDraft.of(opened.rig.blade).finish()

@@ -1,3 +1,4 @@
+import ./blade { Support }
 import ./example
 import ./rig { Ballast, Rig }
 import ./route { Bridge }
@@ -47,6 +48,64 @@ test "a file is refused if a figure is out of range, or a limit could be lost" {
     (`"drive":22000`, `"Drive":22000`),
   )
   expect complaint(good, bad) is not none
+}
+
+test "a support that can't stand where a file has it is named, with its position" {
+  wrong_side = "on the wrong side of the balance point, which is at"
+  expect complaint(`"rear":550`, `"rear":515`)
+    == "The rear support, at 51.5 m, is outside the clamping zones."
+  expect complaint(`"rear":550`, `"rear":5500`)
+    == "The rear support, at 550.0 m, is outside the clamping zones."
+  expect complaint(`"front":30,"rear":550`, `"front":-5,"rear":550`)
+    == "The front support, at -0.5 m, is outside the clamping zones."
+  expect complaint(`"rear":550`, `"rear":35`)
+    == "The rear support, at 3.5 m, is {wrong_side} 24.6 m."
+  expect complaint(`"front":30,"rear":550`, `"front":600,"rear":550`)
+    == "The front support, at 60.0 m, is {wrong_side} 24.6 m."
+  expect complaint(`"balance":2460`, `"balance":5500`)
+    == "The rear support, at 55.0 m, is {wrong_side} 55.0 m."
+  expect complaint(`"rear":550`, `"rear":200`)
+    == "The rear support, at 20.0 m, is outside the clamping zones and {wrong_side} 24.6 m."
+}
+
+test "a file's other broken rules are in a planner's words" {
+  for (good, bad, expected) in [
+    (`"blocks":0`, `"blocks":13`, "The setup has 13 blocks of ballast, but the vehicle has 12."),
+    (`"blocks":0`, `"blocks":30`, "The setup has 30 blocks of ballast, but the vehicle has 12."),
+    (`"length":7800`, `"length":6000`, "Zone 4 runs past the tip."),
+    (`"from":22`, `"from":41`, "Zone 2 ends before it starts."),
+    (`"wheelbase":576`, `"wheelbase":0`, "The wheelbase can't be zero."),
+    (
+      `"turntable":54`,
+      `"turntable":577`,
+      "The turntable has to be between the steering and drive groups.",
+    ),
+    ("Moor pass", "Coast road", "There's already a route called Coast road."),
+    ("tucked in", "far back", "There's already a saved setup called Trailer far back."),
+    (
+      `"rear":610`,
+      `"rear":30`,
+      "In Trailer far back, the front support, at 3.0 m, isn't ahead of the rear one, at 3.0 m.",
+    ),
+  ] {
+    expect complaint(good, bad) == expected
+  }
+}
+
+test "any setup in a file is opened if it fits, and explained if not" (position: Int, blocks: u8) {
+  for mark in [position, 2, 3, 30, 40, 41, 246, 419, 420, 550, 620, 621] {
+    for (support, was) in [(Support.front, 30), (Support.rear, 550)] {
+      said = complaint("\"{support.name}\":{was}", "\"{support.name}\":{mark}")
+      if Mark.of(mark) is some(place) and example.long_blade.allows(support, place) {
+        expect said is none
+      } else {
+        expect (said else "").starts_with("The {support.name} support, at ")
+      }
+    }
+  }
+
+  of_ballast = complaint(`"blocks":0`, `"blocks":` + "{blocks}") else ""
+  expect of_ballast.ends_with("the vehicle has 12.") == (blocks > 12)
 }
 
 // Few names, so that they often clash.

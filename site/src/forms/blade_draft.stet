@@ -101,7 +101,6 @@ pub fn BladeDraft.finish(self) -> Blade {
   finished
 }
 
-// The ends are rounded inwards to marks, so that a support is never outside what was entered.
 fn ZoneDraft.finish(self, number: Int, blade_length: Cm) -> Zone {
   claim succeeds == @is_sound(blade_length)
   claim if succeeds { read_cm(@from) is some(from) and result.from * 10 >= from }
@@ -112,6 +111,11 @@ fn ZoneDraft.finish(self, number: Int, blade_length: Cm) -> Zone {
 
   start = length_of(@from, "the start of zone {number}")
   end = length_of(@to, "the end of zone {number}")
+  zone_between(start, end, number, blade_length)
+}
+
+// The ends are rounded inwards to marks, so that a support is never outside what was entered.
+pub fn zone_between(start: Cm, end: Cm, number: Int, blade_length: Cm) -> Zone {
   if start > end {
     fail Mistake { message: "Zone {number} ends before it starts." }
   }

@@ -81,7 +81,11 @@ view BridgeFields(number: Int, edit bridge: BridgeDraft, on.remove) {
     </div>
     <div class="fields">
       <LimitField label="Each axle" limit={edit @bridge.per_axle}/>
-      <LimitField label={Part.steer.label(desk.current.vehicle)} limit={edit @bridge.steer} hint="For all steering axles together"/>
+      <LimitField
+        label={Part.steer.label(desk.current.vehicle)}
+        limit={edit @bridge.steer}
+        hint="For all steering axles together"
+      />
       <LimitField label="Drive group" limit={edit @bridge.drive}/>
       <LimitField label="Trailer group" limit={edit @bridge.trailer}/>
       <LimitField label="Total weight" limit={edit @bridge.whole}/>

@@ -1,4 +1,5 @@
 // A vehicle as it stands in its form, where it may be half filled in.
+import ../units { Cm }
 import ../vehicle { Group, Vehicle, max_axles, max_blocks }
 import ./entries {
   Mistake, count_of, length_of, length_text, read_cm, read_whole, weight_of, whole_text,
@@ -72,10 +73,7 @@ pub fn VehicleDraft.finish(self) -> Vehicle {
 
   wheelbase = length_of(@wheelbase, "the wheelbase")
   turntable = length_of(@turntable, "the turntable's position")
-  if wheelbase == 0 { fail Mistake { message: "The wheelbase can't be zero." } }
-  if turntable > wheelbase {
-    fail Mistake { message: "The turntable has to be between the steering and drive groups." }
-  }
+  check_turntable(turntable, wheelbase)
 
   Vehicle {
     steer: @steer.finish("steering"),
@@ -90,6 +88,13 @@ pub fn VehicleDraft.finish(self) -> Vehicle {
     blocks: count_of(@blocks, "the blocks available", least: 0, most: max_blocks),
     nose: length_of(@nose, "the nose mount's position"),
     deck: length_of(@deck, "the deck mount's position"),
+  }
+}
+
+pub fn check_turntable(turntable: Cm, wheelbase: Cm) {
+  if wheelbase == 0 { fail Mistake { message: "The wheelbase can't be zero." } }
+  if turntable > wheelbase {
+    fail Mistake { message: "The turntable has to be between the steering and drive groups." }
   }
 }
 

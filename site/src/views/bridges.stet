@@ -57,7 +57,9 @@ fn columns() -> List<data_table.Column> {
     data_table.column("bridge", "Bridge"), data_table.column("route", "Route"),
   ]
   vehicle = desk.kept.rig.vehicle
-  names + Part.all.map(part => data_table.column(part.name, part.label(vehicle), width: 215, numeric: true))
+  names + Part.all.map(
+    part => data_table.column(part.name, part.label(vehicle), width: 215, numeric: true)
+  )
 }
 
 pub view Bridges() {

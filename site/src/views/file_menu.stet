@@ -98,6 +98,8 @@ pub view UnreadableNotice() {
   <div class="alert danger unreadable" role="alert">
     <span>"The job that was saved here couldn't be read, so this is the example."</span>
     <span class="screen-only">"Your next change replaces it."</span>
-    <button class="small screen-only" on.click={download_unreadable()}>"Download the kept text"</button>
+    <button class="small screen-only" on.click={download_unreadable()}>
+      "Download the kept text"
+    </button>
   </div>
 }

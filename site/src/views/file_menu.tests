@@ -180,3 +180,11 @@ test "Undo's keys do nothing behind the question" {
   tab.click("Keep my job")
   expect supports(tab) == ("3.0", "60.0")
 }
+
+test "a file that's refused asks nothing, and says where its support stands" {
+  tab = open_tab("/")
+  enter(tab, "Rear support in metres", "60")
+  open_text(tab, job_at(515))
+  expect tab.has_text(css(".toast"), "The rear support, at 51.5 m, is outside the clamping zones.")
+  expect not is_asking(tab) and tab.stored(:unsent, "job") == job_at(600)
+}

@@ -1,0 +1,79 @@
+// Finds which rule a file breaks, when it can't be read as a Job.
+//
+// JSON's reader names only the fields that such a rule is about. An outline has just those fields,
+// and none of the rules. It only words a refusal, and never decides one.
+import json { Json }
+import ./blade { Support, Zone }
+import ./forms/blade_draft { zone_between }
+import ./forms/entries { Mistake, Tenths }
+import ./forms/vehicle_draft { check_turntable }
+import ./units { Cm, Mark, cm_per_mark, metres }
+import ./vehicle { Blocks }
+
+data ZoneOutline is Json { from: Mark, to: Mark }
+data BladeOutline is Json { length: Cm, balance: Cm, zones: List<ZoneOutline> }
+data VehicleOutline is Json { wheelbase: Cm, turntable: Cm, blocks: Blocks }
+data BallastOutline is Json { blocks: Int = 0 }
+data SetupOutline is Json { front: Int, rear: Int, ballast: BallastOutline = BallastOutline {} }
+data RigOutline is Json { blade: BladeOutline, vehicle: VehicleOutline, setup: SetupOutline }
+data RouteOutline is Json { name: Text }
+data SavedOutline is Json { name: Text, setup: SetupOutline }
+data JobOutline is Json { rig: RigOutline, routes: List<RouteOutline>, saved: List<SavedOutline> }
+
+// Fails with the first rule that's broken. Text that isn't shaped like a job breaks none.
+pub fn check_rules(text: Str) {
+  outline = json.decode<JobOutline>(text) catch _ { return }
+  outline.rig.check()
+  check_names(outline.routes.map(entry => entry.name), "route")
+  check_names(outline.saved.map(entry => entry.name), "saved setup")
+  if outline.saved.first_where(entry => entry.setup.front >= entry.setup.rear) is some(crossed) {
+    (front, rear) = (Tenths.units(crossed.setup.front), Tenths.units(crossed.setup.rear))
+    fail Mistake {
+      message: "In {crossed.name}, the front support, at {front} m, isn't ahead of the rear one, at {rear} m.",
+    }
+  }
+}
+
+fn RigOutline.check(self) {
+  var zones = List<Zone>()
+  for at, zone in @blade.zones {
+    zones.push(zone_between(zone.from * cm_per_mark, zone.to * cm_per_mark, at + 1, @blade.length))
+  }
+
+  check_support(:front, @setup.front, zones, @blade.balance)
+  check_support(:rear, @setup.rear, zones, @blade.balance)
+  check_turntable(@vehicle.turntable, @vehicle.wheelbase)
+  if @setup.ballast.blocks > @vehicle.blocks {
+    used = @setup.ballast.blocks.with_noun("block", "blocks")
+    fail Mistake {
+      message: "The setup has {used} of ballast, but the vehicle has {@vehicle.blocks}.",
+    }
+  }
+}
+
+fn check_support(support: Support, mark: Int, zones: [Zone], balance: Cm) {
+  var faults = List<Text>()
+  if not zones.any(zone => zone.from <= mark <= zone.to) {
+    faults.push("outside the clamping zones")
+  }
+
+  // A file may have any number here.
+  from_root = i128(mark) * cm_per_mark
+  is_on_its_side = if support == :front { from_root < balance } else { from_root > balance }
+  if not is_on_its_side {
+    faults.push("on the wrong side of the balance point, which is at {metres(balance)}")
+  }
+
+  if faults.is_empty() { return }
+  fail Mistake {
+    message: "The {support.name} support, at {Tenths.units(mark)} m, is {faults.join(" and ")}.",
+  }
+}
+
+fn check_names(names: [Text], kind: Str) {
+  for at, name in names {
+    if names[..at].has(name) {
+      fail Mistake { message: "There's already a {kind} called {name}." }
+    }
+  }
+}
