@@ -16,6 +16,13 @@ pub data Bridge is Json {
 
 pub data Route is Json { key name: Text, bridges: List<Bridge> }
 
+// What the page calls a bridge. If another on the route has its name, its place tells them apart.
+pub fn Route.bridge_label(self, position: Int) -> Text {
+  name = @bridges[position].name
+  is_shared = @bridges.count(other => other.name == name) > 1
+  if is_shared { "{name} (bridge {position + 1})" } else { name }
+}
+
 // The most that each part may weigh over a whole route, or none if nothing limits it.
 pub data Limits { steer: Int?, drive: Int?, trailer: Int?, whole: Int? }
 

@@ -104,17 +104,16 @@ pub fn routes_opened(blade: Blade, vehicle: Vehicle, setup: Setup, routes: [Rout
 }
 
 // How much more a part could weigh at a bridge. It's negative if the part is too heavy.
-pub data Margin { bridge: Text, part: Part, spare: Int }
+// `bridge` is a position on the route, since names may be shared.
+pub data Margin { bridge: Int, part: Part, spare: Int }
 
 // The limit that's broken by the most, or else is nearest to being broken.
 pub fn tightest(route: Route, rig: Rig) -> Margin? {
   // It's a limit that was entered for the bridge and the part that it names.
   spec carried = loads_of(rig)
   claim if result is some(margin) {
-    any bridge in route.bridges {
-      bridge.name == margin.bridge
-        and bridge.sets(margin.part, rig.vehicle, carried.on(margin.part) + margin.spare)
-    }
+    route.bridges.get(margin.bridge) is some(bridge)
+      and bridge.sets(margin.part, rig.vehicle, carried.on(margin.part) + margin.spare)
   }
 
   // No limit has less to spare.
@@ -130,14 +129,15 @@ pub fn tightest(route: Route, rig: Rig) -> Margin? {
     == every bridge in route.bridges { bears(bridge, rig.vehicle, carried) }
 
   loads = loads_of(rig)
-  route.bridges
-    .filter_map(bridge => tightest_at(bridge, rig.vehicle, loads))
+  List
+    .filled_by(route.bridges.size, at => tightest_at(route.bridges[at], at, rig.vehicle, loads))
+    .filter_map(found => found)
     .min_by(margin => margin.spare)
 }
 
-fn tightest_at(bridge: Bridge, vehicle: Vehicle, loads: Loads) -> Margin? {
+fn tightest_at(bridge: Bridge, position: Int, vehicle: Vehicle, loads: Loads) -> Margin? {
   claim if result is some(margin) {
-    margin.bridge == bridge.name
+    margin.bridge == position
       and bridge.sets(margin.part, vehicle, loads.on(margin.part) + margin.spare)
   }
 
@@ -148,7 +148,7 @@ fn tightest_at(bridge: Bridge, vehicle: Vehicle, loads: Loads) -> Margin? {
   }
 
   margins = Part.all.filter_map(part => Margin {
-    bridge: bridge.name,
+    bridge: position,
     part,
     spare: (try bridge.limit(part, vehicle)) - loads.on(part),
   })

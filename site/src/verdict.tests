@@ -58,6 +58,6 @@ test "the tightest limit is the one with least to spare" {
     Bridge { name: "Second", drive: 20_000, trailer: 22_000 },
   ]
   expect tightest(Route { name: "A", bridges }, example.loaded())
-    == Margin { bridge: "Second", part: :trailer, spare: -766 }
+    == Margin { bridge: 1, part: :trailer, spare: -766 }
   expect tightest(Route { name: "A", bridges: [] }, example.loaded()) is none
 }

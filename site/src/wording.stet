@@ -43,8 +43,7 @@ fn in_short(found: Hazard, vehicle: Vehicle) -> Text {
 // Why a route is closed, or how near it is to closing.
 pub fn reason(route: Route, rig: Rig) -> Text {
   match reason_for(route, rig) {
-    :over(margin) | :under(margin) =>
-      "{margin.part.label(rig.vehicle)} {against(margin.spare)} at {margin.bridge}"
+    :over(margin) | :under(margin) => "{margin.part.label(rig.vehicle)} {against(margin.spare)} at {route.bridge_label(margin.bridge)}"
     :stopped(found) => in_short(found, rig.vehicle)
     :no_limits => "No limits entered"
   }

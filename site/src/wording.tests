@@ -43,3 +43,15 @@ test "a hazard is the reason, unless a limit is broken too" {
   expect reason_at(Bridge { name: "Ford", whole: 1 }, loaded).ends_with("kg over at Ford")
   expect (warning(loaded) else "").contains(advice)
 }
+
+test "a reason gives a bridge's place just when another has exactly its name" {
+  (weak, ford) = (Bridge { name: "Culvert", whole: 49_799 }, Bridge { name: "Ford" })
+  (bridges, expected) = each(
+    ([weak, ford, Bridge { name: "Culvert" }], "Culvert (bridge 1)"),
+    ([Bridge { name: "Culvert" }, ford, weak], "Culvert (bridge 3)"),
+    ([Bridge { name: "culvert" }, ford, weak], "Culvert"),
+    ([ford, ford, weak], "Culvert"),
+  )
+  expect reason(Route { name: "A", bridges }, example.loaded())
+    == "Total weight 1 kg over at {expected}"
+}

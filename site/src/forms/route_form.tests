@@ -117,3 +117,43 @@ test "a second Escape, after the one that drops a bridge, doesn't lose what was 
   tab.press("escape")
   expect tab.count(css(".editor")) == 1
 }
+
+fn add_quarry_lane(tab: BrowserTab, bridge_name: Str) {
+  tab.click("Add route")
+  tab.type("Route name", "Quarry lane")
+  tab.click("Add bridge")
+  for (bridge, limit) in [(1, "25,000"), (2, "22,000")] {
+    fill(tab, bridge, "Bridge name", bridge_name)
+    fill(tab, bridge, "Trailer group", limit)
+  }
+
+  tab.click("Apply")
+}
+
+test "bridges that share a name are told apart by their places, and keep that name" {
+  tab = open_tab("/")
+  add_quarry_lane(tab, "Culvert")
+  expect verdicts(tab)[4] == "Closed"
+  expect tab.texts(css(".route small"))[4] == "Trailer group 766 kg over at Culvert (bridge 2)"
+
+  pick_route(tab, "Quarry lane")
+  names = css("#bridges td:first-child")
+  expect tab.texts(names) == ["Culvert (bridge 1)", "Culvert (bridge 2)"]
+  tab.click(css("#bridges th button", text: "Trailer group"))
+  expect tab.texts(names) == ["Culvert (bridge 2)", "Culvert (bridge 1)"]
+
+  tab.click("Edit Quarry lane")
+  for bridge in 1..=2 {
+    expect tab.value(css("[aria-label='Bridge {bridge}'] [aria-label='Bridge name']")) == "Culvert"
+  }
+}
+
+test "a name on another route gets no place, and a long name doesn't hide its place" {
+  tab = open_tab("/")
+  add_quarry_lane(
+    tab,
+    each("High Tarn arch", "Culvert under the old drove road, beside the quarry's gate"),
+  )
+  expect tab.texts(css("#bridges td:first-child"))[5] == "High Tarn arch"
+  expect not tab.overflows_horizontally(css("#bridges td:first-child"))
+}

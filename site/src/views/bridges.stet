@@ -40,7 +40,7 @@ fn crossings() -> List<Crossing> {
       rows.push(Crossing {
         id: "{position} {route.name}",
         route: route.name,
-        bridge: bridge.name,
+        bridge: route.bridge_label(position),
         steer: spare_at(bridge, :steer),
         drive: spare_at(bridge, :drive),
         trailer: spare_at(bridge, :trailer),
@@ -54,7 +54,8 @@ fn crossings() -> List<Crossing> {
 
 fn columns() -> List<data_table.Column> {
   names: List<data_table.Column> = [
-    data_table.column("bridge", "Bridge"), data_table.column("route", "Route"),
+    data_table.column("bridge", "Bridge", cell_class: "wrap"),
+    data_table.column("route", "Route"),
   ]
   vehicle = desk.kept.rig.vehicle
   names + Part.all.map(
