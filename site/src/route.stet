@@ -82,3 +82,10 @@ pub fn Route.limits(self, vehicle: Vehicle) -> Limits {
     whole: @limit(:whole, vehicle),
   }
 }
+
+pub fn Route.has_limits(self, vehicle: Vehicle) -> Bool {
+  // A limit of any kind, on any bridge, counts.
+  claim result == any bridge in @bridges { bridge != Bridge { name: bridge.name } }
+
+  Part.all.any(part => @limit(part, vehicle) is not none)
+}

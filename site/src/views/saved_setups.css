@@ -3,6 +3,7 @@ form input { flex: 1; width: 13rem; min-width: 8rem; }
 .title { display: grid; overflow-wrap: anywhere; }
 .title, .axles { white-space: normal; }
 .actions { display: flex; justify-content: end; gap: 0.3rem; }
+.unchecked { display: flex; align-items: center; gap: 0.4rem; overflow-wrap: anywhere; }
 
 @media print {
   .title { min-width: 9rem; }

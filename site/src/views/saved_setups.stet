@@ -7,6 +7,7 @@ import ../desk
 import ../job { Saved }
 import ../loads { groups }
 import ../rig { Rig, Setup }
+import ../route { Route }
 import ../verdict { is_open, loads_of, routes_opened }
 import ../wording
 import ./route_list { Verdict }
@@ -24,13 +25,18 @@ fn contender(saved: Saved) -> Contender {
   Contender { name: saved.name, opens, setup: saved.setup }
 }
 
+// A route with no limits is open, and mustn't be taken for one that has been checked.
+fn route_label(route: Route) -> Text {
+  if route.has_limits(desk.kept.rig.vehicle) { route.name } else { "{route.name} (no limits)" }
+}
+
 fn columns() -> List<data_table.Column> {
   var all: List<data_table.Column> = [
     data_table.column("name", "Setup", width: 215),
     data_table.column("opens", "Routes open", width: 125),
   ]
   for route in desk.kept.routes {
-    all.push(data_table.column("{route_prefix}{route.name}", route.name, has_data: false))
+    all.push(data_table.column("{route_prefix}{route.name}", route_label(route), has_data: false))
   }
 
   all.push(data_table.column("loads", "Steering / drive / trailer", width: 215, has_data: false))
@@ -56,6 +62,13 @@ pub view SavedSetups() {
     >
       view cell(row, field) { <Cell row={row} field={field}/> }
     </data_table.Table>
+    for route in desk.kept.routes {
+      if route.has_limits(desk.kept.rig.vehicle) { continue }
+      <p class="unchecked">
+        <Icon name={icons.triangle_alert}/>
+        "{route.name} has no limits, so nothing on it has been checked."
+      </p>
+    }
   </section>
 }
 
@@ -111,7 +124,7 @@ view Opens(count: Int, fitting: Rig?) {
   live opened = desk.kept.routes.filter(route => fitting is some(rig) and is_open(route, rig))
 
   <strong class="opens">"{count} of {desk.kept.routes.size}"</strong>
-  <div class="opened paper-only">{@opened.map(route => route.name).join(", ")}</div>
+  <div class="opened paper-only">{@opened.map(route => route_label(route)).join(", ")}</div>
 }
 
 view AxleCell(setup: Setup) {

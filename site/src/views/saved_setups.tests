@@ -47,3 +47,28 @@ test "with no saved setups, the table says what it's for" {
   tab.click("Remove Trailer tucked in")
   expect tab.is_visible("Save a few setups to compare the routes that they open.")
 }
+
+test "a route with no limits is counted, and said to have none, on screen and on paper" {
+  tab = open_tab("/")
+  tab.click("Add route")
+  tab.type("Route name", "Site track")
+  if each(false, true) { tab.click("Remove bridge 1") }
+  tab.click("Apply")
+  note = "Site track has no limits, so nothing on it has been checked."
+  expect reading.verdicts(tab)[4] == "Open"
+  expect tab.texts(css("#saved .opens")) == ["3 of 5", "2 of 5"]
+  expect tab.texts(css("#saved th"))[5..7] == ["Valley lanes", "Site track (no limits)"]
+  expect tab.texts(css("#saved .unchecked")) == [note]
+
+  tab.set_printing(true)
+  expect tab.texts(css("#saved .opened"))[0] == "Coast road, Moor pass, Site track (no limits)"
+  expect tab.texts(css("#saved .unchecked")) == [note]
+}
+
+test "with no blocks, a different mount is still a different setup" {
+  tab = open_tab("/")
+  tab.click("Save setup")
+  tab.click("Deck")
+  tab.click("Save setup")
+  expect tab.is_enabled("Use Setup 3") and tab.is_disabled("Use Setup 4")
+}
