@@ -1,4 +1,7 @@
-import test_tabs { css, open_tab }
+import json
+import test_tabs { BrowserTab, css, open_tab }
+import ../example
+import ../job { Job }
 import ../reading { axle_loads, supports }
 
 with test_tabs
@@ -71,4 +74,21 @@ test "with no blocks, a different mount is still a different setup" {
   tab.click("Deck")
   tab.click("Save setup")
   expect tab.is_enabled("Use Setup 3") and tab.is_disabled("Use Setup 4")
+}
+
+// The example with this many routes, whose names are `stem` and a number.
+fn open_with_routes(count: Int, stem: Str) -> BrowserTab {
+  routes =
+    List.filled_by(count, at => Route { ..example.routes[at % 4], name: "{stem}{6300 + at}" })
+  tab = open_tab("/")
+  tab.store(:unsent, "job", json.encode(Job { ..example.first_job(), routes }))
+  tab
+}
+
+test "with 12 routes, their names are whole and Use is in view" {
+  tab = open_with_routes(12, "Diversion via B")
+  tab.resize(1280, 720)
+  expect not tab.overflows_horizontally(css("#saved th"))
+  use = tab.bounding_box("Use Trailer far back")
+  expect use.x + use.width < 1250.0
 }
