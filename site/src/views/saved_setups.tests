@@ -92,3 +92,33 @@ test "with 12 routes, their names are whole and Use is in view" {
   use = tab.bounding_box("Use Trailer far back")
   expect use.x + use.width < 1250.0
 }
+
+test "neither table cuts off any name, on any screen" {
+  set_time_limit(120s)
+  stem = each("The long way round by the coast and over the moor, via B", "W".repeat(56))
+  tab = open_with_routes(each(2, 30), stem)
+  for width in [360, 800, 1280, 1920] {
+    tab.resize(width, 720)
+    expect not tab.overflows_horizontally(css("#bridges td"))
+    expect not tab.overflows_horizontally(css("html, #saved th, #saved td"))
+  }
+}
+
+test "on a laptop, each setup's name and Use stay in view however the routes are scrolled" {
+  set_time_limit(120s)
+  tab = open_with_routes(each(12, 30), "Diversion via B")
+  for width in [1024, 1280, 1440] {
+    tab.resize(width, 720)
+    for distance in [-9000.0, 300.0, 9000.0] {
+      tab.scroll_by(css("#saved .title strong", text: "Trailer far back"), distance, 0.0)
+      panel = tab.bounding_box(css("#saved"))
+      boxes = tab.bounding_boxes(css("#saved .title, #saved .actions button"))
+      expect boxes.size == 6
+      expect boxes.all(box => panel.x <= box.x and box.x + box.width <= panel.x + panel.width)
+    }
+
+    // The last column that scrolls has come out from under the buttons.
+    loads = tab.bounding_boxes(css("#saved .axles"))[0]
+    expect loads.x + loads.width <= tab.bounding_boxes(css("#saved .actions"))[0].x
+  }
+}
