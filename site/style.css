@@ -68,6 +68,28 @@ dialog.editor.wide { width: 54rem; }
 
 .bench { display: grid; grid-template-columns: minmax(19rem, 1fr) 2fr minmax(19rem, 1fr); gap: 0.9rem; }
 
+/* A name that's cut short could be another route's. */
+#saved th, #saved th *, #bridges .wrap { white-space: normal; overflow-wrap: anywhere; }
+#saved th { padding-block: 0.3rem; }
+
+/* The routes scroll between each setup's name, which the table pins, and its buttons. The second
+   shadow covers the box's padding, where they would show again. */
+@media screen and (min-width: 48rem) {
+  #saved tr > :nth-child(3) { padding-inline-start: 1.5rem; }
+
+  /* A scroll bar that hid itself would leave no sign that there are more routes. */
+  #saved .pin-first { scrollbar-color: auto; scrollbar-width: auto; }
+  #saved .pin-first::-webkit-scrollbar { height: 0.55rem; }
+  #saved .pin-first::-webkit-scrollbar-thumb { border-radius: 1rem; background: var(--muted-foreground); }
+
+  #saved tr > :last-child:not(:only-child) {
+    position: sticky;
+    right: 0;
+    background: var(--card);
+    box-shadow: inset 1px 0 var(--border), 1rem 0 var(--card);
+  }
+}
+
 @media (max-width: 70rem) {
   .bench { grid-template-columns: 1fr 1fr; }
 }

@@ -55,7 +55,7 @@ fn crossings() -> List<Crossing> {
 fn columns() -> List<data_table.Column> {
   names: List<data_table.Column> = [
     data_table.column("bridge", "Bridge", cell_class: "wrap"),
-    data_table.column("route", "Route"),
+    data_table.column("route", "Route", cell_class: "wrap"),
   ]
   vehicle = desk.kept.rig.vehicle
   names + Part.all.map(

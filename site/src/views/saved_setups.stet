@@ -58,6 +58,7 @@ pub view SavedSetups() {
     <data_table.Table
       table={@table}
       label="Saved setups"
+      class="pin-first"
       empty="Save a few setups to compare the routes that they open."
     >
       view cell(row, field) { <Cell row={row} field={field}/> }
