@@ -105,8 +105,12 @@ dialog.editor.wide { width: 54rem; }
 @media print {
   .screen-only { display: none !important; }
 
+  /* Without its arrow, a heading that sorts is only words. */
+  .panel th svg { display: none; }
+
   /* The comparison keeps its first two columns and its loads, which are last but one. */
   #saved tr > :nth-child(n + 3):not(:nth-last-child(2)) { display: none; }
+  #saved tr > :nth-last-child(2) { padding-inline-start: 2.5rem; }
 
   /* Browsers leave out backgrounds, and the gauges, the legend and the warning are made of them. */
   main { print-color-adjust: exact; }

@@ -9,6 +9,7 @@ import ./views/axle_loads { AxleLoads }
 import ./views/bridges { Bridges }
 import ./views/controls { Controls }
 import ./views/file_menu { UnreadableNotice }
+import ./views/particulars { Particulars }
 import ./views/position_map { PositionMap }
 import ./views/route_list { RouteList }
 import ./views/saved_setups { SavedSetups }
@@ -45,7 +46,9 @@ view Page() {
     <header class="masthead">
       <hgroup>
         <h1>"Blade Load Across Axles"</h1>
-        <p>"Slide the supports and add ballast until every bridge on a route can bear the load."</p>
+        <p class="screen-only">
+          "Slide the supports and add ballast until every bridge on a route can bear the load."
+        </p>
       </hgroup>
       <Toolbar/>
     </header>
@@ -53,6 +56,7 @@ view Page() {
     <section class="stage" aria-label="Setup">
       <Scene/>
       <Controls/>
+      <Particulars/>
     </section>
     <div class="bench">
       <AxleLoads/>

@@ -4,7 +4,7 @@ import test_tabs { BrowserTab, css, open_tab }
 import ./example
 import ./job { Job }
 import ./printer { Printer }
-import ./reading { axle_loads, enter, supports, verdicts }
+import ./reading { axle_loads, enter, pick_route, verdicts }
 import ./route { Bridge, Route }
 
 with test_tabs
@@ -29,10 +29,16 @@ test "a printout has the setup, the loads, the verdicts and every limit" {
   tab = open_tab("/")
   figures = css(".route small, .reading small, #bridges td, #saved .axles, .sum")
   on_screen = tab.texts(figures)
-  expect not tab.is_visible(css("#saved .opened"))
+  expect not tab.is_visible(css("#saved .opened, .particulars"))
   put_on_paper(tab)
 
-  expect supports(tab) == ("3.0", "55.0")
+  expect tab.texts(css(".particulars div")) == [
+    "Blade 78.0 m · 26,400 kg",
+    "Vehicle 1 + 2 + 4 axles",
+    "Front support 3.0 m from the root",
+    "Rear support 55.0 m from the root",
+    "Ballast 0 blocks, no ballast",
+  ]
   expect axle_loads(tab) == ["7,647 kg", "19,387 kg", "22,766 kg", "49,800 kg"]
   expect verdicts(tab) == ["Open", "Open", "Closed", "Closed"]
   expect tab.texts(figures) == on_screen and on_screen.size == 66
@@ -40,6 +46,28 @@ test "a printout has the setup, the loads, the verdicts and every limit" {
   expect tab.texts(css("#saved .opened")) == ["Coast road, Moor pass", "Valley lanes"]
   expect tab.is_visible(css(".plot svg")) and tab.is_visible(css(".legend"))
   expect_to_fit(tab)
+}
+
+test "a printout has no controls or hints, and still says where the ballast is" {
+  tab = open_tab("/")
+  tab.click("Use Trailer tucked in")
+  if each(false, true) { pick_route(tab, "Moor pass") }
+
+  // A route's row and a column's heading take clicks, but are drawn as plain words.
+  controls = css("button:not(.pick, th button), input, select, th svg, .handle svg")
+  hints = ["Drag the", "Slide the", "Pick a route", "Show all routes"]
+  expect tab.is_visible(controls) and hints.count(hint => tab.has_text(css("main"), hint)) == 3
+  put_on_paper(tab)
+  expect not tab.is_visible(controls) and not hints.any(hint => tab.has_text(css("main"), hint))
+  expect tab.texts(css(".particulars dd"))[2..]
+    == ["1.0 m from the root", "46.0 m from the root", "2 blocks, 500 kg on the nose"]
+}
+
+test "a printout has space between the routes that are open and the loads beside them" {
+  tab = open_tab("/")
+  put_on_paper(tab)
+  opened = tab.bounding_boxes(css("#saved .opened"))[0]
+  expect tab.bounding_boxes(css("#saved .axles"))[0].x - opened.x - opened.width >= 32.0
 }
 
 test "a printout keeps the warning about a hazard" {

@@ -1,5 +1,6 @@
 // Puts verdicts into words.
-import ./loads { ballast_weight }
+import ./blade { Blade }
+import ./loads { ballast_weight, groups }
 import ./rig { Ballast, Rig, Setup }
 import ./route { Route }
 import ./units { cm_per_mark, kg, mark_metres, metres }
@@ -8,6 +9,12 @@ import ./verdict { Hazard, hazard, loads_of, reason_for }
 
 pub fn against(spare: Int) -> Text {
   if spare < 0 { "{kg(-spare)} over" } else { "{kg(spare)} under" }
+}
+
+pub fn blade_size(blade: Blade) -> Text { "{metres(blade.length)} · {kg(blade.weight)}" }
+
+pub fn axle_counts(vehicle: Vehicle) -> Text {
+  "{groups.map(part => "{part.axles(vehicle)}").join(" + ")} axles"
 }
 
 pub fn ballast(vehicle: Vehicle, carried: Ballast) -> Text {

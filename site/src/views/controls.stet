@@ -10,7 +10,7 @@ import ../units { kg, mark_metres, mark_number, max_mark }
 import ../vehicle { Blocks, Mount }
 
 pub view Controls() {
-  <div class="controls">
+  <div class="controls screen-only">
     for support in Support.all { <SupportField support={support}/> }
     <BallastSlider/>
     <MountPicker/>

@@ -25,7 +25,7 @@ pub view PositionMap() {
         </small>
       </div>
       <button
-        class="primary"
+        class="primary screen-only"
         data-tip="Opens the most routes, with the least ballast"
         disabled={desk.in_view.is_empty()}
         on.click={find_best()}

@@ -21,7 +21,7 @@ pub view RouteList() {
           "{@open_count} of {@routes.size.with_noun("route", "routes")} open"
         }
       </h2>
-      <button class="small" on.click={(@is_editing, @edited) = (true, none)}>
+      <button class="small screen-only" on.click={(@is_editing, @edited) = (true, none)}>
         <Icon name={icons.plus}/>"Add route"
       </button>
     </header>
@@ -31,12 +31,12 @@ pub view RouteList() {
       }
     </ul>
     if @routes.is_empty() {
-      <p class="muted">"Add a route, with the limits of its bridges."</p>
+      <p class="muted screen-only">"Add a route, with the limits of its bridges."</p>
     } else if desk.focus is none {
-      <small class="muted">"Pick a route to see just its limits and positions."</small>
+      <small class="muted screen-only">"Pick a route to see just its limits and positions."</small>
     }
     if desk.focus is not none {
-      <button class="small" on.click={desk.pick(none)}>"Show all routes"</button>
+      <button class="small screen-only" on.click={desk.pick(none)}>"Show all routes"</button>
     }
     if @is_editing {
       <RouteForm key={@edited?.name else ""} original={@edited} on.close={@is_editing = false}/>
@@ -58,7 +58,7 @@ view RouteRow(route: Route, on.open) {
       <Verdict passes={@passes}/>
       <small>{wording.reason(route, desk.current)}</small>
     </button>
-    <div class="tools">
+    <div class="tools screen-only">
       <button class="ghost icon small" aria-label="Edit {route.name}" on.click={on.open()}>
         <Icon name={icons.pencil}/>
       </button>

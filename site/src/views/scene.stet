@@ -40,7 +40,7 @@ pub view Scene() {
   if wording.warning(desk.current) is some(warning) {
     <p class="hazard" role="alert">{warning}</p>
   } else {
-    <p class="hint">
+    <p class="hint screen-only">
       "Drag the truck or the trailer. They can clamp only in the " <mark>"yellow zones."</mark>
     </p>
   }
@@ -99,7 +99,7 @@ view Handle(support: Support) {
     on.pointermove={}
     on.keydown={nudge(support, event)}
   >
-    <span><Icon name={icons.move_horizontal}/>{mark_metres(@mark)}</span>
+    <span><Icon name={icons.move_horizontal} class="screen-only"/>{mark_metres(@mark)}</span>
   </div>
 }
 

@@ -3,12 +3,11 @@ import icons { Icon }
 import ../desk
 import ../forms/blade_form { BladeForm }
 import ../forms/vehicle_form { VehicleForm }
-import ../loads { groups }
-import ../units { kg, metres }
+import ../wording
 import ./file_menu { FileMenu }
 
 pub view Toolbar() {
-  <div class="row">
+  <div class="row screen-only">
     <BladeButton/>
     <VehicleButton/>
     <button
@@ -38,19 +37,18 @@ view BladeButton() {
 
   <button aria-label="Edit blade" on.click={@is_editing = true}>
     <Icon name={icons.pencil}/>"Blade"
-    <span class="muted wide-only">
-      "{metres(desk.current.blade.length)} · {kg(desk.current.blade.weight)}"
-    </span>
+    <span class="muted wide-only">{wording.blade_size(desk.current.blade)}</span>
   </button>
   if @is_editing { <BladeForm on.close={@is_editing = false}/> }
 }
 
 view VehicleButton() {
   var is_editing = false
-  live axles = groups.map(part => "{part.axles(desk.current.vehicle)}").join(" + ")
 
   <button aria-label="Edit vehicle" on.click={@is_editing = true}>
-    <Icon name={icons.pencil}/>"Vehicle" <span class="muted wide-only">"{@axles} axles"</span>
+    <Icon name={icons.pencil}/>
+    "Vehicle"
+    <span class="muted wide-only">{wording.axle_counts(desk.current.vehicle)}</span>
   </button>
   if @is_editing { <VehicleForm on.close={@is_editing = false}/> }
 }
