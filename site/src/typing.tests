@@ -135,3 +135,15 @@ test "each support's field explains what it refuses, and the support stays where
     }
   }
 }
+
+test "a refusal is in view, even if Enter was pressed at the top of a tall form" {
+  tab = open_small_job()
+  tab.resize(390, 500)
+  for form in Form.all {
+    tab.click(form.button)
+    enter(tab, form.fields()[0].label, "?")
+    message = tab.bounding_box(css(".mistake"))
+    expect 0.0 <= message.y and message.y + message.height <= 500.0
+    tab.click("Cancel")
+  }
+}
