@@ -62,6 +62,11 @@ dialog.editor.wide { width: 54rem; }
 .editor h3 { margin: 0; font-size: 1rem; }
 .editor input { width: 100%; min-width: 0; }
 .editor footer { justify-content: end; align-items: center; }
+
+/* Enter applies a form from anywhere in it, so a refusal has to show however it's scrolled. */
+.editor footer:has(.mistake) { position: sticky; bottom: 0; background: var(--card); box-shadow: 0 2rem var(--card); }
+.editor:has(.mistake) { scroll-padding-bottom: 10rem; }
+
 .mistake { flex: 1 1 14rem; margin: 0; font-weight: 600; }
 .fields { display: grid; grid-template-columns: repeat(auto-fit, minmax(7.5rem, 1fr)); gap: 0.6rem 0.8rem; align-items: start; }
 .zone-fields { display: grid; grid-template-columns: 1fr 1fr auto; gap: 0.8rem; align-items: end; }
