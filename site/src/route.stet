@@ -83,9 +83,11 @@ pub fn Route.limits(self, vehicle: Vehicle) -> Limits {
   }
 }
 
-pub fn Route.has_limits(self, vehicle: Vehicle) -> Bool {
-  // A limit of any kind, on any bridge, counts.
-  claim result == any bridge in @bridges { bridge != Bridge { name: bridge.name } }
+pub fn Route.has_limits(self) -> Bool {
+  // It has none just when nothing on it limits any part of a vehicle.
+  claim every carrier: Vehicle {
+    result == any part: Part { @limit(part, carrier) is not none }
+  }
 
-  Part.all.any(part => @limit(part, vehicle) is not none)
+  @bridges.any(bridge => bridge != Bridge { name: bridge.name })
 }

@@ -27,7 +27,7 @@ fn contender(saved: Saved) -> Contender {
 
 // A route with no limits is open, and mustn't be taken for one that has been checked.
 fn route_label(route: Route) -> Text {
-  if route.has_limits(desk.kept.rig.vehicle) { route.name } else { "{route.name} (no limits)" }
+  if route.has_limits() { route.name } else { "{route.name} (no limits)" }
 }
 
 fn columns() -> List<data_table.Column> {
@@ -64,7 +64,7 @@ pub view SavedSetups() {
       view cell(row, field) { <Cell row={row} field={field}/> }
     </data_table.Table>
     for route in desk.kept.routes {
-      if route.has_limits(desk.kept.rig.vehicle) { continue }
+      if route.has_limits() { continue }
       <p class="unchecked">
         <Icon name={icons.triangle_alert}/>
         "{route.name} has no limits, so nothing on it has been checked."
