@@ -56,6 +56,7 @@ test "a drag is either kept or put back, and what's then shown is what was saved
 
     tab.click("More")
     tab.click("Go back to the example")
+    if expected != before { tab.click("Replace my job") }
   }
 }
 
