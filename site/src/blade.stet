@@ -1,6 +1,6 @@
 // The blade, and where it may be clamped.
 import json { Json }
-import ./units { Cm, Kg, Mark, cm_per_mark, max_mark }
+import ./units { Cm, Kg, Mark, cm_per_mark, max_cm, max_kg, max_mark }
 
 pub table Support | label: Str {
   front           | "Front support"
@@ -10,20 +10,35 @@ pub table Support | label: Str {
 // A stretch of the blade that's strong enough to clamp. Both ends are part of it.
 pub data Zone is Json { from: Mark, to: Mark } where from <= to
 
-// `balance` is how far the centre of gravity is from the root.
-pub data Blade is Json { length: Cm, weight: Kg, balance: Cm, zones: List<Zone> }
+// `balance` is how far the centre of gravity is from the root. It and `weight` are the data
+// sheet's, and the blade that turns up may differ from each by its tolerance, either way.
+pub data Blade is Json {
+  length: Cm,
+  weight: Kg,
+  balance: Cm,
+  zones: List<Zone>,
+  weight_tolerance: Kg = 0,
+  balance_tolerance: Cm = 0,
+}
   where zones.all(zone => zone.to * cm_per_mark <= length)
+    and weight_tolerance <= min(weight, max_kg - weight)
+    and balance_tolerance <= min(balance, max_cm - balance)
 
-// A support has to be in a zone, and on its own side of the balance point.
+// A support has to be in a zone, and on its own side of every possible balance point.
 pub fn Blade.allows(self, support: Support, mark: Mark) -> Bool {
   // Many claims lean on this function, and would all still hold if it refused too much.
   spec is_in_zone = any zone in @zones { zone.from <= mark <= zone.to }
-  claim if support == :front { result == (is_in_zone and mark * 10 < @balance) }
-  claim if support == :rear { result == (is_in_zone and mark * 10 > @balance) }
+  claim if support == :front {
+    result == (is_in_zone and mark * 10 < @balance - @balance_tolerance)
+  }
+
+  claim if support == :rear {
+    result == (is_in_zone and mark * 10 > @balance + @balance_tolerance)
+  }
 
   is_on_its_side = match support {
-    :front => mark * cm_per_mark < @balance
-    :rear => mark * cm_per_mark > @balance
+    :front => mark * cm_per_mark < @balance - @balance_tolerance
+    :rear => mark * cm_per_mark > @balance + @balance_tolerance
   }
 
   is_on_its_side and @zones.any(zone => zone.from <= mark <= zone.to)

@@ -16,6 +16,13 @@ test "each support gets the zones on its own side of the balance point" {
   expect odd_blade.marks(:rear) == [41, 80, 81, 82, 83]
 }
 
+test "no support may stand on or past any possible balance point" {
+  expect Blade { ..odd_blade, balance_tolerance: 9 }.marks(:front) == [5, 6, 38, 39]
+  expect Blade { ..odd_blade, balance_tolerance: 9 }.marks(:rear) == [41, 80, 81, 82, 83]
+  expect Blade { ..odd_blade, balance_tolerance: 10 }.marks(:front) == [5, 6, 38]
+  expect Blade { ..odd_blade, balance_tolerance: 10 }.marks(:rear) == [80, 81, 82, 83]
+}
+
 test "a support that's put outside the zones goes to the nearest edge" {
   expect odd_blade.nearest(:front, 21) == 6
   expect odd_blade.nearest(:front, 23) == 38

@@ -23,7 +23,8 @@ pub fn Setup.is_clamped(self, blade: Blade) -> Bool {
 pub type Rig { pub readonly blade: Blade, pub readonly vehicle: Vehicle, pub readonly setup: Setup }
   claim any zone in @blade.zones { zone.from <= @setup.front <= zone.to }
   claim any zone in @blade.zones { zone.from <= @setup.rear <= zone.to }
-  claim @setup.front * 10 < @blade.balance < @setup.rear * 10
+  claim @setup.front * 10 < @blade.balance - @blade.balance_tolerance
+  claim @setup.rear * 10 > @blade.balance + @blade.balance_tolerance
   claim @setup.ballast.blocks <= @vehicle.blocks
 
 pub Rig is Json

@@ -22,6 +22,16 @@ test "a new blade or vehicle changes no more of the setup than it has to" {
   expect Rig.fitted(Blade { ..blade, balance: 4500 }, example.truck, wanted) is none
 }
 
+test "a balance tolerance moves each support as little as it can" {
+  (balance_tolerance, expected) = each(
+    (1739, Setup { front: 30, rear: 420 }),
+    (1740, Setup { front: 30, rear: 421 }),
+    (2240, Setup { front: 17, rear: 471 }),
+  )
+  blade = Blade { ..example.long_blade, balance_tolerance }
+  expect Rig.fitted(blade, example.truck, Setup { front: 30, rear: 420 })?.setup == expected
+}
+
 test "a saved rig whose support is between two zones isn't read" {
   text = json.encode(example.loaded())
   expect json.try_decode<Rig>(text) == example.loaded()
