@@ -16,3 +16,10 @@ pub fn axle_loads(tab: BrowserTab) -> List<Text> { tab.texts(css(".reading .load
 pub fn verdicts(tab: BrowserTab) -> List<Text> { tab.texts(css(".route .verdict")) }
 
 pub fn pick_route(tab: BrowserTab, name: Str) { tab.click(css(".route strong", text: name)) }
+
+pub fn set_tolerances(tab: BrowserTab, weight: Str = "500", balance: Str = "0.30") {
+  tab.click("Edit blade")
+  tab.type("Weight tolerance", weight)
+  tab.type("Balance tolerance", balance)
+  tab.click("Apply")
+}

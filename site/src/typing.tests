@@ -35,6 +35,8 @@ fn Form.fields(self) -> List<Field> {
       field("Length", :length, "the blade's length"),
       field("Weight", :weight, "the blade's weight"),
       field("Balance point", :length, "the balance point"),
+      field("Weight tolerance", :weight, "the weight tolerance"),
+      field("Balance tolerance", :length, "the balance tolerance"),
       field("Zone 1 starts", :length, "the start of zone 1"),
       field("Zone 1 ends", :length, "the end of zone 1"),
       field("Zone 2 starts", :length, "the start of zone 2"),
@@ -76,6 +78,11 @@ fn open_small_job() -> BrowserTab {
   tab
 }
 
+// A tolerance has to be less than the blade's weight, so it goes without the first digit.
+fn Field.part_of(self, figure: Str) -> Text {
+  if @label == "Weight tolerance" { figure[1..] } else { figure }
+}
+
 test "every weight field takes its thousands plain, after a comma or after a space" {
   set_time_limit(180s)
   tab = open_small_job()
@@ -83,12 +90,12 @@ test "every weight field takes its thousands plain, after a comma or after a spa
     weights = form.fields().filter(it => it.kind == :weight)
     for (typed, kept) in [("31500", "31500"), ("31,501", "31501"), ("31 502", "31502")] {
       tab.click(form.button)
-      for weight in weights { tab.type(weight.label, typed) }
+      for weight in weights { tab.type(weight.label, weight.part_of(typed)) }
       tab.click("Apply")
       expect tab.count(css(".editor")) == 0
 
       tab.click(form.button)
-      for weight in weights { expect tab.value(weight.label) == kept }
+      for weight in weights { expect tab.value(weight.label) == weight.part_of(kept) }
       tab.click("Cancel")
     }
   }

@@ -1,16 +1,29 @@
 // A blade as it stands in its form, where it may be half filled in.
-import ../blade { Blade, Zone }
-import ../units { Cm, Mark, cm_per_mark }
-import ./entries { Mistake, length_of, length_text, read_cm, read_whole, weight_of, whole_text }
+import ../blade { Blade, Support, Zone }
+import ../units { Cm, Mark, cm_per_mark, kg, max_kg, metres }
+import ./entries {
+  Mistake, length_of, length_text, length_tolerance_of, read_cm, read_length_tolerance,
+  read_weight_tolerance, read_whole, weight_of, weight_tolerance_of, whole_text,
+}
 
 pub data ZoneDraft { key id: Int, from: Text = "", to: Text = "" }
-pub data BladeDraft { length: Text, weight: Text, balance: Text, zones: List<ZoneDraft> }
+
+pub data BladeDraft {
+  length: Text,
+  weight: Text,
+  balance: Text,
+  weight_tolerance: Text,
+  balance_tolerance: Text,
+  zones: List<ZoneDraft>,
+}
 
 pub fn BladeDraft.of(blade: Blade) -> BladeDraft {
   // The form opens with the blade's own figures, and no zone has grown or shrunk.
   claim read_cm(result.length) == blade.length
     and read_whole(result.weight) == blade.weight
     and read_cm(result.balance) == blade.balance
+    and read_weight_tolerance(result.weight_tolerance) == blade.weight_tolerance
+    and read_length_tolerance(result.balance_tolerance) == blade.balance_tolerance
   claim every mark: Mark {
     result.covers(mark) == any zone in blade.zones { zone.from <= mark <= zone.to }
   }
@@ -25,6 +38,16 @@ pub fn BladeDraft.of(blade: Blade) -> BladeDraft {
     length: length_text(blade.length),
     weight: whole_text(blade.weight),
     balance: length_text(blade.balance),
+    weight_tolerance: if blade.weight_tolerance == 0 {
+      ""
+    } else {
+      whole_text(blade.weight_tolerance)
+    },
+    balance_tolerance: if blade.balance_tolerance == 0 {
+      ""
+    } else {
+      length_text(blade.balance_tolerance)
+    },
     zones,
   }
 }
@@ -52,11 +75,13 @@ spec fn BladeDraft.covers(self, mark: Mark) -> Bool {
 spec fn BladeDraft.is_sound(self) -> Bool {
   (some(length), some(weight), some(balance)) =
     (read_cm(@length), read_whole(@weight), read_cm(@balance)) else return false
-  0 < balance < length <= 20_000
-    and 1 <= weight <= 1_000_000
+  weight_play = read_weight_tolerance(@weight_tolerance) else return false
+  balance_play = read_length_tolerance(@balance_tolerance) else return false
+  0 < balance - balance_play <= balance + balance_play < length <= 20_000
+    and 1 <= weight - weight_play <= weight + weight_play <= 1_000_000
     and (every zone in @zones { zone.is_sound(length) })
-    and (any mark: Mark { @covers(mark) and mark * 10 < balance })
-    and (any mark: Mark { @covers(mark) and mark * 10 > balance })
+    and (any mark: Mark { @covers(mark) and mark * 10 < balance - balance_play })
+    and (any mark: Mark { @covers(mark) and mark * 10 > balance + balance_play })
 }
 
 pub fn BladeDraft.finish(self) -> Blade {
@@ -65,6 +90,8 @@ pub fn BladeDraft.finish(self) -> Blade {
     read_cm(@length) == result.length
       and read_whole(@weight) == result.weight
       and read_cm(@balance) == result.balance
+      and read_weight_tolerance(@weight_tolerance) == result.weight_tolerance
+      and read_length_tolerance(@balance_tolerance) == result.balance_tolerance
   }
 
   // A mark is in one of the blade's zones just when it's in one that was typed.
@@ -83,22 +110,61 @@ pub fn BladeDraft.finish(self) -> Blade {
     fail Mistake { message: "The balance point has to be between the root and the tip." }
   }
 
+  weight_tolerance = weight_tolerance_of(@weight_tolerance, "the weight tolerance")
+  balance_tolerance = length_tolerance_of(@balance_tolerance, "the balance tolerance")
+
   var zones = List<Zone>()
   for position, zone in @zones { zones.push(zone.finish(position + 1, length)) }
 
-  finished = Blade { length, weight, balance, zones }
-  if finished.marks(:front).is_empty() {
+  exact = Blade { length, weight, balance, zones }
+  if exact.marks(:front).is_empty() {
     fail Mistake { message: "The truck needs a zone between the root and the balance point." }
   }
 
-  if finished.marks(:rear).is_empty() {
+  if exact.marks(:rear).is_empty() {
     fail Mistake { message: "The trailer needs a zone between the balance point and the tip." }
   }
 
+  finished = with_tolerances(exact, weight_tolerance, balance_tolerance)
+
   // Each support's first mark shows that it has somewhere to stand.
-  prove @covers(finished.marks(:front)[0]) and finished.marks(:front)[0] * 10 < balance
-  prove @covers(finished.marks(:rear)[0]) and finished.marks(:rear)[0] * 10 > balance
+  prove @covers(finished.marks(:front)[0])
+    and finished.marks(:front)[0] * 10 < balance - balance_tolerance
+  prove @covers(finished.marks(:rear)[0])
+    and finished.marks(:rear)[0] * 10 > balance + balance_tolerance
   finished
+}
+
+// Gives the blade these tolerances, or says why it can't have them.
+pub fn with_tolerances(exact: Blade, weight_tolerance: Int, balance_tolerance: Int) -> Blade {
+  require weight_tolerance >= 0 and balance_tolerance >= 0
+
+  most = min(exact.weight - 1, max_kg - exact.weight)
+  if weight_tolerance > most {
+    fail Mistake {
+      message: "The weight tolerance can be at most {kg(most)}, since every possible blade has to weigh from 1 to {kg(max_kg)}.",
+    }
+  }
+
+  if balance_tolerance >= min(exact.balance, exact.length - exact.balance) {
+    fail Mistake {
+      message: "The balance tolerance is too large, since every possible balance point has to be between the root and the tip.",
+    }
+  }
+
+  widened = Blade { ..exact, weight_tolerance, balance_tolerance }
+  if widened.marks(:front).is_empty() {
+    fail crowded_out(:front, exact.balance - balance_tolerance)
+  }
+
+  if widened.marks(:rear).is_empty() { fail crowded_out(:rear, exact.balance + balance_tolerance) }
+  widened
+}
+
+fn crowded_out(support: Support, balance: Int) -> Mistake {
+  Mistake {
+    message: "The balance tolerance leaves the {support.name} support nowhere to stand, since the balance point could be at {metres(balance)}.",
+  }
 }
 
 fn ZoneDraft.finish(self, number: Int, blade_length: Cm) -> Zone {

@@ -31,6 +31,14 @@ pub view BladeForm(on.close) {
       <LengthField label="Balance point" length={edit @draft.balance} hint="From the root"/>
     </div>
     <hgroup>
+      <h3>"Tolerances"</h3>
+      <p>"How far the real blade may be from its data sheet, plus or minus. Blank means zero."</p>
+    </hgroup>
+    <div class="fields">
+      <NumberField label="Weight tolerance" number={edit @draft.weight_tolerance}/>
+      <LengthField label="Balance tolerance" length={edit @draft.balance_tolerance}/>
+    </div>
+    <hgroup>
       <h3>"Clamping zones"</h3>
       <p>"Measured from the root, with at least one on each side of the balance point."</p>
     </hgroup>

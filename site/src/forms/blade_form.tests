@@ -1,5 +1,5 @@
 import test_tabs { css, open_tab, role }
-import ../reading { axle_loads, supports, verdicts }
+import ../reading { axle_loads, enter, set_tolerances, supports, verdicts }
 
 with test_tabs
 
@@ -84,5 +84,35 @@ test "refused text is explained, outlasts Add zone, and goes quietly with Cancel
 
     tab.click("Cancel")
     expect tab.texts(role(:alert)) == [] and tab.is_disabled("Undo")
+  }
+}
+
+test "a balance tolerance that reaches a support moves it, and its saved setup no longer fits" {
+  tab = open_tab("/")
+  enter(tab, "Rear support in metres", "42.0")
+  tab.click("Save setup")
+  set_tolerances(tab, balance: "17.39")
+  expect supports(tab) == ("3.0", "42.0")
+    and not tab.is_visible("This blade can't be clamped there")
+
+  set_tolerances(tab, balance: "17.40")
+  expect supports(tab) == ("3.0", "42.1")
+  expect tab.texts(css("#saved .axles"))[2] == "This blade can't be clamped there"
+  expect tab.texts(css("#saved .opens"))[2] == "0 of 4" and tab.is_disabled("Use Setup 3")
+}
+
+test "a tolerance that's refused is named, and changes nothing" {
+  set_time_limit(120s)
+  tab = open_tab("/")
+  for (weight, balance, complaint) in [
+    ("500", "24.30", "The balance tolerance leaves the front support nowhere to stand"),
+    ("26,400", "0.30", "The weight tolerance can be at most 26,399 kg"),
+    ("-5", "0.30", "the weight tolerance in whole kilograms"),
+    ("2%", "0.30", "the weight tolerance in whole kilograms"),
+  ] {
+    set_tolerances(tab, weight, balance)
+    expect tab.has_text(css(".mistake"), complaint)
+    tab.click("Cancel")
+    expect tab.is_disabled("Undo")
   }
 }

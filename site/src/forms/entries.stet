@@ -75,3 +75,29 @@ pub fn length_of(typed: Str, what: Str) -> Cm {
   how = "as a length from 0 to {metres(max_cm)}, with up to two places after a decimal point"
   fail refusal(typed, what, "{how}, such as 24.65")
 }
+
+// A tolerance is read like any other figure, except that a blank is zero.
+pub fn read_weight_tolerance(typed: Str) -> Int? {
+  if typed.is_blank() { 0 } else { read_whole(typed) }
+}
+
+pub fn read_length_tolerance(typed: Str) -> Int? {
+  if typed.is_blank() { 0 } else { read_cm(typed) }
+}
+
+fn tolerance_refusal(typed: Str, what: Str, how: Str) -> Mistake {
+  why = if typed.trim().starts_with("-") { " It's plus or minus, so it can't be negative." } else { "" }
+  Mistake { message: "Enter {what} {how}.{why}" }
+}
+
+// How large a tolerance may be depends on the figure that it goes with, so that's for the caller.
+pub fn weight_tolerance_of(typed: Str, what: Str) -> Int {
+  if read_weight_tolerance(typed) is some(weight) and weight >= 0 { return weight }
+  fail tolerance_refusal(typed, what, "in whole kilograms, such as 500")
+}
+
+pub fn length_tolerance_of(typed: Str, what: Str) -> Int {
+  if read_length_tolerance(typed) is some(length) and length >= 0 { return length }
+  how = "in metres, with up to two places after a decimal point, such as 0.25"
+  fail tolerance_refusal(typed, what, how)
+}
