@@ -2,7 +2,7 @@ import ./blade { Support }
 import ./example
 import ./rig { Ballast, Rig }
 import ./route { Bridge }
-import ./units { Kg, Mark }
+import ./units { Cm, Kg, Mark, metres_number }
 import ./vehicle { Vehicle }
 
 // What's said of the example's file, once `good` in it has been changed to `bad`.
@@ -108,6 +108,47 @@ test "any setup in a file is opened if it fits, and explained if not" (position:
   expect of_ballast.ends_with("the vehicle has 12.") == (blocks > 12)
 }
 
+test "a file's tolerances are held to the form's rules, in a planner's words" {
+  for (field, figure, expected) in [
+    ("weight", -5, "is plus or minus, so it can't be negative."),
+    ("balance", -1, "is plus or minus, so it can't be negative."),
+    ("weight", 26_400, "can be at most 26,399 kg"),
+    ("weight", 2_000_000, "can be at most 26,399 kg"),
+    ("balance", 2430, "leaves the front support nowhere to stand"),
+    ("balance", 2460, "is too large"),
+    ("balance", Int.max_value(), "is too large"),
+  ] {
+    said = complaint("\"{field}_tolerance\":0", "\"{field}_tolerance\":{figure}") else ""
+    expect said.starts_with("The {field} tolerance {expected}")
+  }
+
+  expect complaint(`"weight_tolerance":0`, `"weight_tolerance":26399`) is none
+}
+
+test "a file whose support is on a possible balance point is refused, naming that support" {
+  (rear, most, expected) = each(
+    (
+      420,
+      1739,
+      "The rear support, at 42.0 m, is on the wrong side of the balance point, which could be at 42.0 m.",
+    ),
+    (
+      550,
+      2159,
+      "The front support, at 3.0 m, is on the wrong side of the balance point, which could be at 3.0 m.",
+    ),
+  )
+  text = json.encode(example.first_job()).replace(`"rear":550`, `"rear":` + "{rear}")
+  field = `"balance_tolerance":`
+  expect read_job(text.replace("{field}0", "{field}{most}")).rig.blade.balance_tolerance == most
+  _ = read_job(text.replace("{field}0", "{field}{most + 1}")) catch mistake {
+    expect mistake.message == expected
+    return
+  }
+
+  panic("the file should be refused")
+}
+
 // Few names, so that they often clash.
 table Name | typed: Str {
   coast    | "coast road"
@@ -115,13 +156,23 @@ table Name | typed: Str {
   shouted  | " BYPASS"
 }
 
-type Step = weigh(Kg) | swap(Vehicle) | add_route(Name, List<Bridge>) | save(Name, Mark, Ballast)
+type Step =
+  | weigh(Kg)
+  | tolerate(Kg, Cm)
+  | swap(Vehicle)
+  | add_route(Name, List<Bridge>)
+  | save(Name, Mark, Ballast)
 
 // Does what the page would, or fails as its form would.
 fn take_step(edit planned: Job, step: Step) {
   var (shape, truck) = (planned.rig.blade, planned.rig.vehicle)
   match step {
     :weigh(weight) => shape = BladeDraft { ..BladeDraft.of(shape), weight: "{weight}" }.finish()
+    :tolerate(weight, balance) => shape = BladeDraft {
+      ..BladeDraft.of(shape),
+      weight_tolerance: "{weight}",
+      balance_tolerance: metres_number(balance),
+    }.finish()
     :swap(other) => truck = VehicleDraft.of(other).finish()
     :add_route(name, bridges) => {
       added = RouteDraft.of(Route { name: name.typed, bridges }).finish(planned.routes)

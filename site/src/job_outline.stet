@@ -3,15 +3,15 @@
 // JSON's reader names only the fields that such a rule is about. An outline has just those fields,
 // and none of the rules. It only words a refusal, and never decides one.
 import json { Json }
-import ./blade { Support, Zone }
-import ./forms/blade_draft { zone_between }
+import ./blade { Blade, Support, Zone }
+import ./forms/blade_draft { BladeDraft, with_tolerances, zone_between }
 import ./forms/entries { Mistake, Tenths }
 import ./forms/vehicle_draft { check_turntable }
-import ./units { Cm, Mark, cm_per_mark, metres }
+import ./units { Cm, Kg, Mark, cm_per_mark, metres }
 import ./vehicle { Blocks }
 
 data ZoneOutline is Json { from: Mark, to: Mark }
-data BladeOutline is Json { length: Cm, balance: Cm, zones: List<ZoneOutline> }
+data BladeOutline is Json { length: Cm, weight: Kg, balance: Cm, zones: List<ZoneOutline>, weight_tolerance: Int = 0, balance_tolerance: Int = 0 }
 data VehicleOutline is Json { wheelbase: Cm, turntable: Cm, blocks: Blocks }
 data BallastOutline is Json { blocks: Int = 0 }
 data SetupOutline is Json { front: Int, rear: Int, ballast: BallastOutline = BallastOutline {} }
@@ -42,6 +42,9 @@ fn RigOutline.check(self) {
 
   check_support(:front, @setup.front, zones, @blade.balance)
   check_support(:rear, @setup.rear, zones, @blade.balance)
+  @blade.check_tolerances(zones)
+  check_support(:front, @setup.front, zones, @blade.balance - @blade.balance_tolerance, "could be")
+  check_support(:rear, @setup.rear, zones, @blade.balance + @blade.balance_tolerance, "could be")
   check_turntable(@vehicle.turntable, @vehicle.wheelbase)
   if @setup.ballast.blocks > @vehicle.blocks {
     used = @setup.ballast.blocks.with_noun("block", "blocks")
@@ -51,7 +54,19 @@ fn RigOutline.check(self) {
   }
 }
 
-fn check_support(support: Support, mark: Int, zones: [Zone], balance: Cm) {
+fn BladeOutline.check_tolerances(self, zones: [Zone]) {
+  for (name, tolerance) in [("weight", @weight_tolerance), ("balance", @balance_tolerance)] {
+    if tolerance < 0 {
+      fail Mistake { message: "The {name} tolerance is plus or minus, so it can't be negative." }
+    }
+  }
+
+  // The data sheet's own figures go first, so that no tolerance is blamed for them.
+  exact = BladeDraft.of(Blade { length: @length, weight: @weight, balance: @balance, zones }).finish()
+  _ = with_tolerances(exact, @weight_tolerance, @balance_tolerance)
+}
+
+fn check_support(support: Support, mark: Int, zones: [Zone], balance: Cm, verb: Str = "is") {
   var faults = List<Text>()
   if not zones.any(zone => zone.from <= mark <= zone.to) {
     faults.push("outside the clamping zones")
@@ -61,7 +76,7 @@ fn check_support(support: Support, mark: Int, zones: [Zone], balance: Cm) {
   from_root = i128(mark) * cm_per_mark
   is_on_its_side = if support == :front { from_root < balance } else { from_root > balance }
   if not is_on_its_side {
-    faults.push("on the wrong side of the balance point, which is at {metres(balance)}")
+    faults.push("on the wrong side of the balance point, which {verb} at {metres(balance)}")
   }
 
   if faults.is_empty() { return }

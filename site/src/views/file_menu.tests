@@ -1,5 +1,5 @@
 import test_tabs { BrowserTab, css, open_tab }
-import ../reading { enter, supports }
+import ../reading { axle_loads, enter, set_tolerances, supports, verdicts }
 
 with test_tabs
 
@@ -187,4 +187,55 @@ test "a file that's refused asks nothing, and says where its support stands" {
   open_text(tab, job_at(515))
   expect tab.has_text(css(".toast"), "The rear support, at 51.5 m, is outside the clamping zones.")
   expect not is_asking(tab) and tab.stored(:unsent, "job") == job_at(600)
+}
+
+fn tolerances(tab: BrowserTab) -> (Text, Text) {
+  tab.click("Edit blade")
+  shown = (tab.value("Weight tolerance"), tab.value("Balance tolerance"))
+  tab.click("Cancel")
+  shown
+}
+
+test "the tolerances are kept, downloaded and undone with the job" {
+  set_time_limit(120s)
+  tab = open_tab("/")
+  set_tolerances(tab)
+  tab.reload()
+  expect tolerances(tab) == ("500", "0.30")
+
+  download(tab)
+  go_back_to_example(tab)
+  tab.click("Replace my job")
+  expect tolerances(tab) == ("", "")
+  tab.click("Undo")
+  expect tolerances(tab) == ("500", "0.30")
+
+  tab.click("Redo")
+  open_text(tab, tab.downloads()[0].text())
+  expect tolerances(tab) == ("500", "0.30")
+}
+
+// Part of the example, as the page wrote it before there were tolerances.
+const job_before_tolerances = [
+  `{"rig":{"blade":{"length":7800,"weight":26400,"balance":2460,"zones":[{"from":22,"to":40},`,
+  `{"from":530,"to":620}]},"vehicle":{"steer":{"axles":1,"empty":6200},"drive":{"axles":2,`,
+  `"empty":5400},"trailer":{"axles":4,"empty":11800},"steer_minimum":7500,"wheelbase":576,`,
+  `"turntable":54,"cab_room":400,"shortest_span":2000,"block_weight":250,"blocks":12,"nose":240,`,
+  `"deck":360},"setup":{"front":30,"rear":550,"ballast":{"blocks":0,"mount":"nose"}}},"routes":`,
+  `[{"name":"Forest road","bridges":[{"name":"Sawmill bridge","drive":19800}]}],"saved":[]}`,
+].join("")
+
+test "a job from before there were tolerances has none, and the answers that it had" {
+  set_time_limit(120s)
+  tab = open_tab("/")
+  match each("file", "kept", "kept long ago") {
+    "file" => open_text(tab, job_before_tolerances)
+    "kept" => tab.store(:unsent, "job", job_before_tolerances)
+    else => tab.store(:local, "job", job_before_tolerances)
+  }
+
+  tab.reload()
+  expect tolerances(tab) == ("", "") and verdicts(tab) == ["Open"]
+  expect axle_loads(tab) == ["7,647 kg", "19,387 kg", "22,766 kg", "49,800 kg"]
+  expect tab.texts(css(".route small")) == ["Drive group 413 kg under at Sawmill bridge"]
 }
