@@ -24,6 +24,11 @@ pub data Blade is Json {
     and weight_tolerance <= min(weight, max_kg - weight)
     and balance_tolerance <= min(balance, max_cm - balance)
 
+// One blade that might turn up, as the levers see it.
+pub data Specimen { weight: Kg, balance: Cm }
+
+pub fn Blade.data_sheet(self) -> Specimen { Specimen { weight: @weight, balance: @balance } }
+
 // A support has to be in a zone, and on its own side of every possible balance point.
 pub fn Blade.allows(self, support: Support, mark: Mark) -> Bool {
   // Many claims lean on this function, and would all still hold if it refused too much.

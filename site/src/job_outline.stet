@@ -11,7 +11,16 @@ import ./units { Cm, Kg, Mark, cm_per_mark, metres }
 import ./vehicle { Blocks }
 
 data ZoneOutline is Json { from: Mark, to: Mark }
-data BladeOutline is Json { length: Cm, weight: Kg, balance: Cm, zones: List<ZoneOutline>, weight_tolerance: Int = 0, balance_tolerance: Int = 0 }
+
+data BladeOutline is Json {
+  length: Cm,
+  weight: Kg,
+  balance: Cm,
+  zones: List<ZoneOutline>,
+  weight_tolerance: Int = 0,
+  balance_tolerance: Int = 0,
+}
+
 data VehicleOutline is Json { wheelbase: Cm, turntable: Cm, blocks: Blocks }
 data BallastOutline is Json { blocks: Int = 0 }
 data SetupOutline is Json { front: Int, rear: Int, ballast: BallastOutline = BallastOutline {} }
@@ -62,7 +71,8 @@ fn BladeOutline.check_tolerances(self, zones: [Zone]) {
   }
 
   // The data sheet's own figures go first, so that no tolerance is blamed for them.
-  exact = BladeDraft.of(Blade { length: @length, weight: @weight, balance: @balance, zones }).finish()
+  exact =
+    BladeDraft.of(Blade { length: @length, weight: @weight, balance: @balance, zones }).finish()
   _ = with_tolerances(exact, @weight_tolerance, @balance_tolerance)
 }
 

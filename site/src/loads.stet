@@ -1,7 +1,7 @@
 // The lever arithmetic. The blade is one lever, resting on its two supports. The truck is another,
 // resting on its steering and drive groups. Each lever rounds one end to the kilogram and gives the
 // rest to the other end, so no weight is ever lost.
-import ./blade { Blade }
+import ./blade { Specimen }
 import ./rig { Ballast, Setup }
 import ./units { Mark, cm_per_mark }
 import ./vehicle { Mount, Vehicle, steering_noun }
@@ -58,7 +58,7 @@ pub fn share(moment: Int, arm: Int) -> Int {
 }
 
 // How hard the blade and its ballast turn about the front support, tip down, in kg·cm.
-pub fn blade_moment(blade: Blade, vehicle: Vehicle, front: Mark, ballast: Ballast) -> Int {
+pub fn blade_moment(blade: Specimen, vehicle: Vehicle, front: Mark, ballast: Ballast) -> Int {
   front_cm = front * cm_per_mark
   blade.weight * (blade.balance - front_cm) - ballast_on(:root, vehicle, ballast) * front_cm
 }
@@ -70,7 +70,7 @@ pub fn truck_moment(vehicle: Vehicle, front_support: Int, ballast: Ballast) -> I
     + ballast_on(:deck, vehicle, ballast) * vehicle.deck
 }
 
-pub fn weigh(blade: Blade, vehicle: Vehicle, setup: Setup) -> Loads {
+pub fn weigh(blade: Specimen, vehicle: Vehicle, setup: Setup) -> Loads {
   // The axle loads add up to the total weight, to the kilogram.
   spec empty = vehicle.steer.empty + vehicle.drive.empty + vehicle.trailer.empty
   spec added = setup.ballast.blocks * vehicle.block_weight
@@ -96,7 +96,7 @@ pub fn weigh(blade: Blade, vehicle: Vehicle, setup: Setup) -> Loads {
 
 // Both levers balance, to half a kilogram at the end of the arm. The moments here are taken about
 // the root and the steering group, which the code never uses, so a wrong arm there would show.
-pub proof fn levers_balance(blade: Blade, vehicle: Vehicle, setup: Setup) {
+pub proof fn levers_balance(blade: Specimen, vehicle: Vehicle, setup: Setup) {
   spec loads = weigh(blade, vehicle, setup)
   spec added = setup.ballast.blocks * vehicle.block_weight
 

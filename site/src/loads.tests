@@ -1,7 +1,7 @@
 import ./example
 
 fn example_loads(ballast: Ballast) -> Loads {
-  weigh(example.long_blade, example.truck, Setup { front: 30, rear: 550, ballast })
+  weigh(example.long_blade.data_sheet(), example.truck, Setup { front: 30, rear: 550, ballast })
 }
 
 // 26,400 × 21.6 ÷ 52 = 10,966.2 on the rear support, and 15,434 × 0.54 ÷ 5.76 = 1,446.9 on the

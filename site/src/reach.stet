@@ -3,7 +3,7 @@
 // As the rear support slides towards the tip, the trailer only gets lighter and the truck's groups
 // only get heavier. So the positions that work are one unbroken stretch. It starts where the
 // trailer is light enough and the truck heavy enough, and ends where the truck gets too heavy.
-import ./blade { Blade }
+import ./blade { Specimen }
 import ./loads { blade_moment, share, truck_moment, weigh }
 import ./rig { Ballast, Setup }
 import ./route { Limits, is_within }
@@ -12,7 +12,7 @@ import ./vehicle { Vehicle }
 import ./verdict { passes }
 
 // Everything about a setup but its rear support.
-pub data Trial { blade: Blade, vehicle: Vehicle, ballast: Ballast, front: Mark }
+pub data Trial { blade: Specimen, vehicle: Vehicle, ballast: Ballast, front: Mark }
 
 // The marks from `start` up to `end`, which isn't one of them. There may be none.
 pub data Stretch { start: Int, end: Int }

@@ -1,7 +1,7 @@
 import ./example
 
 const trial = Trial {
-  blade: example.long_blade,
+  blade: example.long_blade.data_sheet(),
   vehicle: example.truck,
   ballast: Ballast {},
   front: 30,

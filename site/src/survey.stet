@@ -1,5 +1,5 @@
 // Which pairs of positions open how many routes, and the search for the best setup.
-import ./blade { Blade, Support }
+import ./blade { Blade, Specimen, Support }
 import ./loads { weigh }
 import ./reach { Stretch, Trial }
 import ./rig { Ballast, Setup }
@@ -76,7 +76,8 @@ pub fn patches(blade: Blade, vehicle: Vehicle, ballast: Ballast, routes: [Route]
   // From here on, the limits stand in for the routes.
   prove every setup: Setup {
     if setup.is_clamped(blade) {
-      pass_count(blade, vehicle, setup, all_limits) == open_count(blade, vehicle, setup, routes)
+      pass_count(blade.data_sheet(), vehicle, setup, all_limits)
+        == open_count(blade, vehicle, setup, routes)
     }
   } by {
     limits_count_alike(blade, vehicle, setup, routes, all_limits)
@@ -84,7 +85,8 @@ pub fn patches(blade: Blade, vehicle: Vehicle, ballast: Ballast, routes: [Route]
 
   allowed = allowed_stretches(blade, :rear)
   fronts = blade.marks(:front)
-  var trial = Trial { blade, vehicle, ballast, front: 0 }, patched = List<Patch>()
+  var trial = Trial { blade: blade.data_sheet(), vehicle, ballast, front: 0 }
+  var patched = List<Patch>()
   for at, front in fronts {
     invariant every setup: Setup {
       if fronts[..at].has(setup.front)
@@ -101,7 +103,7 @@ pub fn patches(blade: Blade, vehicle: Vehicle, ballast: Ballast, routes: [Route]
   patched
 }
 
-spec fn pass_count(blade: Blade, vehicle: Vehicle, setup: Setup, all_limits: [Limits]) -> Int {
+spec fn pass_count(blade: Specimen, vehicle: Vehicle, setup: Setup, all_limits: [Limits]) -> Int {
   all_limits.count(limits => passes(blade, vehicle, setup, limits))
 }
 
@@ -289,12 +291,13 @@ proof fn limits_count_alike(
     routes[at].limits(vehicle) returns _ and routes[at].limits(vehicle) == all_limits[at]
   }
 
-  claim pass_count(blade, vehicle, setup, all_limits) == open_count(blade, vehicle, setup, routes)
+  claim pass_count(blade.data_sheet(), vehicle, setup, all_limits)
+    == open_count(blade, vehicle, setup, routes)
 
   if routes.size > 0 {
     spec last = routes.size - 1
     limits_count_alike(blade, vehicle, setup, routes[..last], all_limits[..last])
-    lowest_limits_decide(routes[last], blade, vehicle, setup)
+    lowest_limits_decide(routes[last], blade.data_sheet(), vehicle, setup)
   }
 }
 
@@ -309,5 +312,5 @@ proof fn bare_mounts_are_alike(blade: Blade, vehicle: Vehicle, setup: Setup, rou
   spec tried = Setup { ..setup, ballast: Ballast {} }
   claim open_count(blade, vehicle, setup, routes) == open_count(blade, vehicle, tried, routes)
 
-  prove weigh(blade, vehicle, setup) == weigh(blade, vehicle, tried)
+  prove weigh(blade.data_sheet(), vehicle, setup) == weigh(blade.data_sheet(), vehicle, tried)
 }

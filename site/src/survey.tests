@@ -71,7 +71,12 @@ fn Case.varied(seed: u32) -> Case {
   for number in 0..=dice.below(4) {
     // Each route is built around the loads of a setup of its own, so the routes pull apart.
     ballast = Ballast { blocks: dice.below(vehicle.blocks + 1), mount: Mount.all[dice.below(3)] }
-    near = weigh(blade, vehicle, Setup { front: dice.below(4), rear: 15 + dice.below(6), ballast })
+    near = weigh(blade.data_sheet(), vehicle, Setup {
+      front: dice.below(4),
+      rear: 15 + dice.below(6),
+      ballast,
+    })
+
     var bridges = List<Bridge>()
     for _ in 0..dice.below(4) { bridges.push(bridge_near(near, vehicle, edit dice)) }
     routes.push(Route { name: "{number}", bridges })

@@ -1,5 +1,5 @@
 // Whether a rig may take a route, and why not.
-import ./blade { Blade }
+import ./blade { Blade, Specimen }
 import ./loads { Loads, Part, weigh }
 import ./rig { Rig, Setup }
 import ./route { Bridge, Limits, Route, is_within }
@@ -29,7 +29,7 @@ pub fn hazard(vehicle: Vehicle, setup: Setup, loads: Loads) -> Hazard? {
   none
 }
 
-pub fn passes(blade: Blade, vehicle: Vehicle, setup: Setup, limits: Limits) -> Bool {
+pub fn passes(blade: Specimen, vehicle: Vehicle, setup: Setup, limits: Limits) -> Bool {
   claim never panics
 
   loads = weigh(blade, vehicle, setup)
@@ -40,7 +40,7 @@ pub fn passes(blade: Blade, vehicle: Vehicle, setup: Setup, limits: Limits) -> B
     and is_within(loads.on(:whole), limits.whole)
 }
 
-pub fn loads_of(rig: Rig) -> Loads { weigh(rig.blade, rig.vehicle, rig.setup) }
+pub fn loads_of(rig: Rig) -> Loads { weigh(rig.blade.data_sheet(), rig.vehicle, rig.setup) }
 
 // The rule, in terms of the figures as they were entered.
 spec fn bears(bridge: Bridge, vehicle: Vehicle, loads: Loads) -> Bool {
@@ -66,7 +66,7 @@ pub spec fn may_take(route: Route, vehicle: Vehicle, setup: Setup, loads: Loads)
 }
 
 // A route's lowest limits give the same verdict as all of its bridges do.
-pub proof fn lowest_limits_decide(route: Route, blade: Blade, vehicle: Vehicle, setup: Setup) {
+pub proof fn lowest_limits_decide(route: Route, blade: Specimen, vehicle: Vehicle, setup: Setup) {
   spec loads = weigh(blade, vehicle, setup)
   claim passes(blade, vehicle, setup, route.limits(vehicle))
     == may_take(route, vehicle, setup, loads)
@@ -81,13 +81,13 @@ pub fn is_open(route: Route, rig: Rig) -> Bool {
     loads.front_support >= 0 and every part: Part { loads.on(part) >= 0 }
   }
 
-  passes(rig.blade, rig.vehicle, rig.setup, route.limits(rig.vehicle))
+  passes(rig.blade.data_sheet(), rig.vehicle, rig.setup, route.limits(rig.vehicle))
 }
 
 // How many of the routes a setup opens. One that's outside the zones opens none.
 pub spec fn open_count(blade: Blade, vehicle: Vehicle, setup: Setup, routes: [Route]) -> Int {
   if not setup.is_clamped(blade) { return 0 }
-  routes.count(route => may_take(route, vehicle, setup, weigh(blade, vehicle, setup)))
+  routes.count(route => may_take(route, vehicle, setup, weigh(blade.data_sheet(), vehicle, setup)))
 }
 
 // What the saved setups are compared by. One that no longer fits opens nothing.

@@ -86,7 +86,12 @@ pub fn read_length_tolerance(typed: Str) -> Int? {
 }
 
 fn tolerance_refusal(typed: Str, what: Str, how: Str) -> Mistake {
-  why = if typed.trim().starts_with("-") { " It's plus or minus, so it can't be negative." } else { "" }
+  why = if typed.trim().starts_with("-") {
+    " It's plus or minus, so it can't be negative."
+  } else {
+    ""
+  }
+
   Mistake { message: "Enter {what} {how}.{why}" }
 }
 
