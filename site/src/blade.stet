@@ -29,6 +29,30 @@ pub data Specimen { weight: Kg, balance: Cm }
 
 pub fn Blade.data_sheet(self) -> Specimen { Specimen { weight: @weight, balance: @balance } }
 
+pub fn Blade.has_tolerance(self) -> Bool { @weight_tolerance > 0 or @balance_tolerance > 0 }
+
+// The specimen is a possible blade.
+pub spec fn Blade.could_be(self, specimen: Specimen) -> Bool {
+  (specimen.weight - @weight).abs() <= @weight_tolerance
+    and (specimen.balance - @balance).abs() <= @balance_tolerance
+}
+
+// The possible blades that are at an end of both tolerances. With none, that's the data sheet's.
+pub fn Blade.extremes(self) -> List<Specimen> {
+  claim every specimen: Specimen {
+    result.has(specimen)
+      == ((specimen.weight - @weight).abs() == @weight_tolerance
+        and (specimen.balance - @balance).abs() == @balance_tolerance)
+  }
+
+  (weights, balances) = (ends(@weight, @weight_tolerance), ends(@balance, @balance_tolerance))
+  weights.flat_map(weight => balances.map(balance => Specimen { weight, balance }))
+}
+
+fn ends(figure: Int, tolerance: Int) -> List<Int> {
+  if tolerance == 0 { [figure] } else { [figure - tolerance, figure + tolerance] }
+}
+
 // A support has to be in a zone, and on its own side of every possible balance point.
 pub fn Blade.allows(self, support: Support, mark: Mark) -> Bool {
   // Many claims lean on this function, and would all still hold if it refused too much.

@@ -37,3 +37,14 @@ test "a step jumps a gap, and stops at the end" {
   expect odd_blade.step(:rear, 80, 10) == 83
   expect odd_blade.step(:front, 5, -1) == 5
 }
+
+test "there are four extreme blades, or two if a tolerance is zero" {
+  (weight_tolerance, balance_tolerance, expected) = each(
+    (0, 0, "500 at 400"),
+    (7, 0, "493 at 400, 507 at 400"),
+    (0, 2, "500 at 398, 500 at 402"),
+    (7, 2, "493 at 398, 493 at 402, 507 at 398, 507 at 402"),
+  )
+  extremes = Blade { ..odd_blade, weight_tolerance, balance_tolerance }.extremes()
+  expect extremes.map(it => "{it.weight} at {it.balance}").join(", ") == expected
+}
