@@ -9,6 +9,7 @@
   --zone: #f2b134;
   --paint: #e4572e;
   --pass: light-dark(#12795b, #55d1a4);
+  --doubt: light-dark(#8f5e00, #f5c466);
   --fail: light-dark(#bf2f25, #ff8d80);
   font-variant-numeric: tabular-nums;
 }
@@ -53,6 +54,7 @@ main {
 .panel p { margin: 0; }
 
 .passing { color: var(--pass); }
+.doubtful { color: var(--doubt); }
 .failing { color: var(--fail); }
 
 .input { padding-inline-end: 0.7rem; }

@@ -40,6 +40,11 @@ pub fn Rig.of(blade: Blade, vehicle: Vehicle, setup: Setup) -> Rig? {
   Rig { blade, vehicle, setup }
 }
 
+// The same rig, if its blade were sure to be the data sheet's.
+pub fn Rig.without_tolerances(self) -> Rig {
+  Rig { ..self, blade: Blade { ..@blade, weight_tolerance: 0, balance_tolerance: 0 } }
+}
+
 // The support may stand on `found`, and on no mark that's nearer to `wanted`.
 spec fn is_nearest(blade: Blade, support: Support, wanted: Mark, found: Mark) -> Bool {
   blade.allows(support, found) and every mark: Mark {

@@ -3,7 +3,10 @@ import random
 import ./blade { Blade, Zone }
 import ./example
 import ./rig { Ballast, Rig, Setup }
+import ./route { Bridge, Route }
+import ./units { Kg }
 import ./vehicle { Group, Mount, Vehicle }
+import ./verdict { loads_of }
 
 // The rig with each possible blade in turn as its data sheet's, and with no tolerances.
 pub fn every_possible(loaded: Rig) -> List<Rig> {
@@ -47,4 +50,26 @@ pub fn rough_rig(seed: u32) -> Rig {
   ballast = Ballast { blocks: dice.below(8), mount: Mount.all[dice.below(3)] }
   wanted = Setup { front: dice.below(5), rear: 5 + dice.below(6), ballast }
   Rig.fitted(sheet, truck, wanted) else panic("it should fit")
+}
+
+// A route whose limits are close enough to the rig's loads for the tolerances to matter.
+pub fn route_near(loaded: Rig, seed: u32) -> Route {
+  var dice = random.new(~seed)
+  near = loads_of(loaded)
+  var bridges = List<Bridge>()
+  for number in 0..dice.below(3) {
+    bridges.push(Bridge {
+      name: "Ford {number}",
+      steer: limit_near(near.steer, edit dice),
+      drive: limit_near(near.drive, edit dice),
+      trailer: limit_near(near.trailer, edit dice),
+      whole: limit_near(near.on(:whole), edit dice),
+    })
+  }
+
+  Route { name: "A", bridges }
+}
+
+fn limit_near(load: Int, edit dice: random.Rng) -> Kg? {
+  if dice.below(2) == 0 { none } else { max(load - 1 + dice.below(12), 0) }
 }

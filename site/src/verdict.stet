@@ -72,22 +72,54 @@ pub proof fn lowest_limits_decide(route: Route, blade: Specimen, vehicle: Vehicl
     == may_take(route, vehicle, setup, loads)
 }
 
+// Every possible blade may take the route.
+pub spec fn all_may_take(route: Route, blade: Blade, vehicle: Vehicle, setup: Setup) -> Bool {
+  every specimen: Specimen {
+    if blade.could_be(specimen) {
+      may_take(route, vehicle, setup, weigh(specimen, vehicle, setup))
+    }
+  }
+}
+
+// If the extreme blades pass, so do all that are between them (ranges.stet).
+pub fn all_pass(blade: Blade, vehicle: Vehicle, setup: Setup, limits: Limits) -> Bool {
+  blade.extremes().all(extreme => passes(extreme, vehicle, setup, limits))
+}
+
+pub table Verdict | label: Str {
+  open            | "Open"
+  weigh_first     | "Weigh first"
+  closed          | "Closed"
+}
+
+pub fn verdict_on(route: Route, rig: Rig) -> Verdict {
+  claim (result == :open) == all_may_take(route, rig.blade, rig.vehicle, rig.setup)
+  claim (result == :closed) == not may_take(route, rig.vehicle, rig.setup, loads_of(rig))
+  claim if not rig.blade.has_tolerance() { result != :weigh_first }
+
+  limits = route.limits(rig.vehicle)
+  if not passes(rig.blade.data_sheet(), rig.vehicle, rig.setup, limits) { return :closed }
+  if all_pass(rig.blade, rig.vehicle, rig.setup, limits) { :open } else { :weigh_first }
+}
+
 pub fn is_open(route: Route, rig: Rig) -> Bool {
-  spec loads = loads_of(rig)
-  claim result == may_take(route, rig.vehicle, rig.setup, loads)
+  claim result == all_may_take(route, rig.blade, rig.vehicle, rig.setup)
 
   // A load that's negative is under any limit, and must never be what gets a rig onto a bridge.
-  claim if result {
-    loads.front_support >= 0 and every part: Part { loads.on(part) >= 0 }
+  claim every specimen: Specimen {
+    if result and rig.blade.could_be(specimen) {
+      loads = weigh(specimen, rig.vehicle, rig.setup)
+      loads.front_support >= 0 and every part: Part { loads.on(part) >= 0 }
+    }
   }
 
-  passes(rig.blade.data_sheet(), rig.vehicle, rig.setup, route.limits(rig.vehicle))
+  verdict_on(route, rig) == :open
 }
 
 // How many of the routes a setup opens. One that's outside the zones opens none.
 pub spec fn open_count(blade: Blade, vehicle: Vehicle, setup: Setup, routes: [Route]) -> Int {
   if not setup.is_clamped(blade) { return 0 }
-  routes.count(route => may_take(route, vehicle, setup, weigh(blade.data_sheet(), vehicle, setup)))
+  routes.count(route => all_may_take(route, blade, vehicle, setup))
 }
 
 // What the saved setups are compared by. One that no longer fits opens nothing.

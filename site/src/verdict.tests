@@ -1,6 +1,7 @@
 import ./blade { Blade }
 import ./example
 import ./rig { Ballast }
+import ./specimens { every_possible, rough_rig, route_near }
 
 // The example weighs 7,647 + 19,387 + 22,766 = 49,800 kg, on 1, 2 and 4 axles.
 fn crosses(bridge: Bridge) -> Bool {
@@ -60,4 +61,26 @@ test "the tightest limit is the one with least to spare" {
   expect tightest(Route { name: "A", bridges }, example.loaded())
     == Margin { bridge: 1, part: :trailer, spare: -766 }
   expect tightest(Route { name: "A", bridges: [] }, example.loaded()) is none
+}
+
+test "the verdict agrees with trying every possible blade" {
+  var seen = Set<Verdict>()
+  for seed in 0..400 {
+    loaded = rough_rig(u32(seed))
+    tried = route_near(loaded, u32(seed))
+    var expected = Verdict.open
+    for exact in every_possible(loaded) {
+      if is_open(tried, exact) or expected == :closed { continue }
+      expected = if exact.blade.data_sheet() == loaded.blade.data_sheet() {
+        :closed
+      } else {
+        :weigh_first
+      }
+    }
+
+    expect verdict_on(tried, loaded) == expected
+    _ = seen.add(expected)
+  }
+
+  expect seen.size == 3
 }

@@ -3,7 +3,7 @@ import icons { Icon }
 import ../desk
 import ../forms/route_form { RouteForm }
 import ../route { Route }
-import ../verdict { is_open }
+import ../verdict { Verdict, is_open, verdict_on }
 import ../wording
 
 pub view RouteList() {
@@ -45,7 +45,6 @@ pub view RouteList() {
 }
 
 view RouteRow(route: Route, on.open) {
-  live passes = is_open(route, desk.current)
   live is_picked = desk.focus?.name == route.name
 
   <li class="route" class.picked={@is_picked}>
@@ -55,7 +54,7 @@ view RouteRow(route: Route, on.open) {
       on.click={desk.pick(if @is_picked { none } else { route.name })}
     >
       <strong>{route.name}</strong>
-      <Verdict passes={@passes}/>
+      <VerdictBadge given={verdict_on(route, desk.current)}/>
       <small>{wording.reason(route, desk.current)}</small>
     </button>
     <div class="tools screen-only">
@@ -73,8 +72,18 @@ view RouteRow(route: Route, on.open) {
   </li>
 }
 
-pub view Verdict(passes: Bool) {
-  <span class="verdict" class.passing={passes} class.failing={not passes}>
-    if passes { <Icon name={icons.circle_check}/>"Open" } else { <Icon name={icons.ban}/>"Closed" }
+pub view VerdictBadge(given: Verdict) {
+  <span
+    class="verdict"
+    class.passing={given == :open}
+    class.doubtful={given == :weigh_first}
+    class.failing={given == :closed}
+  >
+    match given {
+      :open => <Icon name={icons.circle_check}/>
+      :weigh_first => <Icon name={icons.scale}/>
+      :closed => <Icon name={icons.ban}/>
+    }
+    {given.label}
   </span>
 }

@@ -1,5 +1,5 @@
 import test_tabs { css, open_tab }
-import ../reading { enter, pick_route, verdicts }
+import ../reading { enter, pick_route, set_tolerances, verdicts }
 
 with test_tabs
 
@@ -73,4 +73,22 @@ test "a gauge's bar turns red at the limit's tick, and is as long as the load" {
   tick = tab.bounding_box(css("[data-part=drive] .tick"))
   expect (borne.width - whole.width * 17_000.0 / 19_387.0).abs() < 1.0
   expect (borne.x + borne.width - tick.x - tick.width / 2.0).abs() < 1.0
+}
+
+test "a route is Weigh first while its limit is between the data sheet's load and the highest" {
+  set_time_limit(120s)
+  tab = open_tab("/")
+  set_tolerances(tab)
+  for button in ["Edit Forest road", "Remove bridge 2", "Apply"] { tab.click(button) }
+  for (limit, word, colour, count) in [
+    ("19,792", "Open", "passing", 2),
+    ("19,791", "Weigh first", "doubtful", 1),
+    ("19,387", "Weigh first", "doubtful", 1),
+    ("19,386", "Closed", "failing", 1),
+  ] {
+    tab.click("Edit Forest road")
+    enter(tab, "Drive group", limit)
+    expect tab.texts(css(".route:nth-child(2) .verdict.{colour}")) == [word]
+    expect tab.texts(css("#open-count")) == ["{count} of 4 routes open"]
+  }
 }

@@ -8,9 +8,9 @@ import ../job { Saved }
 import ../loads { groups }
 import ../rig { Rig, Setup }
 import ../route { Route }
-import ../verdict { is_open, loads_of, routes_opened }
+import ../verdict { Verdict, is_open, loads_of, routes_opened, verdict_on }
 import ../wording
-import ./route_list { Verdict }
+import ./route_list { VerdictBadge }
 
 data Contender { name: Text, opens: Int, setup: Setup }
 Contender is fields.Fields
@@ -19,6 +19,10 @@ const route_prefix = "route "
 
 // This is none if the blade or the vehicle has changed, and the setup no longer suits it.
 fn rig_for(setup: Setup) -> Rig? { Rig.of(desk.kept.rig.blade, desk.kept.rig.vehicle, setup) }
+
+fn verdict_for(route: Route, fitting: Rig?) -> Verdict {
+  if fitting is some(rig) { verdict_on(route, rig) } else { :closed }
+}
 
 fn contender(saved: Saved) -> Contender {
   opens = routes_opened(desk.kept.rig.blade, desk.kept.rig.vehicle, saved.setup, desk.kept.routes)
@@ -108,7 +112,7 @@ view Cell(row: Contender, field: Str) {
     else => {
       route =
         desk.kept.routes.first_where(it => it.name == field.strip_prefix(route_prefix)) else return
-      <Verdict passes={@fitting is some(rig) and is_open(route, rig)}/>
+      <VerdictBadge given={verdict_for(route, @fitting)}/>
     }
   }
 }

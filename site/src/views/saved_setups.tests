@@ -2,7 +2,7 @@ import json
 import test_tabs { BrowserTab, css, open_tab }
 import ../example
 import ../job { Job }
-import ../reading { axle_loads, supports }
+import ../reading { axle_loads, set_tolerances, supports }
 
 with test_tabs
 
@@ -74,6 +74,20 @@ test "with no blocks, a different mount is still a different setup" {
   tab.click("Deck")
   tab.click("Save setup")
   expect tab.is_enabled("Use Setup 3") and tab.is_disabled("Use Setup 4")
+}
+
+test "a saved setup shows all three verdicts, and only Open counts" {
+  tab = open_tab("/")
+  set_tolerances(tab)
+  reading.enter(tab, "Front support in metres", "1.2")
+  reading.enter(tab, "Rear support in metres", "61.9")
+  tab.type("Ballast blocks", "3")
+  for button in ["Remove Trailer far back", "Remove Trailer tucked in", "Save setup"] {
+    tab.click(button)
+  }
+
+  expect tab.texts(css("#saved .opens")) == ["1 of 4"]
+  expect tab.texts(css("#saved .verdict")) == ["Open", "Weigh first", "Weigh first", "Closed"]
 }
 
 // The example with this many routes, whose names are `stem` and a number.
