@@ -1,12 +1,13 @@
 // Whether a rig may take a route, and why not.
 import ./blade { Blade, Specimen }
 import ./loads { Loads, Part, weigh }
+import ./ranges { Ranges, ranges_of }
 import ./rig { Rig, Setup }
 import ./route { Bridge, Limits, Route, is_within }
 import ./units { cm_per_mark }
 import ./vehicle { Vehicle }
 
-// Something that closes every route, whatever its bridges can bear.
+// Something that closes every route, whatever its bridges can bear. Of several, the first is named.
 pub type Hazard = hits_cab | blade_tips | too_close | drive_lifts | light_steering
 
 pub fn hazard(vehicle: Vehicle, setup: Setup, loads: Loads) -> Hazard? {
@@ -139,70 +140,108 @@ pub fn routes_opened(blade: Blade, vehicle: Vehicle, setup: Setup, routes: [Rout
 // `bridge` is a position on the route, since names may be shared.
 pub data Margin { bridge: Int, part: Part, spare: Int }
 
-// The limit that's broken by the most, or else is nearest to being broken.
+// The limit that some possible blade breaks by the most, or else comes nearest to breaking.
 pub fn tightest(route: Route, rig: Rig) -> Margin? {
   // It's a limit that was entered for the bridge and the part that it names.
-  spec carried = loads_of(rig)
+  spec carried = ranges_of(rig)
   claim if result is some(margin) {
     route.bridges.get(margin.bridge) is some(bridge)
-      and bridge.sets(margin.part, rig.vehicle, carried.on(margin.part) + margin.spare)
+      and bridge.sets(margin.part, rig.vehicle, carried.on(margin.part).highest + margin.spare)
   }
 
   // No limit has less to spare.
   claim every bridge in route.bridges {
     every part: Part {
       if bridge.limit(part, rig.vehicle) is some(limit) {
-        result is some(margin) and margin.spare <= limit - carried.on(part)
+        result is some(margin) and margin.spare <= limit - carried.on(part).highest
       }
     }
   }
 
-  claim ((result?.spare else 0) >= 0)
-    == every bridge in route.bridges { bears(bridge, rig.vehicle, carried) }
+  claim ((result?.spare else 0) >= 0) == every specimen: Specimen {
+    if rig.blade.could_be(specimen) {
+      every bridge in route.bridges {
+        bears(bridge, rig.vehicle, weigh(specimen, rig.vehicle, rig.setup))
+      }
+    }
+  }
 
-  loads = loads_of(rig)
+  possible = ranges_of(rig)
   List
-    .filled_by(route.bridges.size, at => tightest_at(route.bridges[at], at, rig.vehicle, loads))
+    .filled_by(route.bridges.size, at => tightest_at(route.bridges[at], at, rig.vehicle, possible))
     .filter_map(found => found)
     .min_by(margin => margin.spare)
 }
 
-fn tightest_at(bridge: Bridge, position: Int, vehicle: Vehicle, loads: Loads) -> Margin? {
+fn tightest_at(bridge: Bridge, position: Int, vehicle: Vehicle, possible: Ranges) -> Margin? {
   claim if result is some(margin) {
     margin.bridge == position
-      and bridge.sets(margin.part, vehicle, loads.on(margin.part) + margin.spare)
+      and bridge.sets(margin.part, vehicle, possible.on(margin.part).highest + margin.spare)
   }
 
   claim every part: Part {
     if bridge.limit(part, vehicle) is some(limit) {
-      result is some(margin) and margin.spare <= limit - loads.on(part)
+      result is some(margin) and margin.spare <= limit - possible.on(part).highest
     }
   }
 
   margins = Part.all.filter_map(part => Margin {
     bridge: position,
     part,
-    spare: (try bridge.limit(part, vehicle)) - loads.on(part),
+    spare: (try bridge.limit(part, vehicle)) - possible.on(part).highest,
   })
 
   margins.min_by(margin => margin.spare)
 }
 
+fn hazard_with(specimen: Specimen, rig: Rig) -> Hazard? {
+  hazard(rig.vehicle, rig.setup, weigh(specimen, rig.vehicle, rig.setup))
+}
+
+// Of the hazards that possible blades have, the one that `hazard` looks for first.
+pub fn worst_hazard(rig: Rig) -> Hazard? {
+  claim if result is not none {
+    any specimen: Specimen {
+      rig.blade.could_be(specimen) and hazard_with(specimen, rig) == result
+    }
+  }
+
+  claim every specimen: Specimen {
+    if rig.blade.could_be(specimen) and hazard_with(specimen, rig) is some(found) {
+      result is some(worst) and Int(worst) <= Int(found)
+    }
+  }
+
+  rig.blade.extremes().filter_map(extreme => hazard_with(extreme, rig)).min_by(found => Int(found))
+}
+
 // What the page says under a route's verdict.
 pub type Reason = over(Margin) | stopped(Hazard) | under(Margin) | no_limits
+
+// The rig that a route's reason is about. A Closed route's is about the data sheet's blade alone.
+pub fn rig_to_explain(route: Route, rig: Rig) -> Rig {
+  claim result == if verdict_on(route, rig) == :closed { rig.without_tolerances() } else { rig }
+  claim verdict_on(route, result) == verdict_on(route, rig)
+
+  if rig.blade.has_tolerance() and verdict_on(route, rig) == :closed {
+    rig.without_tolerances()
+  } else {
+    rig
+  }
+}
 
 pub fn reason_for(route: Route, rig: Rig) -> Reason {
   // The reason never contradicts the verdict beside it.
   claim (result is :under(_) | :no_limits) == is_open(route, rig)
   claim match result {
     :over(margin) => tightest(route, rig) == margin and margin.spare < 0
-    :stopped(found) => hazard(rig.vehicle, rig.setup, loads_of(rig)) == found
+    :stopped(found) => worst_hazard(rig) == found
     :under(margin) => tightest(route, rig) == margin and margin.spare >= 0
     :no_limits => tightest(route, rig) is none
   }
 
   nearest = tightest(route, rig)
   if nearest is some(margin) and margin.spare < 0 { return :over(margin) }
-  if hazard(rig.vehicle, rig.setup, loads_of(rig)) is some(found) { return :stopped(found) }
+  if worst_hazard(rig) is some(found) { return :stopped(found) }
   if nearest is some(margin) { :under(margin) } else { :no_limits }
 }

@@ -84,3 +84,13 @@ test "the verdict agrees with trying every possible blade" {
 
   expect seen.size == 3
 }
+
+test "the tightest limit and the worst hazard agree with trying every possible blade" (seed: u32) {
+  loaded = rough_rig(seed)
+  (tried, possible) = (route_near(loaded, seed), every_possible(loaded))
+  spares = possible.filter_map(exact => tightest(tried, exact)?.spare)
+  expect tightest(tried, loaded)?.spare == spares.min()
+
+  hazards = possible.filter_map(exact => hazard(exact.vehicle, exact.setup, loads_of(exact)))
+  expect worst_hazard(loaded) == Hazard.all.first_where(kind => hazards.has(kind))
+}

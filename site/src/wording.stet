@@ -1,14 +1,20 @@
 // Puts verdicts into words.
 import ./blade { Blade }
 import ./loads { ballast_weight, groups }
+import ./ranges { ranges_of }
 import ./rig { Ballast, Rig, Setup }
 import ./route { Route }
 import ./units { cm_per_mark, kg, mark_metres, metres }
 import ./vehicle { Vehicle, steering_noun }
-import ./verdict { Hazard, hazard, loads_of, reason_for }
+import ./verdict { Hazard, reason_for, rig_to_explain, worst_hazard }
 
 pub fn against(spare: Int) -> Text {
   if spare < 0 { "{kg(-spare)} over" } else { "{kg(spare)} under" }
+}
+
+// Ends whatever is said of all the possible blades, unless there's only the data sheet's.
+pub fn at_worst(blade: Blade) -> Text {
+  if blade.has_tolerance() { ", at worst" } else { "" }
 }
 
 pub fn blade_size(blade: Blade) -> Text { "{metres(blade.length)} · {kg(blade.weight)}" }
@@ -26,14 +32,19 @@ pub fn summary(vehicle: Vehicle, setup: Setup) -> Text {
   "{mark_metres(setup.front)} and {mark_metres(setup.rear)}, {ballast(vehicle, setup.ballast)}"
 }
 
+// A hazard that the data sheet's blade has comes before any that another blade might have.
 pub fn warning(rig: Rig) -> Text? {
-  (vehicle, setup, loads) = (rig.vehicle, rig.setup, loads_of(rig))
-  match try hazard(vehicle, setup, loads) {
+  worst_warning(rig.without_tolerances()) else worst_warning(rig)
+}
+
+fn worst_warning(rig: Rig) -> Text? {
+  (vehicle, setup, ending) = (rig.vehicle, rig.setup, at_worst(rig.blade))
+  match try worst_hazard(rig) {
     :hits_cab => "The root reaches {metres(setup.front * cm_per_mark - vehicle.cab_room)} into the cab. Slide the front support towards the root."
-    :blade_tips => "The blade lifts off the rear support. Slide the front support towards the root, or take ballast off the root."
+    :blade_tips => "The blade lifts off the rear support{ending}. Slide the front support towards the root, or take ballast off the root."
     :too_close => "The supports have to be at least {metres(vehicle.shortest_span)} apart."
-    :drive_lifts => "The drive group lifts off the road. Take ballast off the nose."
-    :light_steering => "The steering {steering_noun(vehicle.steer.axles)} is {kg(vehicle.steer_minimum - loads.steer)} short of its minimum. Add ballast to the truck, or slide a support towards the tip."
+    :drive_lifts => "The drive group lifts off the road{ending}. Take ballast off the nose."
+    :light_steering => "The steering {steering_noun(vehicle.steer.axles)} is {kg(vehicle.steer_minimum - ranges_of(rig).steer.lowest)} short of its minimum{ending}. Add ballast to the truck, or slide a support towards the tip."
   }
 }
 
@@ -47,11 +58,13 @@ fn in_short(found: Hazard, vehicle: Vehicle) -> Text {
   }
 }
 
-// Why a route is closed, or how near it is to closing.
+// Why a route isn't open, or how near it is to closing.
 pub fn reason(route: Route, rig: Rig) -> Text {
-  match reason_for(route, rig) {
-    :over(margin) | :under(margin) => "{margin.part.label(rig.vehicle)} {against(margin.spare)} at {route.bridge_label(margin.bridge)}"
-    :stopped(found) => in_short(found, rig.vehicle)
+  explained = rig_to_explain(route, rig)
+  ending = at_worst(explained.blade)
+  match reason_for(route, explained) {
+    :over(margin) | :under(margin) => "{margin.part.label(rig.vehicle)} {against(margin.spare)} at {route.bridge_label(margin.bridge)}{ending}"
+    :stopped(found) => in_short(found, rig.vehicle) + ending
     :no_limits => "No limits entered"
   }
 }

@@ -55,3 +55,53 @@ test "a reason gives a bridge's place just when another has exactly its name" {
   expect reason(Route { name: "A", bridges }, example.loaded())
     == "Total weight 1 kg over at {expected}"
 }
+
+// The same rig, with tolerances of 500 kg and 0.3 m.
+fn loosened(exact: Rig) -> Rig {
+  loose = Blade { ..exact.blade, weight_tolerance: 500, balance_tolerance: 30 }
+  Rig.of(loose, exact.vehicle, exact.setup) else panic("it should fit")
+}
+
+test "a reason is at worst, unless the route is Closed or has no limits" {
+  (bridge, expected) = each(
+    (Bridge { name: "Ford" }, "No limits entered"),
+    (Bridge { name: "Ford", drive: 19_792 }, "Drive group 0 kg under at Ford, at worst"),
+    (Bridge { name: "Ford", drive: 19_791 }, "Drive group 1 kg over at Ford, at worst"),
+    (Bridge { name: "Ford", drive: 19_386 }, "Drive group 1 kg over at Ford"),
+    // The groups' highest loads add up to 50,610 kg, which no one blade gives.
+    (Bridge { name: "Ford", whole: 50_300 }, "Total weight 0 kg under at Ford, at worst"),
+    // The data sheet's blade is nearest to the steering limit, but the total varies more.
+    (
+      Bridge { name: "Ford", steer: 7647, whole: 49_900 },
+      "Total weight 400 kg over at Ford, at worst",
+    ),
+    (Bridge { name: "Ford", steer: 7646, whole: 49_900 }, "Steering axle 1 kg over at Ford"),
+  )
+  expect reason_at(bridge, loosened(example.loaded())) == expected
+}
+
+test "a hazard that only another possible blade has is given at worst" {
+  (block_weight, carried, expected, warned) = each(
+    (
+      18_500,
+      Ballast { blocks: 10, mount: :root },
+      "The blade tips",
+      "The blade lifts off the rear support",
+    ),
+    (23_000, Ballast { blocks: 2 }, "The drive group lifts", "The drive group lifts off the road"),
+  )
+  exact = example_on(Vehicle { ..example.truck, block_weight }, carried)
+  expect warning(exact) is none
+  expect reason_at(Bridge { name: "Ford" }, loosened(exact)) == "{expected}, at worst"
+  expect (warning(loosened(exact)) else "").starts_with("{warned}, at worst. ")
+}
+
+test "the data sheet's own hazard comes before whatever another blade might do" {
+  // A lighter blade would tip, and a heavier one would break the limit.
+  truck = Vehicle { ..example.truck, block_weight: 18_500, steer_minimum: 30_000 }
+  exact = example_on(truck, Ballast { blocks: 10, mount: :root })
+  expect worst_hazard(loosened(exact)) == :blade_tips
+  expect warning(loosened(exact)) == warning(exact)
+  expect reason_at(Bridge { name: "Ford", whole: 234_800 }, loosened(exact))
+    == "The steering axle is too light"
+}

@@ -92,3 +92,37 @@ test "a route is Weigh first while its limit is between the data sheet's load an
     expect tab.texts(css("#open-count")) == ["{count} of 4 routes open"]
   }
 }
+
+test "with tolerances, each route but a Closed one gives its reason at worst" {
+  tab = open_tab("/")
+  set_tolerances(tab)
+  expect verdicts(tab) == ["Open", "Open", "Closed", "Closed"]
+  expect tab.texts(css(".route small"))[1..3] == [
+    "Drive group 8 kg under at Sawmill bridge, at worst",
+    "Trailer group 766 kg over at High Tarn arch",
+  ]
+
+  enter(tab, "Front support in metres", "1.2")
+  enter(tab, "Rear support in metres", "61.9")
+  tab.type("Ballast blocks", "3")
+  expect tab.texts(css(".route small"))[1..3] == [
+    "Drive group 388 kg over at Sawmill bridge, at worst",
+    "Trailer group 303 kg over at High Tarn arch, at worst",
+  ]
+}
+
+test "steering that could be too light is warned of, and leaves no route Open" {
+  tab = open_tab("/")
+  set_tolerances(tab)
+  tab.click("Add route")
+  enter(tab, "Route name", "Site track")
+  enter(tab, "Rear support in metres", "50.0")
+  expect reading.axle_loads(tab)[0] == "7,538 kg"
+  expect tab.has_text(css(".hazard"), "The steering axle is 3 kg short of its minimum, at worst.")
+  expect verdicts(tab) == ["Weigh first", "Weigh first", "Closed", "Closed", "Weigh first"]
+  for at in [0, 1, 4] {
+    expect tab.texts(css(".route small"))[at] == "The steering axle is too light, at worst"
+  }
+
+  expect tab.texts(css("#open-count")) == ["0 of 5 routes open"]
+}
