@@ -9,7 +9,7 @@ import ./rig { Ballast, Setup }
 import ./route { Limits, is_within }
 import ./units { Mark, cm_per_mark, max_mark }
 import ./vehicle { Vehicle }
-import ./verdict { passes }
+import ./verdict { all_pass, passes }
 
 // Everything about a setup but its rear support.
 pub data Trial { blade: Specimen, vehicle: Vehicle, ballast: Ballast, front: Mark }
@@ -36,6 +36,22 @@ pub fn Trial.workable(self, limits: Limits) -> Stretch {
   // The ballast at the root tips the blade, wherever the trailer is.
   if blade_moment(@blade, @vehicle, @front, @ballast) <= 0 { return Stretch { start: 0, end: 0 } }
   Stretch { start: @find(:start, limits), end: @find(:end, limits) }
+}
+
+// The rear positions that would be workable with each one of these blades.
+pub fn Trial.workable_with(self, blades: [Specimen], limits: Limits) -> Stretch {
+  claim every rear in @front + 1..=max_mark {
+    result.has(rear) == all_pass(blades, @vehicle, @setup(rear), limits)
+  }
+
+  var common = Stretch { start: 0, end: max_mark + 1 }
+  for specimen in blades {
+    own = Trial { ..self, blade: specimen }.workable(limits)
+    common = Stretch { start: max(common.start, own.start), end: min(common.end, own.end) }
+    if common.start >= common.end { break }
+  }
+
+  common
 }
 
 fn Trial.is_past(self, edge: Edge, limits: Limits, rear: Mark) -> Bool {

@@ -6,7 +6,7 @@ import ./rig { Ballast, Setup }
 import ./route { Limits, Route }
 import ./units { Mark, max_mark }
 import ./vehicle { Mount, Vehicle }
-import ./verdict { lowest_limits_decide, open_count, passes }
+import ./verdict { all_pass, lowest_limits_decide, open_count }
 
 // With the front support at `front`, each mark in `rear` opens just `opens` routes.
 pub data Patch { front: Mark, rear: Stretch, opens: Int }
@@ -72,12 +72,12 @@ pub fn patches(blade: Blade, vehicle: Vehicle, ballast: Ballast, routes: [Route]
   }
 
   all_limits = routes.map(route => route.limits(vehicle))
+  extremes = blade.extremes()
 
-  // From here on, the limits stand in for the routes.
+  // From here on, the limits stand in for the routes, and the extremes for every possible blade.
   prove every setup: Setup {
     if setup.is_clamped(blade) {
-      pass_count(blade.data_sheet(), vehicle, setup, all_limits)
-        == open_count(blade, vehicle, setup, routes)
+      pass_count(extremes, vehicle, setup, all_limits) == open_count(blade, vehicle, setup, routes)
     }
   } by {
     limits_count_alike(blade, vehicle, setup, routes, all_limits)
@@ -97,14 +97,19 @@ pub fn patches(blade: Blade, vehicle: Vehicle, ballast: Ballast, routes: [Route]
     }
 
     trial.front = front
-    patched.append(row(front, allowed, workable_stretches(trial, all_limits)))
+    patched.append(row(front, allowed, workable_stretches(trial, extremes, all_limits)))
   }
 
   patched
 }
 
-spec fn pass_count(blade: Specimen, vehicle: Vehicle, setup: Setup, all_limits: [Limits]) -> Int {
-  all_limits.count(limits => passes(blade, vehicle, setup, limits))
+spec fn pass_count(
+  blades: [Specimen],
+  vehicle: Vehicle,
+  setup: Setup,
+  all_limits: [Limits],
+) -> Int {
+  all_limits.count(limits => all_pass(blades, vehicle, setup, limits))
 }
 
 spec fn count_at(stretches: [Stretch], mark: Int) -> Int {
@@ -112,14 +117,14 @@ spec fn count_at(stretches: [Stretch], mark: Int) -> Int {
 }
 
 // A stretch for each route that some rear position opens.
-fn workable_stretches(trial: Trial, all_limits: [Limits]) -> List<Stretch> {
+fn workable_stretches(trial: Trial, blades: [Specimen], all_limits: [Limits]) -> List<Stretch> {
   claim every rear in trial.front + 1..=max_mark {
-    count_at(result, rear) == pass_count(trial.blade, trial.vehicle, trial.setup(rear), all_limits)
+    count_at(result, rear) == pass_count(blades, trial.vehicle, trial.setup(rear), all_limits)
   }
 
   var found = List<Stretch>()
   for limits in all_limits {
-    stretch = trial.workable(limits)
+    stretch = trial.workable_with(blades, limits)
     if stretch.start < stretch.end { found.push(stretch) }
   }
 
@@ -291,7 +296,7 @@ proof fn limits_count_alike(
     routes[at].limits(vehicle) returns _ and routes[at].limits(vehicle) == all_limits[at]
   }
 
-  claim pass_count(blade.data_sheet(), vehicle, setup, all_limits)
+  claim pass_count(blade.extremes(), vehicle, setup, all_limits)
     == open_count(blade, vehicle, setup, routes)
 
   if routes.size > 0 {

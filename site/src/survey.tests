@@ -4,6 +4,7 @@ import ./example
 import ./loads { Loads, weigh }
 import ./rig { Rig }
 import ./route { Bridge }
+import ./specimens { every_possible, rough_rig, route_near }
 import ./units { Kg }
 import ./vehicle { Group }
 import ./verdict { is_open }
@@ -85,6 +86,13 @@ fn Case.varied(seed: u32) -> Case {
   Case { blade, vehicle, routes }
 }
 
+// This has tolerances, which are small enough for every possible blade to be tried too.
+fn Case.loose(seed: u32) -> Case {
+  rough = rough_rig(seed)
+  routes = List.filled_by(3, at => route_near(rough, seed * 3 + u32(at)))
+  Case { blade: rough.blade, vehicle: Vehicle { ..rough.vehicle, blocks: 3 }, routes }
+}
+
 fn bridge_near(near: Loads, truck: Vehicle, edit dice: random.Rng) -> Bridge {
   heaviest_axle = max(
     near.steer / truck.steer.axles,
@@ -114,7 +122,8 @@ fn Case.try_all(self) -> List<(Setup, Int)> {
         for rear in front + 1..=30 {
           setup = Setup { front, rear, ballast: Ballast { blocks, mount } }
           tried = Rig.of(@blade, @vehicle, setup) else continue
-          opens = @routes.count(route => is_open(route, tried))
+          possible = every_possible(tried)
+          opens = @routes.count(route => possible.all(exact => is_open(route, exact)))
           if opens > 0 { found.push((setup, opens)) }
         }
       }
@@ -164,6 +173,13 @@ test "they agree with many bridges, blank limits, limits for each axle and many 
   for mount in Mount.all {
     expect ballasts.any(ballast => ballast.mount == mount and ballast.blocks > 2)
   }
+}
+
+test "they agree with trying every possible blade in every setup" {
+  set_time_limit(240s)
+  answers = List.filled_by(150, seed => Case.loose(u32(seed)).compare())
+  blocks = answers.filter_map(best => best?.ballast.blocks)
+  expect answers.has(none) and blocks.has(0) and blocks.has(3)
 }
 
 test "the search goes as far as the last block" {

@@ -82,9 +82,8 @@ pub spec fn all_may_take(route: Route, blade: Blade, vehicle: Vehicle, setup: Se
   }
 }
 
-// If the extreme blades pass, so do all that are between them (ranges.stet).
-pub fn all_pass(blade: Blade, vehicle: Vehicle, setup: Setup, limits: Limits) -> Bool {
-  blade.extremes().all(extreme => passes(extreme, vehicle, setup, limits))
+pub fn all_pass(blades: [Specimen], vehicle: Vehicle, setup: Setup, limits: Limits) -> Bool {
+  blades.all(specimen => passes(specimen, vehicle, setup, limits))
 }
 
 pub table Verdict | label: Str {
@@ -100,7 +99,9 @@ pub fn verdict_on(route: Route, rig: Rig) -> Verdict {
 
   limits = route.limits(rig.vehicle)
   if not passes(rig.blade.data_sheet(), rig.vehicle, rig.setup, limits) { return :closed }
-  if all_pass(rig.blade, rig.vehicle, rig.setup, limits) { :open } else { :weigh_first }
+
+  // If the extreme blades pass, so do all that are between them (ranges.stet).
+  if all_pass(rig.blade.extremes(), rig.vehicle, rig.setup, limits) { :open } else { :weigh_first }
 }
 
 pub fn is_open(route: Route, rig: Rig) -> Bool {

@@ -55,7 +55,7 @@ pub view PositionMap() {
 fn find_best() {
   (blade, vehicle) = (desk.current.blade, desk.current.vehicle)
   setup = best_setup(blade, vehicle, desk.in_view) else {
-    toasts.show("No position or ballast opens {desk.focus?.name else "any route"}.", kind: :warning)
+    toasts.show(no_setup_found(), kind: :warning)
     return
   }
 
@@ -63,6 +63,14 @@ fn find_best() {
   opened = desk.kept.routes.filter(route => is_open(route, best)).map(route => route.name)
   toasts.show("This opens {opened.join(", ")}, with {wording.ballast(vehicle, setup.ballast)}.")
   desk.use_rig(best)
+}
+
+fn no_setup_found() -> Text {
+  if desk.current.blade.has_tolerance() {
+    "No setup opens {desk.focus?.name else "a route"} within the tolerances."
+  } else {
+    "No position or ballast opens {desk.focus?.name else "any route"}."
+  }
 }
 
 fn box(front: Stretch, rear: Stretch) -> Text {

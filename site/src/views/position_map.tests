@@ -1,5 +1,5 @@
 import test_tabs { BrowserTab, css, open_tab }
-import ../reading { pick_route, supports, verdicts }
+import ../reading { pick_route, set_tolerances, supports, verdicts }
 
 with test_tabs
 
@@ -78,4 +78,34 @@ test "the shading is drawn where the axes say" {
   expect (shade.y - plot.y).abs() < 1.0
   expect (shade.height - plot.height * 30.0 / 38.0).abs() < 1.0
   expect (shade.x - plot.x - plot.width * 154.0 / 201.0).abs() < 1.0
+}
+
+test "with tolerances, the shading and the best setup go by the routes that are Open" {
+  tab = open_tab("/")
+  set_tolerances(tab)
+  pick_route(tab, "Forest road")
+  expect shaded_row(tab, 1) == ["M502 30H506V31H502", "M530 30H551V31H530"]
+
+  tab.click("Show all routes")
+  tab.click("Find best setup")
+  expect tab.texts(css("#ballast, #open-count")) == ["0 blocks, 0 kg", "2 of 4 routes open"]
+
+  set_tolerances(tab, weight: "", balance: "0.10")
+  tab.click("Find best setup")
+  expect tab.texts(css("#ballast, #open-count")) == ["4 blocks, 1,000 kg", "3 of 4 routes open"]
+  expect tab.texts(css("#map-subject")) == ["All routes, with 1,000 kg on the nose"]
+}
+
+test "if no setup opens a route within the tolerances, the search says so and moves nothing" {
+  tab = open_tab("/")
+  for name in ["Coast road", "Forest road", "Moor pass"] { tab.click("Remove {name}") }
+  set_tolerances(tab, weight: "3,000")
+  before = tab.stored(:unsent, "job")
+  tab.click("Find best setup")
+  expect tab.is_visible("No setup opens a route within the tolerances.")
+
+  pick_route(tab, "Valley lanes")
+  tab.click("Find best setup")
+  expect tab.is_visible("No setup opens Valley lanes within the tolerances.")
+  expect supports(tab) == ("3.0", "55.0") and tab.stored(:unsent, "job") == before
 }
