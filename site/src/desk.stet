@@ -45,6 +45,14 @@ pub live in_view: List<Route> = if @focus is some(route) { [route] } else { @kep
 live ballast = @current.setup.ballast
 pub live patches = survey.patches(@kept.rig.blade, @kept.rig.vehicle, @ballast, @in_view)
 
+// Where the picked route is Weigh first. It's none if the map has no such thing to mark.
+pub live patches_to_weigh: List<survey.Patch>? = if @focus is some(route)
+    and @kept.rig.blade.has_tolerance() {
+  survey.patches_to_weigh(@kept.rig.blade, @kept.rig.vehicle, @ballast, route)
+} else {
+  none
+}
+
 // The job's text just as the browser has it, even if it can't be read.
 pub fn stored_text() -> Text? {
   Storage.get(if @has_saved { :unsent } else { :local }, "job")

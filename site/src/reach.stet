@@ -19,6 +19,15 @@ pub data Stretch { start: Int, end: Int }
 
 pub fn Stretch.has(self, mark: Int) -> Bool { @start <= mark < @end }
 
+// What's left on each side of `other`. Either piece may be empty.
+pub fn Stretch.without(self, other: Stretch) -> List<Stretch> {
+  if other.start >= other.end { return [self] }
+  [
+    Stretch { start: @start, end: min(@end, other.start) },
+    Stretch { start: max(@start, other.end), end: @end },
+  ]
+}
+
 type Edge = start | end
 
 pub fn Trial.setup(self, rear: Mark) -> Setup {

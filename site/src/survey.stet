@@ -6,7 +6,7 @@ import ./rig { Ballast, Setup }
 import ./route { Limits, Route }
 import ./units { Mark, max_mark }
 import ./vehicle { Mount, Vehicle }
-import ./verdict { all_pass, lowest_limits_decide, open_count }
+import ./verdict { all_may_take, all_pass, lowest_limits_decide, may_take, open_count }
 
 // With the front support at `front`, each mark in `rear` opens just `opens` routes.
 pub data Patch { front: Mark, rear: Stretch, opens: Int }
@@ -98,6 +98,38 @@ pub fn patches(blade: Blade, vehicle: Vehicle, ballast: Ballast, routes: [Route]
 
     trial.front = front
     patched.append(row(front, allowed, workable_stretches(trial, extremes, all_limits)))
+  }
+
+  patched
+}
+
+// The setup is in the zones, and the data sheet's blade may take the route, but some other may not.
+spec fn needs_weighing(route: Route, blade: Blade, vehicle: Vehicle, setup: Setup) -> Bool {
+  setup.is_clamped(blade)
+    and may_take(route, vehicle, setup, weigh(blade.data_sheet(), vehicle, setup))
+    and not all_may_take(route, blade, vehicle, setup)
+}
+
+// Every allowed pair of positions at which the route is Weigh first.
+pub fn patches_to_weigh(
+  blade: Blade,
+  vehicle: Vehicle,
+  ballast: Ballast,
+  route: Route,
+) -> List<Patch> {
+  claim every setup: Setup {
+    if setup.ballast == ballast {
+      (any patch in result { patch.covers(setup) }) == needs_weighing(route, blade, vehicle, setup)
+    }
+  }
+
+  (limits, extremes) = (route.limits(vehicle), blade.extremes())
+  allowed = allowed_stretches(blade, :rear)
+  var patched = List<Patch>()
+  for front in blade.marks(:front) {
+    trial = Trial { blade: blade.data_sheet(), vehicle, ballast, front }
+    in_doubt = trial.workable(limits).without(trial.workable_with(extremes, limits))
+    patched.append(row(front, allowed, in_doubt))
   }
 
   patched

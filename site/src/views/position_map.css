@@ -25,6 +25,7 @@
 .plot path { fill: currentColor; }
 .allowed { color: var(--closed); }
 .shade { color: color-mix(in oklch, var(--many) var(--depth), var(--few)); }
+.to-weigh { color: var(--zone); }
 
 .here {
   position: absolute;

@@ -4,7 +4,7 @@ import widgets/toasts
 import ../desk
 import ../reach { Stretch }
 import ../rig { Rig }
-import ../survey { allowed_stretches, best_setup }
+import ../survey { Patch, allowed_stretches, best_setup }
 import ../units { mark_number }
 import ../verdict { is_open }
 import ../wording
@@ -77,9 +77,8 @@ fn box(front: Stretch, rear: Stretch) -> Text {
   "M{rear.start} {front.start}H{rear.end}V{front.end}H{rear.start}Z"
 }
 
-fn shading(opens: Int) -> Text {
-  desk.patches
-    .filter(patch => patch.opens == opens)
+fn shading(patches: [Patch]) -> Text {
+  patches
     .map(patch => box(Stretch { start: patch.front, end: patch.front + 1 }, patch.rear))
     .join("")
 }
@@ -96,6 +95,7 @@ fn point(event: PointerEvent) {
 
 view Plot() {
   var pointer: Int? = none
+  live is_bare = desk.patches.is_empty() and (desk.patches_to_weigh?.is_empty() else true)
 
   <div
     class="plot hatched"
@@ -124,13 +124,16 @@ view Plot() {
             class="shade"
             data-opens={opens}
             style.--depth="{depth(opens)}%"
-            d={shading(opens)}
+            d={shading(desk.patches.filter(patch => patch.opens == opens))}
           />
         }
+        if desk.patches_to_weigh is some(patches) { <path class="to-weigh" d={shading(patches)}/> }
       </g>
     </svg>
-    if desk.patches.is_empty() and not desk.in_view.is_empty() {
-      <p class="nothing">"No position works with this ballast."</p>
+    if @is_bare and not desk.in_view.is_empty() {
+      <p class="nothing">
+        "No position works with this ballast{wording.at_worst(desk.current.blade)}."
+      </p>
     }
     <span
       class="here"
@@ -146,6 +149,9 @@ view Legend() {
     <small><span class="swatch allowed"></span>"0"</small>
     for opens in 1..=desk.in_view.size {
       <small><span class="swatch shade" style.--depth="{depth(opens)}%"></span>"{opens}"</small>
+    }
+    if desk.patches_to_weigh is not none {
+      <small><span class="swatch to-weigh"></span>"Weigh first"</small>
     }
     <small class="end"><span class="swatch hatched"></span>"No clamping"</small>
   </div>

@@ -11,7 +11,11 @@ fn point_to(tab: BrowserTab, front: F64, rear: F64) {
 
 // The parts of one shade that are in the row for a front support at 3.0 m.
 fn shaded_row(tab: BrowserTab, opens: Int) -> List<Text> {
-  path = tab.attribute(css(`.shade[data-opens="` + "{opens}" + `"]`), "d") else panic("no shade")
+  row_of(tab, `.shade[data-opens="` + "{opens}" + `"]`)
+}
+
+fn row_of(tab: BrowserTab, selector: Str) -> List<Text> {
+  path = tab.attribute(css(selector), "d") else panic("no shade")
   path.split('Z').list().filter(part => part.contains(" 30H")).map(part => Text(part))
 }
 
@@ -108,4 +112,25 @@ test "if no setup opens a route within the tolerances, the search says so and mo
   tab.click("Find best setup")
   expect tab.is_visible("No setup opens Valley lanes within the tolerances.")
   expect supports(tab) == ("3.0", "55.0") and tab.stored(:unsent, "job") == before
+}
+
+test "a picked route's Weigh first positions are marked, with a key" {
+  tab = open_tab("/")
+  pick_route(tab, "Forest road")
+  expect tab.count(css(".to-weigh")) == 0
+  set_tolerances(tab)
+  expect row_of(tab, "path.to-weigh") == ["M485 30H502V31H485", "M551 30H573V31H551"]
+  expect tab.texts(css(".legend small:has(.to-weigh)")) == ["Weigh first"]
+  tab.click("Show all routes")
+  expect tab.count(css(".to-weigh")) == 0
+}
+
+test "the map says that no position works only where it has nothing to mark" {
+  tab = open_tab("/")
+  set_tolerances(tab, weight: "3,000")
+  pick_route(tab, "Valley lanes")
+  expect tab.texts(css(".nothing")) == ["No position works with this ballast, at worst."]
+  tab.type("Ballast blocks", "1")
+  expect shaded_row(tab, 1) == [] and row_of(tab, "path.to-weigh") == ["M420 30H453V31H420"]
+  expect tab.count(css(".nothing")) == 0
 }
