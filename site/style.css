@@ -79,6 +79,9 @@ dialog.editor.wide { width: 54rem; }
 #saved th, #saved th *, #bridges .wrap { white-space: normal; overflow-wrap: anywhere; }
 #saved th { padding-block: 0.3rem; }
 
+/* A limit that ran on from "at worst" would read as a load. */
+#bridges .below { display: block; }
+
 /* The routes scroll between each setup's name, which the table pins, and its buttons. The second
    shadow covers the box's padding, where they would show again. */
 @media screen and (min-width: 48rem) {

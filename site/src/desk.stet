@@ -5,6 +5,7 @@ import widgets/toasts
 import ./blade { Blade, Support }
 import ./example
 import ./job { Job }
+import ./ranges { ranges_of }
 import ./rig { Ballast, Rig }
 import ./route { Route }
 import ./survey
@@ -36,6 +37,9 @@ pub live can_redo = @history.can_redo()
 pub live current = @trying else @kept.rig
 pub live is_trying = @trying is not none
 pub live loads = loads_of(@current)
+pub live load_ranges = ranges_of(@current)
+pub live has_tolerance = @current.blade.has_tolerance()
+pub live at_worst = wording.at_worst(@current.blade)
 pub live focus: Route? = @kept.routes.first_where(route => route.name == @picked)
 
 // The routes that the gauges, the shading and the search are about.
@@ -46,8 +50,7 @@ live ballast = @current.setup.ballast
 pub live patches = survey.patches(@kept.rig.blade, @kept.rig.vehicle, @ballast, @in_view)
 
 // Where the picked route is Weigh first. It's none if the map has no such thing to mark.
-pub live patches_to_weigh: List<survey.Patch>? = if @focus is some(route)
-    and @kept.rig.blade.has_tolerance() {
+pub live patches_to_weigh: List<survey.Patch>? = if @focus is some(route) and @has_tolerance {
   survey.patches_to_weigh(@kept.rig.blade, @kept.rig.vehicle, @ballast, route)
 } else {
   none

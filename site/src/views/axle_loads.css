@@ -3,7 +3,7 @@
 .line { display: flex; justify-content: space-between; align-items: baseline; gap: 0.5rem; }
 h3 { font-size: 1em; font-weight: 600; margin: 0; }
 .load { font-size: 1.25rem; line-height: 1.2; white-space: nowrap; }
-.spread { text-align: end; }
+.spread, .range { text-align: end; }
 small { color: var(--muted-foreground); }
 small.failing { color: var(--fail); }
 
@@ -22,3 +22,13 @@ small.failing { color: var(--fail); }
 }
 
 .gauge .least { padding-inline: 2px; background-color: var(--zone); }
+
+/* The bracket hangs below the ticks, so that its ends aren't taken for limits. */
+.gauge:has(.bracket) { margin-bottom: 0.6rem; }
+.gauge .bracket {
+  inset-block: 0 -0.5rem;
+  min-width: 2px;
+  border-bottom: 0.22rem solid var(--range);
+  background: color-mix(in srgb, var(--range) 45%, transparent);
+  --range: light-dark(#6a3fd0, #bba6ff);
+}

@@ -22,6 +22,10 @@ view Reading(part: Part) {
       <strong class="load">{kg(desk.loads.on(part))}</strong>
     </div>
     if part == :steer and @axles >= 2 { <small class="spread">"on {@axles} axles together"</small> }
+    if desk.has_tolerance {
+      range = desk.load_ranges.on(part)
+      <small class="range">"{range.lowest.with_commas()} to {kg(range.highest)}"</small>
+    }
     <Gauge part={part}/>
     if part == :whole { <small id="makeup">{makeup()}</small> }
   </div>
@@ -35,12 +39,14 @@ fn caps_on(part: Part) -> List<Cap> {
 }
 
 // A bar for the load, with a tick at each route's limit. What's past the lowest limit is red.
+// A bracket under it runs from the lowest possible load to the highest.
 view Gauge(part: Part) {
   live load = desk.loads.on(part)
+  live range = desk.load_ranges.on(part)
   live caps = caps_on(part)
   live lowest: Cap? = @caps.min_by(cap => cap.limit)
   live minimum = if part == :steer { desk.current.vehicle.steer_minimum } else { 0 }
-  live full = max(max(@load, @minimum), @caps.map(cap => cap.limit).max() else 0) + 1
+  live full = max(max(@range.highest, @minimum), @caps.map(cap => cap.limit).max() else 0) + 1
 
   fn percent(weight: Int) -> F64 { F64(max(weight, 0)) / F64(@full) * 94.0 }
 
@@ -48,6 +54,13 @@ view Gauge(part: Part) {
     <span class="excess" style.width="{percent(@load)}%"></span>
     if @load >= @minimum {
       <span class="borne" style.width="{percent(min(@load, @lowest?.limit else @load))}%"></span>
+    }
+    if desk.has_tolerance {
+      <span
+        class="bracket"
+        style.left="{percent(@range.lowest)}%"
+        style.width="{percent(@range.highest) - percent(@range.lowest)}%"
+      ></span>
     }
     if @minimum > 0 {
       <span
@@ -65,16 +78,18 @@ view Gauge(part: Part) {
     }
   </div>
   if @lowest is some(cap) {
-    <small class.failing={@load > cap.limit}>
-      "{wording.against(cap.limit - @load)} the limit for {cap.route}"
+    <small class.failing={@range.highest > cap.limit}>
+      "{wording.against(cap.limit - @range.highest)} the limit for {cap.route}{desk.at_worst}"
     </small>
   } else {
     <small>"No limit entered"</small>
   }
-  if @load < @minimum and part == :steer {
-    <small class="failing">"{kg(@minimum - @load)} short of its minimum"</small>
+  if @range.lowest < @minimum and part == :steer {
+    <small class="failing">
+      "{kg(@minimum - @range.lowest)} short of its minimum{desk.at_worst}"
+    </small>
   } else if part == :steer {
-    <small>"{kg(@load - @minimum)} more than its minimum"</small>
+    <small>"{kg(@range.lowest - @minimum)} more than its minimum{desk.at_worst}"</small>
   }
 }
 

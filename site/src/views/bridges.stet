@@ -1,4 +1,4 @@
-// A table of every bridge's limits, and how the current loads stand against them.
+// A table of every bridge's limits, and how the highest possible loads stand against them.
 import fields
 import extra/data_table
 import ../desk
@@ -30,7 +30,7 @@ fn Crossing.spare(self, part: Part) -> Int? {
 }
 
 fn spare_at(bridge: Bridge, part: Part) -> Int? {
-  (try bridge.limit(part, desk.current.vehicle)) - desk.loads.on(part)
+  (try bridge.limit(part, desk.current.vehicle)) - desk.load_ranges.on(part).highest
 }
 
 fn crossings() -> List<Crossing> {
@@ -88,8 +88,10 @@ pub view Bridges() {
 view Standing(part: Part, spare: Int?) {
   if spare is some(left) {
     <span>
-      <span class.failing={left < 0}>{wording.against(left)}</span>
-      <small class="muted">" {kg(desk.loads.on(part) + left)}"</small>
+      <span class.failing={left < 0}>"{wording.against(left)}{desk.at_worst}"</span>
+      <small class="muted" class.below={desk.has_tolerance}>
+        " {kg(desk.load_ranges.on(part).highest + left)}"
+      </small>
     </span>
   } else {
     <small class="muted">"no limit"</small>

@@ -66,7 +66,7 @@ fn find_best() {
 }
 
 fn no_setup_found() -> Text {
-  if desk.current.blade.has_tolerance() {
+  if desk.has_tolerance {
     "No setup opens {desk.focus?.name else "a route"} within the tolerances."
   } else {
     "No position or ballast opens {desk.focus?.name else "any route"}."
@@ -131,9 +131,7 @@ view Plot() {
       </g>
     </svg>
     if @is_bare and not desk.in_view.is_empty() {
-      <p class="nothing">
-        "No position works with this ballast{wording.at_worst(desk.current.blade)}."
-      </p>
+      <p class="nothing">"No position works with this ballast{desk.at_worst}."</p>
     }
     <span
       class="here"

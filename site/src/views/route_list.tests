@@ -126,3 +126,12 @@ test "steering that could be too light is warned of, and leaves no route Open" {
 
   expect tab.texts(css("#open-count")) == ["0 of 5 routes open"]
 }
+
+test "the table of bridges compares each limit with the highest load, and still shows the limit" {
+  tab = open_tab("/")
+  set_tolerances(tab)
+  pick_route(tab, "Moor pass")
+  cells = tab.texts(css("#bridges td"))
+  expect cells[5] == "3,700 kg under, at worst 54,000 kg"
+  expect cells[10] == "1,129 kg over, at worst 22,000 kg"
+}
