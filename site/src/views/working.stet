@@ -3,6 +3,7 @@ import ../desk
 import ../loads { Part, ballast_on }
 import ../units { cm_per_mark, kg, metres_number }
 import ../vehicle { Mount }
+import ./extremes { Extremes }
 
 live vehicle = desk.current.vehicle
 live setup = desk.current.setup
@@ -16,6 +17,7 @@ pub view Working() {
       </small>
     </header>
     <div class="levers"><BladeLever/><TruckLever/></div>
+    if desk.has_tolerance { <Extremes/> }
     <small class="muted">
       "These are standing loads on a level road, with each group's axles sharing equally. "
       "Braking, slopes and wind aren't counted, and the example's figures are made up."

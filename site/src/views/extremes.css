@@ -1,0 +1,1 @@
+h3 { margin: 0 0 0.4rem; font-size: 1em; }
