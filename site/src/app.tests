@@ -5,7 +5,7 @@ import ./example
 import ./job { Job }
 import ./rig { Ballast, Rig, Setup }
 import ./vehicle { Group, Mount, Vehicle }
-import ./reading { axle_loads, enter, supports }
+import ./reading { axle_loads, enter, pick_route, set_tolerances, supports }
 
 with test_tabs
 
@@ -52,6 +52,30 @@ test "the page fits a phone, a tablet and a laptop" {
 
   button = tab.bounding_box("Remove Trailer far back")
   expect button.x + button.width < 1250.0
+}
+
+test "the tolerances show on the blade's button, and nothing is cut off with them" {
+  tab = open_tab("/")
+  set_tolerances(tab, weight: "12,500")
+  pick_route(tab, "Forest road")
+  expect tab.is_visible("78.0 m · 26,400 kg ± 12,500 kg · balance ± 0.3 m")
+  expect tab.has_text(css("#saved"), "Weigh first")
+  for width in [360, 660, 800, 1280] {
+    tab.resize(width, 800)
+    expect not tab.overflows_horizontally(css("html, td, .reading, .route, .legend"))
+  }
+}
+
+test "with both tolerances back at zero, the page is as it was, with nothing at worst" {
+  tab = open_tab("/")
+  tab.click("Use Trailer far back")
+  pick_route(tab, "Forest road")
+  before = tab.screen()
+  additions = css(".range, .bracket, .to-weigh, #extremes")
+  set_tolerances(tab)
+  expect tab.screen().contains("at worst") and tab.count(additions) == 11
+  set_tolerances(tab, weight: "0", balance: "")
+  expect tab.screen() == before and not before.contains("at worst") and tab.count(additions) == 0
 }
 
 fn older_job() -> Text {

@@ -4,7 +4,7 @@ import test_tabs { BrowserTab, css, open_tab }
 import ./example
 import ./job { Job }
 import ./printer { Printer }
-import ./reading { axle_loads, enter, pick_route, verdicts }
+import ./reading { axle_loads, enter, pick_route, set_tolerances, verdicts }
 import ./route { Bridge, Route }
 
 with test_tabs
@@ -75,6 +75,27 @@ test "a printout keeps the warning about a hazard" {
   enter(tab, "Rear support in metres", "44")
   put_on_paper(tab)
   expect tab.has_text(css(".hazard"), "The steering axle is 129 kg short of its minimum.")
+}
+
+test "a printout has the tolerances, the ranges, and the Weigh first routes apart" {
+  tab = open_tab("/")
+  set_tolerances(tab)
+  enter(tab, "Front support in metres", "1.2")
+  enter(tab, "Rear support in metres", "61.9")
+  tab.type("Ballast blocks", "3")
+  for button in ["Remove Trailer far back", "Remove Trailer tucked in", "Save setup"] {
+    tab.click(button)
+  }
+
+  figures = css(".reading small, .route small, #bridges td, #extremes td")
+  on_screen = tab.texts(figures)
+  put_on_paper(tab)
+
+  expect tab.texts(css(".particulars dd"))[0] == "78.0 m · 26,400 kg ± 500 kg · balance ± 0.3 m"
+  expect tab.texts(figures) == on_screen and on_screen.has("50,050 to 51,050 kg")
+  expect tab.texts(css("#saved .opened")) == ["Open: Coast road"]
+  expect tab.texts(css("#saved .unweighed")) == ["Weigh first: Forest road, Moor pass"]
+  expect_to_fit(tab)
 }
 
 test "a printout of a large job loses no route and no bridge" {

@@ -17,7 +17,12 @@ pub fn at_worst(blade: Blade) -> Text {
   if blade.has_tolerance() { ", at worst" } else { "" }
 }
 
-pub fn blade_size(blade: Blade) -> Text { "{metres(blade.length)} · {kg(blade.weight)}" }
+pub fn blade_size(blade: Blade) -> Text {
+  var size = "{metres(blade.length)} · {kg(blade.weight)}"
+  if blade.weight_tolerance > 0 { size.add(" ± {kg(blade.weight_tolerance)}") }
+  if blade.balance_tolerance > 0 { size.add(" · balance ± {metres(blade.balance_tolerance)}") }
+  size
+}
 
 pub fn axle_counts(vehicle: Vehicle) -> Text {
   "{groups.map(part => "{part.axles(vehicle)}").join(" + ")} axles"

@@ -105,3 +105,10 @@ test "the data sheet's own hazard comes before whatever another blade might do" 
   expect reason_at(Bridge { name: "Ford", whole: 234_800 }, loosened(exact))
     == "The steering axle is too light"
 }
+
+test "a blade's size has just the tolerances that aren't zero" {
+  expect blade_size(Blade { ..example.long_blade, weight_tolerance: 1500 })
+    == "78.0 m · 26,400 kg ± 1,500 kg"
+  expect blade_size(Blade { ..example.long_blade, balance_tolerance: 5 })
+    == "78.0 m · 26,400 kg · balance ± 0.05 m"
+}

@@ -16,5 +16,5 @@ ul { display: grid; gap: 0.4rem; margin: 0; padding: 0; list-style: none; outlin
 }
 
 .pick small { grid-column: 1 / -1; color: var(--muted-foreground); }
-.verdict { display: inline-flex; align-items: center; gap: 0.3rem; font-weight: 600; vertical-align: middle; }
+.verdict { display: inline-flex; align-items: center; gap: 0.3rem; font-weight: 600; vertical-align: middle; white-space: normal; }
 .tools { display: grid; padding-inline-end: 0.2rem; }

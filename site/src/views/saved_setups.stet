@@ -8,7 +8,7 @@ import ../job { Saved }
 import ../loads { groups }
 import ../rig { Rig, Setup }
 import ../route { Route }
-import ../verdict { Verdict, is_open, loads_of, routes_opened, verdict_on }
+import ../verdict { Verdict, loads_of, routes_opened, verdict_on }
 import ../wording
 import ./route_list { VerdictBadge }
 
@@ -124,12 +124,32 @@ view Title(name: Str, setup: Setup) {
   </div>
 }
 
-// A sheet of paper has no room for a column for each route, so there the open ones are listed.
+fn routes_with(wanted: Verdict, fitting: Rig?) -> List<Text> {
+  desk.kept.routes
+    .filter(route => verdict_for(route, fitting) == wanted)
+    .map(route => route_label(route))
+}
+
+// A sheet of paper has no room for a column for each route, so there the Open ones are listed, and
+// then those that are Weigh first.
 view Opens(count: Int, fitting: Rig?) {
-  live opened = desk.kept.routes.filter(route => fitting is some(rig) and is_open(route, rig))
+  live opened = routes_with(:open, fitting)
+  live to_weigh: List<Text> = if desk.has_tolerance {
+    routes_with(:weigh_first, fitting)
+  } else {
+    []
+  }
 
   <strong class="opens">"{count} of {desk.kept.routes.size}"</strong>
-  <div class="opened paper-only">{@opened.map(route => route_label(route)).join(", ")}</div>
+  <div class="opened paper-only">
+    if desk.has_tolerance and count > 0 { <strong class="passing">"Open: "</strong> }
+    {@opened.join(", ")}
+  </div>
+  if not @to_weigh.is_empty() {
+    <div class="unweighed paper-only">
+      <strong class="doubtful">"Weigh first: "</strong>{@to_weigh.join(", ")}
+    </div>
+  }
 }
 
 view AxleCell(setup: Setup) {
