@@ -122,6 +122,22 @@ test "a printout of a large job loses no route and no bridge" {
     == ["Road 10, Road 11, Road 12, Road 13", "Road 12, Road 13"]
 }
 
+test "a printout with tolerances fits the sheet with many bridges and the heaviest blade" {
+  set_time_limit(120s)
+  strong = Bridge { name: "Ford", per_axle: 1_000_000, whole: 1_000_000 }
+  routes =
+    List.filled_by(14, number => Route { name: "Road {number}", bridges: List.filled(8, strong) })
+  kept = json.encode(Job { ..example.first_job(), routes }).replace("26400", "900000")
+  tab = open_tab("/")
+  tab.store(:unsent, "job", kept)
+  set_tolerances(tab, weight: "100,000")
+  put_on_paper(tab)
+
+  expect verdicts(tab) == List.filled(14, Text("Weigh first"))
+  expect tab.count(css("#bridges td small")) == 14 * 8 * 4
+  expect_to_fit(tab)
+}
+
 test "no menu or message covers the printout" {
   tab = open_tab("/")
   tab.click("Find best setup")

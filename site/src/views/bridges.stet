@@ -87,11 +87,14 @@ pub view Bridges() {
 
 view Standing(part: Part, spare: Int?) {
   if spare is some(left) {
+    limit = kg(desk.load_ranges.on(part).highest + left)
     <span>
       <span class.failing={left < 0}>"{wording.against(left)}{desk.at_worst}"</span>
-      <small class="muted" class.below={desk.has_tolerance}>
-        " {kg(desk.load_ranges.on(part).highest + left)}"
-      </small>
+      if desk.has_tolerance {
+        <small class="muted below">"limit {limit}"</small>
+      } else {
+        <small class="muted">" {limit}"</small>
+      }
     </span>
   } else {
     <small class="muted">"no limit"</small>

@@ -1,1 +1,2 @@
-h3 { margin: 0 0 0.4rem; font-size: 1em; }
+#extremes { display: grid; grid-template-columns: minmax(0, 1fr); gap: 0.4rem; margin-top: 0.4rem; }
+h3 { margin: 0; font-size: 1em; }

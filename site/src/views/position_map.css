@@ -25,7 +25,9 @@
 .plot path { fill: currentColor; }
 .allowed { color: var(--closed); }
 .shade { color: color-mix(in oklch, var(--many) var(--depth), var(--few)); }
-.to-weigh { color: var(--zone); }
+
+/* It differs from the Open shade in lightness too, for those who can't tell the hues apart. */
+.to-weigh { color: light-dark(#f5c466, #8f5e00); }
 
 .here {
   position: absolute;

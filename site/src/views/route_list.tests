@@ -132,6 +132,6 @@ test "the table of bridges compares each limit with the highest load, and still 
   set_tolerances(tab)
   pick_route(tab, "Moor pass")
   cells = tab.texts(css("#bridges td"))
-  expect cells[5] == "3,700 kg under, at worst 54,000 kg"
-  expect cells[10] == "1,129 kg over, at worst 22,000 kg"
+  expect cells[5] == "3,700 kg under, at worst limit 54,000 kg"
+  expect cells[10] == "1,129 kg over, at worst limit 22,000 kg"
 }
