@@ -139,7 +139,7 @@ proof fn longer_arm_takes_less(moment: Int, short: Int, long: Int) {
 
 // The turntable is between the truck's groups, so the steering axle takes only a part of any more
 // weight that's put on it, and the drive group takes the rest.
-proof fn steering_takes_a_part(vehicle: Vehicle, ballast: Ballast, light: Int, heavy: Int) {
+pub proof fn steering_takes_a_part(vehicle: Vehicle, ballast: Ballast, light: Int, heavy: Int) {
   require light <= heavy
 
   spec before = share(truck_moment(vehicle, light, ballast), vehicle.wheelbase)

@@ -42,6 +42,9 @@ pub fn Rig.of(blade: Blade, vehicle: Vehicle, setup: Setup) -> Rig? {
 
 // The same rig, if its blade were sure to be the data sheet's.
 pub fn Rig.without_tolerances(self) -> Rig {
+  claim not result.blade.has_tolerance() and result.blade.data_sheet() == @blade.data_sheet()
+  claim result.vehicle == @vehicle and result.setup == @setup
+
   Rig { ..self, blade: Blade { ..@blade, weight_tolerance: 0, balance_tolerance: 0 } }
 }
 

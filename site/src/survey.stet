@@ -6,7 +6,9 @@ import ./rig { Ballast, Setup }
 import ./route { Limits, Route }
 import ./units { Mark, max_mark }
 import ./vehicle { Mount, Vehicle }
-import ./verdict { all_may_take, all_pass, lowest_limits_decide, may_take, open_count }
+import ./verdict {
+  all_may_take, all_pass, extremes_decide, lowest_limits_decide, may_take, open_count, passes,
+}
 
 // With the front support at `front`, each mark in `rear` opens just `opens` routes.
 pub data Patch { front: Mark, rear: Stretch, opens: Int }
@@ -124,15 +126,43 @@ pub fn patches_to_weigh(
   }
 
   (limits, extremes) = (route.limits(vehicle), blade.extremes())
-  allowed = allowed_stretches(blade, :rear)
+  prove every setup: Setup {
+    if setup.is_clamped(blade) {
+      needs_weighing(route, blade, vehicle, setup)
+        == (passes(blade.data_sheet(), vehicle, setup, limits)
+          and not all_pass(extremes, vehicle, setup, limits))
+    }
+  } by {
+    lowest_limits_decide(route, blade.data_sheet(), vehicle, setup)
+    extremes_decide(route, blade, vehicle, setup)
+  }
+
+  (fronts, allowed) = (blade.marks(:front), allowed_stretches(blade, :rear))
   var patched = List<Patch>()
-  for front in blade.marks(:front) {
+  for at, front in fronts {
+    invariant every setup: Setup {
+      if setup.ballast == ballast {
+        (any patch in patched { patch.covers(setup) })
+          == (fronts[..at].has(setup.front) and needs_weighing(route, blade, vehicle, setup))
+      }
+    }
+
     trial = Trial { blade: blade.data_sheet(), vehicle, ballast, front }
-    in_doubt = trial.workable(limits).without(trial.workable_with(extremes, limits))
-    patched.append(row(front, allowed, in_doubt))
+    patched.append(row(front, allowed, stretches_in_doubt(trial, extremes, limits)))
   }
 
   patched
+}
+
+// Where the trial's own blade passes, but one of the others doesn't.
+fn stretches_in_doubt(trial: Trial, others: [Specimen], limits: Limits) -> List<Stretch> {
+  claim every rear in trial.front + 1..=max_mark {
+    (count_at(result, rear) > 0)
+      == (passes(trial.blade, trial.vehicle, trial.setup(rear), limits)
+        and not all_pass(others, trial.vehicle, trial.setup(rear), limits))
+  }
+
+  trial.workable(limits).without(trial.workable_with(others, limits))
 }
 
 spec fn pass_count(
@@ -334,7 +364,7 @@ proof fn limits_count_alike(
   if routes.size > 0 {
     spec last = routes.size - 1
     limits_count_alike(blade, vehicle, setup, routes[..last], all_limits[..last])
-    lowest_limits_decide(routes[last], blade.data_sheet(), vehicle, setup)
+    extremes_decide(routes[last], blade, vehicle, setup)
   }
 }
 

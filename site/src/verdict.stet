@@ -1,7 +1,7 @@
 // Whether a rig may take a route, and why not.
 import ./blade { Blade, Specimen }
 import ./loads { Loads, Part, weigh }
-import ./ranges { Ranges, ranges_of }
+import ./ranges { Ranges, all_are_bounded, ranges_of }
 import ./rig { Rig, Setup }
 import ./route { Bridge, Limits, Route, is_within }
 import ./units { cm_per_mark }
@@ -41,7 +41,13 @@ pub fn passes(blade: Specimen, vehicle: Vehicle, setup: Setup, limits: Limits) -
     and is_within(loads.on(:whole), limits.whole)
 }
 
-pub fn loads_of(rig: Rig) -> Loads { weigh(rig.blade.data_sheet(), rig.vehicle, rig.setup) }
+pub fn loads_of(rig: Rig) -> Loads {
+  // Whatever the tolerances are, the main loads are the data sheet's.
+  spec entered = Specimen { weight: rig.blade.weight, balance: rig.blade.balance }
+  claim result == weigh(entered, rig.vehicle, rig.setup)
+
+  weigh(rig.blade.data_sheet(), rig.vehicle, rig.setup)
+}
 
 // The rule, in terms of the figures as they were entered.
 spec fn bears(bridge: Bridge, vehicle: Vehicle, loads: Loads) -> Bool {
@@ -86,6 +92,30 @@ pub fn all_pass(blades: [Specimen], vehicle: Vehicle, setup: Setup, limits: Limi
   blades.all(specimen => passes(specimen, vehicle, setup, limits))
 }
 
+// The extreme blades give the same verdict as all the possible ones do.
+pub proof fn extremes_decide(route: Route, blade: Blade, vehicle: Vehicle, setup: Setup) {
+  require setup.is_clamped(blade)
+
+  spec limits = route.limits(vehicle)
+  claim all_pass(blade.extremes(), vehicle, setup, limits)
+    == all_may_take(route, blade, vehicle, setup)
+
+  prove every specimen: Specimen {
+    passes(specimen, vehicle, setup, limits)
+      == may_take(route, vehicle, setup, weigh(specimen, vehicle, setup))
+  } by {
+    lowest_limits_decide(route, specimen, vehicle, setup)
+  }
+
+  prove every specimen: Specimen {
+    if blade.could_be(specimen) and all_pass(blade.extremes(), vehicle, setup, limits) {
+      passes(specimen, vehicle, setup, limits)
+    }
+  } by {
+    all_are_bounded(blade, vehicle, setup, specimen)
+  }
+}
+
 pub table Verdict | label: Str {
   open            | "Open"
   weigh_first     | "Weigh first"
@@ -100,7 +130,7 @@ pub fn verdict_on(route: Route, rig: Rig) -> Verdict {
   limits = route.limits(rig.vehicle)
   if not passes(rig.blade.data_sheet(), rig.vehicle, rig.setup, limits) { return :closed }
 
-  // If the extreme blades pass, so do all that are between them (ranges.stet).
+  proof extremes_decide(route, rig.blade, rig.vehicle, rig.setup)
   if all_pass(rig.blade.extremes(), rig.vehicle, rig.setup, limits) { :open } else { :weigh_first }
 }
 
@@ -137,6 +167,31 @@ pub fn routes_opened(blade: Blade, vehicle: Vehicle, setup: Setup, routes: [Rout
   routes.count(route => is_open(route, fitting))
 }
 
+// The bridge bears the rig, whichever blade turns up.
+spec fn bears_all(bridge: Bridge, rig: Rig) -> Bool {
+  every specimen: Specimen {
+    if rig.blade.could_be(specimen) {
+      bears(bridge, rig.vehicle, weigh(specimen, rig.vehicle, rig.setup))
+    }
+  }
+}
+
+spec fn bears_highest(bridge: Bridge, rig: Rig) -> Bool {
+  every part: Part {
+    is_within(ranges_of(rig).on(part).highest, bridge.limit(part, rig.vehicle))
+  }
+}
+
+proof fn highest_loads_decide(bridge: Bridge, rig: Rig) {
+  claim bears_all(bridge, rig) == bears_highest(bridge, rig)
+
+  prove every specimen: Specimen {
+    loads = weigh(specimen, rig.vehicle, rig.setup)
+    bears(bridge, rig.vehicle, loads)
+      == every part: Part { is_within(loads.on(part), bridge.limit(part, rig.vehicle)) }
+  }
+}
+
 // How much more a part could weigh at a bridge. It's negative if the part is too heavy.
 // `bridge` is a position on the route, since names may be shared.
 pub data Margin { bridge: Int, part: Part, spare: Int }
@@ -159,15 +214,13 @@ pub fn tightest(route: Route, rig: Rig) -> Margin? {
     }
   }
 
-  claim ((result?.spare else 0) >= 0) == every specimen: Specimen {
-    if rig.blade.could_be(specimen) {
-      every bridge in route.bridges {
-        bears(bridge, rig.vehicle, weigh(specimen, rig.vehicle, rig.setup))
-      }
-    }
-  }
+  claim ((result?.spare else 0) >= 0) == every bridge in route.bridges { bears_all(bridge, rig) }
 
   possible = ranges_of(rig)
+  prove every bridge in route.bridges { bears_all(bridge, rig) == bears_highest(bridge, rig) } by {
+    highest_loads_decide(bridge, rig)
+  }
+
   List
     .filled_by(route.bridges.size, at => tightest_at(route.bridges[at], at, rig.vehicle, possible))
     .filter_map(found => found)
@@ -213,6 +266,16 @@ pub fn worst_hazard(rig: Rig) -> Hazard? {
     }
   }
 
+  prove every specimen: Specimen {
+    if rig.blade.could_be(specimen) and hazard_with(specimen, rig) is some(found) {
+      any extreme in rig.blade.extremes() {
+        hazard_with(extreme, rig) is some(other) and Int(other) <= Int(found)
+      }
+    }
+  } by {
+    all_are_bounded(rig.blade, rig.vehicle, rig.setup, specimen)
+  }
+
   rig.blade.extremes().filter_map(extreme => hazard_with(extreme, rig)).min_by(found => Int(found))
 }
 
@@ -245,4 +308,19 @@ pub fn reason_for(route: Route, rig: Rig) -> Reason {
   if nearest is some(margin) and margin.spare < 0 { return :over(margin) }
   if worst_hazard(rig) is some(found) { return :stopped(found) }
   if nearest is some(margin) { :under(margin) } else { :no_limits }
+}
+
+// With no tolerances, each answer is the one that the data sheet's blade gives.
+pub proof fn data_sheet_decides(route: Route, rig: Rig) {
+  require rig.blade.weight_tolerance == 0 and rig.blade.balance_tolerance == 0
+
+  spec loads =
+    weigh(Specimen { weight: rig.blade.weight, balance: rig.blade.balance }, rig.vehicle, rig.setup)
+  claim loads_of(rig) == loads and not rig.blade.has_tolerance()
+  claim is_open(route, rig) == may_take(route, rig.vehicle, rig.setup, loads)
+  claim worst_hazard(rig) == hazard(rig.vehicle, rig.setup, loads)
+  claim every part: Part {
+    ranges_of(rig).on(part).lowest == loads.on(part)
+      and ranges_of(rig).on(part).highest == loads.on(part)
+  }
 }
