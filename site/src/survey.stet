@@ -42,6 +42,8 @@ pub fn allowed_stretches(blade: Blade, support: Support) -> List<Stretch> {
   var stretches = List<Stretch>()
   for at, mark in marks {
     invariant every stretch in stretches { 0 <= stretch.start < stretch.end <= max_mark + 1 }
+
+    // The stretches hold only allowed marks, and all of those that have been seen.
     invariant every stretch in stretches {
       every other: Mark {
         if stretch.has(other) { blade.allows(support, other) }
@@ -378,6 +380,4 @@ proof fn bare_mounts_are_alike(blade: Blade, vehicle: Vehicle, setup: Setup, rou
 
   spec tried = Setup { ..setup, ballast: Ballast {} }
   claim open_count(blade, vehicle, setup, routes) == open_count(blade, vehicle, tried, routes)
-
-  prove weigh(blade.data_sheet(), vehicle, setup) == weigh(blade.data_sheet(), vehicle, tried)
 }
