@@ -5,6 +5,7 @@ import widgets/toasts
 import widgets/tooltips
 import ./desk
 import ./printer { BrowserPrinter, Printer }
+import ./views/axle_list { AxleList }
 import ./views/axle_loads { AxleLoads }
 import ./views/bridges { Bridges }
 import ./views/controls { Controls }
@@ -64,6 +65,7 @@ view Page() {
       <RouteList/>
     </div>
     <SavedSetups/>
+    <AxleList/>
     <Bridges/>
     <Working/>
     <dialog.ConfirmDialog/>

@@ -5,7 +5,9 @@ import ./example
 import ./job { Job }
 import ./rig { Ballast, Rig, Setup }
 import ./vehicle { Group, Mount, Vehicle }
-import ./reading { axle_loads, enter, pick_route, set_tolerances, supports }
+import ./reading {
+  axle_loads, enter, kilograms, listed_loads, pick_route, set_tolerances, supports,
+}
 
 with test_tabs
 
@@ -153,9 +155,10 @@ test "the loads that are shown add up for the largest and smallest rigs too" {
   tab = open_tab("/")
   for mount in Mount.all {
     tab.store(:unsent, "job", job_text(shape, truck, mount))
-    shown = axle_loads(tab).filter_map(text => text.replace(",", "").replace(" kg", "").to_int())
+    shown = axle_loads(tab).map(load => kilograms(load))
     empty = truck.steer.empty + truck.drive.empty + truck.trailer.empty
     expect shown[..3].sum() == shown[3]
+    expect listed_loads(tab).sum(load => kilograms(load)) == shown[3]
     expect shown[3] == shape.weight + empty + truck.blocks * truck.block_weight
   }
 

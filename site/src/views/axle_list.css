@@ -1,0 +1,2 @@
+/* A short row is easier to copy from. */
+.entries { max-width: 34rem; }

@@ -1,0 +1,45 @@
+// The load on each axle, for the planner to copy onto a permit application.
+import fields
+import extra/data_table
+import ../axles { Axle, axles_of }
+import ../desk
+import ../loads { groups }
+import ../units { kg }
+import ../vehicle { max_axles }
+
+// A table with no pages draws only the rows in view, so this has one page that holds every axle.
+const one_page = data_table.Query { page_size: groups.size * max_axles }
+
+data Entry { number: Text, group: Text, load: Text }
+Entry is fields.Fields
+
+fn entry(axle: Axle) -> Entry {
+  Entry { number: "{axle.number}", group: axle.group.label, load: kg(axle.load) }
+}
+
+fn columns() -> List<data_table.Column> {
+  [
+    data_table.column("number", "Axle", sortable: false),
+    data_table.column("group", "Group", sortable: false),
+    data_table.column("load", "Load", sortable: false, numeric: true),
+  ]
+}
+
+pub view AxleList() {
+  live table = data_table.table(
+    axles_of(desk.current).map(entry),
+    row => row.number,
+    columns(),
+    query: one_page,
+  )
+
+  <section class="panel" id="axle-list">
+    <header>
+      <h2>"Axle by axle"</h2>
+      <small class="muted">
+        "Where a group's load doesn't divide evenly, its front axles each take a kilogram more, so the loads add up."
+      </small>
+    </header>
+    <data_table.Table table={@table} label="Axle by axle" cards={false} class="entries"/>
+  </section>
+}
