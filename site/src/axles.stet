@@ -1,5 +1,6 @@
 // The load on every single axle, as a permit application asks for it.
 import ./loads { Loads, Part }
+import ./ranges { ranges_of }
 import ./rig { Rig }
 import ./vehicle { Axles, Vehicle }
 import ./verdict { loads_of }
@@ -10,7 +11,8 @@ pub table AxleGroup | label: Str | part: Part {
   trailer           | "Trailer"  | :trailer
 }
 
-pub data Axle { number: Int, group: AxleGroup, load: Int }
+// `load` is with the data sheet's blade, and `at_worst` is the highest with any possible blade.
+pub data Axle { number: Int, group: AxleGroup, load: Int, at_worst: Int }
 
 // Every axle, from front to back.
 pub fn axles_of(rig: Rig) -> List<Axle> {
@@ -22,11 +24,16 @@ pub fn axles_of(rig: Rig) -> List<Axle> {
 
 // `ahead` is how many axles there are in front of the group.
 fn axles_in(rig: Rig, group: AxleGroup, ahead: Int) -> List<Axle> {
-  (count, load) = (group.part.axles(rig.vehicle), loads_of(rig).on(group.part))
+  count = group.part.axles(rig.vehicle)
+  load = loads_of(rig).on(group.part)
+
+  // No axle's share falls as its group's load rises, so the group's worst blade is each axle's too.
+  highest = ranges_of(rig).on(group.part).highest
   List.filled_by(count, place => Axle {
     number: ahead + place + 1,
     group,
     load: axle_share(load, count, place),
+    at_worst: axle_share(highest, count, place),
   })
 }
 

@@ -1,4 +1,6 @@
 import ./example
+import ./specimens { every_possible, rough_rig }
+import ./vehicle { Group }
 
 fn shares(load: Int, count: Axles) -> List<Int> {
   List.filled_by(count, place => axle_share(load, count, place))
@@ -23,4 +25,25 @@ test "the shares add up, and each is less than a kilogram from exact" (load: i32
   found = shares(load, count)
   expect found.sum() == load
   expect found.all(share => (share * count - load).abs() < count)
+}
+
+test "the figures at worst agree with listing every possible blade" (
+  seed: u32,
+  steer: Axles,
+  drive: Axles,
+  trailer: Axles,
+) {
+  rough = rough_rig(seed)
+  truck = Vehicle {
+    ..rough.vehicle,
+    steer: Group { ..rough.vehicle.steer, axles: steer },
+    drive: Group { ..rough.vehicle.drive, axles: drive },
+    trailer: Group { ..rough.vehicle.trailer, axles: trailer },
+  }
+
+  loaded = Rig.of(rough.blade, truck, rough.setup) else panic("it should fit")
+  lists = every_possible(loaded).map(axles_of)
+  for position, axle in axles_of(loaded) {
+    expect lists.map(listed => listed[position].load).max() == axle.at_worst
+  }
 }

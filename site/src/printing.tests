@@ -4,7 +4,10 @@ import test_tabs { BrowserTab, css, open_tab }
 import ./example
 import ./job { Job }
 import ./printer { Printer }
-import ./reading { axle_loads, enter, pick_route, set_tolerances, verdicts }
+import ./reading {
+  axle_loads, enter, expect_whole_list, pick_route, set_axles, set_supports, set_tolerances,
+  verdicts,
+}
 import ./route { Bridge, Route }
 
 with test_tabs
@@ -95,6 +98,21 @@ test "a printout has the tolerances, the ranges, and the Weigh first routes apar
   expect tab.texts(figures) == on_screen and on_screen.has("50,050 to 51,050 kg")
   expect tab.texts(css("#saved .opened")) == ["Open: Coast road"]
   expect tab.texts(css("#saved .unweighed")) == ["Weigh first: Forest road, Moor pass"]
+  expect_to_fit(tab)
+}
+
+test "a printout has both figures for every axle, even with 24 in each group" {
+  tab = open_tab("/")
+  (steer, drive, trailer, front, rear) = each((1, 2, 4, "3.5", "57.5"), (24, 24, 24, "3.3", "60.4"))
+  set_axles(tab, steer, drive, trailer)
+  set_supports(tab, front, rear)
+  set_tolerances(tab)
+  on_screen = tab.texts(css("#axle-list td"))
+  put_on_paper(tab)
+
+  count = steer + drive + trailer
+  expect tab.texts(css("#axle-list td")) == on_screen and on_screen.size == 4 * count
+  expect_whole_list(tab, count)
   expect_to_fit(tab)
 }
 

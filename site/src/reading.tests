@@ -43,3 +43,12 @@ pub fn set_tolerances(tab: BrowserTab, weight: Str = "500", balance: Str = "0.30
   tab.type("Balance tolerance", balance)
   tab.click("Apply")
 }
+
+// Each axle has a single line inside the list's panel, with nothing cut off or scrolled away.
+pub fn expect_whole_list(tab: BrowserTab, count: Int) {
+  panel = tab.bounding_box(css("#axle-list"))
+  lines = tab.bounding_boxes(css("#axle-list tbody tr"))
+  expect lines.size == count and lines.all(line => 16.0 <= line.height <= 48.0)
+  expect lines.all(line => line.y + line.height <= panel.y + panel.height)
+  expect not tab.overflows_horizontally(css("html, #axle-list, #axle-list :is(.entries, th, td)"))
+}

@@ -10,19 +10,29 @@ import ../vehicle { max_axles }
 // A table with no pages draws only the rows in view, so this has one page that holds every axle.
 const one_page = data_table.Query { page_size: groups.size * max_axles }
 
-data Entry { number: Text, group: Text, load: Text }
+data Entry { number: Text, group: Text, load: Text, at_worst: Text }
 Entry is fields.Fields
 
 fn entry(axle: Axle) -> Entry {
-  Entry { number: "{axle.number}", group: axle.group.label, load: kg(axle.load) }
+  Entry {
+    number: "{axle.number}",
+    group: axle.group.label,
+    load: kg(axle.load),
+    at_worst: kg(axle.at_worst),
+  }
 }
 
 fn columns() -> List<data_table.Column> {
-  [
+  var shown: List<data_table.Column> = [
     data_table.column("number", "Axle", sortable: false),
     data_table.column("group", "Group", sortable: false),
     data_table.column("load", "Load", sortable: false, numeric: true),
   ]
+  if desk.has_tolerance {
+    shown.push(data_table.column("at_worst", "At worst", sortable: false, numeric: true))
+  }
+
+  shown
 }
 
 pub view AxleList() {

@@ -1,6 +1,7 @@
 import test_tabs { BrowserTab, css, open_tab }
 import ../reading {
-  axle_loads, enter, kilograms, listed_loads, pick_route, set_axles, set_supports, verdicts,
+  axle_loads, enter, expect_whole_list, kilograms, listed_loads, pick_route, set_axles,
+  set_supports, set_tolerances, verdicts,
 }
 
 with test_tabs
@@ -93,4 +94,43 @@ test "the list adds up to the gauges in the middle of a drag, and Escape puts it
   expect axle_loads(tab) == [during[0], during[1..3].sum(), during[3..].sum(), during.sum()].map(kg)
   tab.press("escape")
   expect listed_loads(tab) == before
+}
+
+test "with a tolerance, each entry has its load at worst too" {
+  tab = open_tab("/")
+  set_supports(tab, "3.5", "57.5")
+  set_tolerances(tab)
+  expect rows(tab)
+    == alike(1, 1, "Steering 7,708 kg 7,751 kg")
+      + alike(2, 3, "Drive 9,988 kg 10,194 kg")
+      + alike(4, 7, "Trailer 5,529 kg 5,615 kg")
+
+  for (weight, balance) in [("1", ""), ("", "0.01")] {
+    set_tolerances(tab, weight: weight, balance: balance)
+    expect tab.texts(css("#axle-list th")) == ["Axle", "Group", "Load", "At worst"]
+  }
+
+  set_tolerances(tab, weight: "", balance: "")
+  expect tab.texts(css("#axle-list th")) == ["Axle", "Group", "Load"]
+}
+
+test "a route is Open only while its limit for each axle covers the figure at worst" {
+  tab = open_tab("/")
+  set_supports(tab, "3.5", "57.5")
+  set_tolerances(tab)
+  for button in ["Edit Coast road", "Remove bridge 2", "Apply"] { tab.click(button) }
+  for (limit, expected) in [("10,194", "Open"), ("10,193", "Weigh first")] {
+    tab.click("Edit Coast road")
+    enter(tab, "Each axle", limit)
+    expect verdicts(tab)[0] == expected and rows(tab)[1] == "2 Drive 9,988 kg 10,194 kg"
+  }
+}
+
+test "a phone has a line for each of 72 axles, and cuts none off" {
+  tab = open_tab("/")
+  set_axles(tab, 24, 24, 24)
+  set_supports(tab, "3.3", "60.4")
+  set_tolerances(tab)
+  tab.resize(320, 640)
+  expect_whole_list(tab, 72)
 }
