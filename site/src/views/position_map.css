@@ -26,8 +26,9 @@
 .allowed { color: var(--closed); }
 .shade { color: color-mix(in oklch, var(--many) var(--depth), var(--few)); }
 
-/* It differs from the Open shade in lightness too, for those who can't tell the hues apart. */
-.to-weigh { color: light-dark(#f5c466, #8f5e00); }
+/* Yellow means a clamping zone, so these marks are violet, as the tolerances are on the gauges.
+   They differ from the Open shade in lightness too, for those who can't tell the hues apart. */
+.to-weigh { color: light-dark(#c0a0f5, #7448c8); }
 
 .here {
   position: absolute;
