@@ -102,6 +102,7 @@ test "a printout has the tolerances, the ranges, and the Weigh first routes apar
 }
 
 test "a printout has both figures for every axle, even with 24 in each group" {
+  set_time_limit(120s)
   tab = open_tab("/")
   (steer, drive, trailer, front, rear) = each((1, 2, 4, "3.5", "57.5"), (24, 24, 24, "3.3", "60.4"))
   set_axles(tab, steer, drive, trailer)

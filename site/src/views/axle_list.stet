@@ -44,12 +44,11 @@ pub view AxleList() {
   )
 
   <section class="panel" id="axle-list">
-    <header>
-      <h2>"Axle by axle"</h2>
-      <small class="muted">
-        "Where a group's load doesn't divide evenly, its front axles each take a kilogram more, so the loads add up."
-      </small>
-    </header>
+    <header><h2>"Axle by axle"</h2></header>
     <data_table.Table table={@table} label="Axle by axle" cards={false} class="entries"/>
+    <small class="muted">
+      "Where a group's load doesn't divide evenly, its front axles each take a kilogram more, so "
+      "that the loads add up."
+    </small>
   </section>
 }

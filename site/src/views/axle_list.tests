@@ -134,3 +134,13 @@ test "a phone has a line for each of 72 axles, and cuts none off" {
   tab.resize(320, 640)
   expect_whole_list(tab, 72)
 }
+
+test "a phone shows the heaviest blade's figures without scrolling sideways" {
+  tab = open_tab("/")
+  tab.click("Edit blade")
+  enter(tab, "Weight", "900,000")
+  set_tolerances(tab, weight: "100,000")
+  tab.resize(320, 640)
+  expect kilograms(listed_loads(tab)[1]) > 100_000
+  expect_whole_list(tab, 7)
+}
