@@ -1,11 +1,11 @@
 // The load on every single axle, as a permit application asks for it.
 import ./blade { Blade, Specimen }
-import ./loads { Loads, Part, weigh }
+import ./loads { Part, weigh }
 import ./ranges { ranges_of }
 import ./rig { Rig }
 import ./route { Bridge, Route }
 import ./units { Kg }
-import ./vehicle { Axles, Vehicle }
+import ./vehicle { Axles }
 import ./verdict { is_open, loads_of }
 
 pub table AxleGroup | label: Str | part: Part {
@@ -119,6 +119,8 @@ pub proof fn at_worst_is_highest(rig: Rig, position: Int) {
     axle_follows_group(rig, other, position)
   }
 
+  // Some possible blade gives the group its highest load, and so gives the axle its figure at
+  // worst.
   spec part = axle.group.part
   prove every specimen: Specimen {
     if rig.blade.could_be(specimen)
@@ -157,13 +159,7 @@ proof fn axle_follows_group(rig: Rig, other: Rig, position: Int) {
   }
 
   prove 0 <= place < count and axle.at_worst == axle_share(highest, count, place)
-  prove axles_of(other)[position].load == axle_share(load, count, place) by { cases axle.group }
-  share_grows(load, highest, count, place)
-}
-
-proof fn share_grows(light: Int, heavy: Int, count: Axles, place: Int) {
-  require light <= heavy
-  claim axle_share(light, count, place) <= axle_share(heavy, count, place)
+  prove axles_of(other)[position].load == axle_share(load, count, place)
 }
 
 // An application for an Open route never has a figure that's over a bridge's limit for each axle.

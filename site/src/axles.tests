@@ -1,6 +1,6 @@
 import ./example
 import ./specimens { every_possible, rough_rig }
-import ./vehicle { Group }
+import ./vehicle { Group, Vehicle }
 
 fn shares(load: Int, count: Axles) -> List<Int> {
   List.filled_by(count, place => axle_share(load, count, place))
