@@ -64,3 +64,81 @@ These look deliberate, but could hurt a planner.
    and two with Coast road picked. README.md didn't say this, and now does.
 4. **Is it all right that two tabs can lose a change with no word?** Each of two tabs removed a
    different route in the same millisecond, and only one was removed. It took a script to do it.
+
+## 2027-01-08, a second review, at 9b68e28
+
+Three more small bugs, all in what's shown or said. None gives a wrong load, or loses a job. No code
+has changed since the review above, so its bugs and questions still stand.
+
+### What was tried
+
+All of it was on the built page in Chromium, where the review above didn't look. Touch and high
+contrast were Chromium's own emulations, and no real phone or Windows machine was used.
+
+- 550 random steps, in 22 visits, through the forms, the map, the ballast, picks, saves and Undo. At
+  each of 66 checks, the page's text and drawings matched those of a newly opened tab. Undoing
+  everything always gave the example.
+- Touch on a phone: a drag, two fingers at once, a pinch, and swipes from the slider and the map.
+- The breaks between printed sheets, in about 50 A4 PDFs. Printing from a phone, in dark mode, with
+  a form open, with a long table scrolled, and on Letter, A5 and landscape sheets.
+- Every sort of both tables, and scrolling through 120 bridges and 120 saved setups. No row was
+  missed. A form with 300 bridges, and dragging a bridge and then changing its limit.
+- Ctrl+Z after using the controls and inside the forms, a held Enter, and a click on a button with
+  a figure half typed. Names with a NUL, half an emoji or right-to-left text, and a file with a BOM.
+- Windows' high contrast, light and dark.
+- Two older builds, each left open in a tab beside this one. Their jobs carried over, and neither
+  could erase a tolerance.
+
+### Bugs, worst first
+
+1. **The printout can put Weigh first routes under "Routes open", with nothing to say that they
+   aren't.**
+   - Input: in the example, enter tolerances of 500 kg and 0.30 m. Add the routes Northern bypass,
+     River road, Station road, Airfield lane, Quarry track and Southern bypass, each with just a
+     drive group limit of 19,800 kg. In place of the two saved setups, save six, with the front
+     support at 3.0 m and the rear at 55.5, 55.6 and so on to 56.0 m. Print on A4, from a laptop.
+   - Right answer: a setup's routes stay with its name and their verdict. README.md says that the
+     printout is for a driver, and lists Weigh first routes apart from Open ones.
+   - What it did: Setup 6 was split between sheets 3 and 4. Sheet 4 began with the heading "Routes
+     open", and under it "Station road, Airfield lane, Quarry track, Southern bypass". All four are
+     Weigh first, but those words and the setup's name were on sheet 3. It also happened with six
+     routes and ten setups. On A5, a bridge's row was split from its limits.
+2. **In high contrast, the map's key is blank, and a picked route's verdict can hardly be read.**
+   - Input: turn on forced colours, as Windows' contrast themes do, or emulate
+     `forced-colors: active`. In the example, enter tolerances of 500 kg and 0.30 m, put the rear
+     support at 55.5 m, and pick Forest road.
+   - Right answer: the key says which shade is which, and the verdict can be read. README.md says
+     that the Weigh first marks have a key, and that each gauge shows its range on its bar.
+   - What it did: the map was still green and violet, but the key's four swatches were the same
+     empty box. The gauges had no bars and no ticks, and "No clamping" had no hatching. The picked
+     route's verdict and reason were brown and grey on navy. In the dark theme, "Open" was green on
+     cyan, and its reason grey on cyan. The loads, and the routes that weren't picked, were clear.
+3. **"Go back to the example" says that Undo brings back a job, when Undo can't.** This is like bug
+   3 above, but here nothing is replaced.
+   - Input: put `{damaged` in place of the kept job in the browser's storage, and reload. Choose
+     "Go back to the example".
+   - Right answer: it asks and then replaces the job, or it says that nothing changed.
+   - What it did: it asked nothing, and said "This is the example again. Undo brings back your
+     job." Undo was disabled, and the notice of the unreadable job stayed. A first visit gives the
+     same message, with Undo disabled.
+
+### For the owner to decide
+
+These look deliberate, or are the browser's own way, but could hurt a planner.
+
+1. **Should a swipe over the map scroll a phone's page?** The map is 272 × 296 px on a screen that's
+   390 px wide, and she has to scroll past it to reach the loads and the routes. One swipe up from
+   it didn't scroll. It moved the example's supports from 3.0 and 55.0 m to 3.7 and 56.4 m, closed a
+   route, and was saved, with Undo off the screen. A pinch to zoom moved them too.
+2. **Should Ctrl+Z in a support's field undo the move?** It undoes only the text. Type 61.0 over the
+   rear support's 55.0, and press Enter and Ctrl+Z. The field says 55.0, but the loads and verdicts
+   are still those of 61.0 m until she leaves it, so Moor pass is Open, though it's Closed at 55.0.
+   If she typed just 61, Ctrl+Z does nothing. If she cleared the field first, a second Ctrl+Z gives
+   "61.055.0".
+3. **Should the blade's form say that it rounds a zone?** A zone typed as 2.25 to 3.95 m is accepted
+   with no word, and the form opens again with 2.30 to 3.90 m. That errs on the safe side, and allows
+   the same positions, but it no longer matches her data sheet. README.md says that a typed figure
+   is read exactly as written, or refused.
+4. **Should Find best setup warn when it leaves almost nothing to spare?** README.md names this gap,
+   and the example shows it. Its best setup opens Forest road by 10 kg and Moor pass by 23 kg. Only
+   the small print under each route says so.
