@@ -3,8 +3,8 @@
 import assert from "node:assert/strict";
 import { test } from "node:test";
 import { withTab } from "./support/chromium.mjs";
-import { driveLimited, exampleJob } from "./support/example.mjs";
-import { print, squeezed } from "./support/paper.mjs";
+import { driveLimited, exampleJob, seeded } from "./support/example.mjs";
+import { papers, print, rowsThatFit, squeezed } from "./support/paper.mjs";
 
 // The example with tolerances, more routes, and setups at which those are Weigh first.
 function doubtfulJob(routeNames, setupCount) {
@@ -47,8 +47,84 @@ test("no bridge is parted from its limits on A5", () => withTab(async (tab) => {
 test("a setup that's longer than a sheet says Weigh first on each", () => withTab(async (tab) => {
   const names = Array.from({ length: 200 }, (_, at) => `Diversion ${100 + at}`);
   await tab.open(doubtfulJob(names, 1));
-  const parts = (await print(tab, "A4")).map(savedPart).filter((part) => part.includes("Diversion"));
+  const sheets = await print(tab, "A4");
+  for (const name of names) assert(sheets.join("").includes(squeezed(`${name} Weigh first Drive`)), name);
+
+  const parts = sheets.map(savedPart).filter((part) => part.includes("Diversion"));
   assert(parts.length > 1);
   assert.deepEqual(parts.join("").match(/Diversion\d{3}/g), names.map(squeezed));
   for (const part of parts) assert.match(part.split("Diversion")[0], /Weighfirst/);
+}));
+
+test("the next panel doesn't cover the last of a long list of routes", () => withTab(async (tab) => {
+  const job = doubtfulJob([], 2);
+  job.routes.push(...Array.from({ length: 120 }, (_, at) => driveLimited(`Diversion ${at}`, 100)));
+  await tab.open(job);
+  assert((await print(tab, "A4")).join("").includes(squeezed("Diversion 119 Closed")));
+}));
+
+// Routes that are Open, Weigh first and Closed, with names up to the 60 characters that a field takes.
+function drawJob(below, routeCount, setupCount) {
+  const words = (most) => "by the Old Mill, WWWWWWWWWWWW and over the moor to the quay".slice(0, below(most));
+  const job = doubtfulJob([], setupCount);
+  if (below(4) === 0) Object.assign(job.rig.blade, { weight_tolerance: 0, balance_tolerance: 0 });
+  job.routes = Array.from({ length: routeCount }, (_, at) =>
+    driveLimited(`Road ${100 + at} ${words(52)}`.trim(), [19000, 19800, 19950, 30000][below(4)]));
+  for (const [at, saved] of job.saved.entries()) saved.name = `Plan ${100 + at} ${words(52)}`.trim();
+  return job;
+}
+
+// Reads one sheet as a driver who has no other would. A route goes with the last setup that was
+// named above it, and is open unless it's said not to be.
+function driversReading(sheet) {
+  let setup = "no setup", verdict = "Open";
+  const read = [];
+  for (const [word] of savedPart(sheet).matchAll(/Plan\d{3}|Road\d{3}|Open:|Weighfirst:/g)) {
+    if (word.startsWith("Plan")) [setup, verdict] = [word, "Open"];
+    else if (word.startsWith("Road")) read.push(`${setup} ${word} ${verdict}`);
+    else verdict = word.slice(0, -1);
+  }
+
+  return read;
+}
+
+// The same from the screen's table, which has a column for each route.
+async function screensReading(tab) {
+  const rows = await tab.run(() => [...document.querySelectorAll("#saved tr:has(.title)")]
+    .map((row) => [...row.querySelectorAll(".title strong, .verdict")].map((it) => it.textContent)));
+  return rows.flatMap(([name, ...verdicts]) => verdicts
+    .map((verdict, at) => `${squeezed(name).slice(0, 7)} Road${100 + at} ${squeezed(verdict)}`)
+    .filter((entry) => !entry.endsWith("Closed")));
+}
+
+for (const [routeCount, setupCount] of [[3, 14], [8, 10], [14, 6], [25, 4], [45, 3], [90, 2]]) {
+  test(`each sheet is right by itself, with ${routeCount} routes and ${setupCount} setups`, () =>
+    withTab(async (tab) => {
+      await tab.open(drawJob(seeded(routeCount), routeCount, setupCount));
+      await tab.resize(1366, 4000);
+      const onScreen = await screensReading(tab);
+      assert(onScreen.length >= setupCount);
+      for (const paper of Object.keys(papers)) {
+        const sheets = await print(tab, paper);
+        assert.deepEqual(sheets.flatMap(driversReading).sort(), onScreen.sort(), `Misread on ${paper}`);
+
+        const rows = await rowsThatFit(tab, paper);
+        assert(rows.length > 2 * routeCount);
+        for (const row of rows) {
+          assert(sheets.some((sheet) => sheet.includes(row)), `Split or hidden on ${paper}: ${row}`);
+        }
+      }
+    }));
+}
+
+test("the widest names that a field takes are read rightly too", () => withTab(async (tab) => {
+  const job = doubtfulJob([], 2);
+  job.routes = Array.from({ length: 20 }, (_, at) =>
+    driveLimited(`Road ${100 + at}`.padEnd(at < 14 ? 48 : 60, "W"), at % 2 ? 19800 : 30000));
+  for (const [at, saved] of job.saved.entries()) saved.name = `Plan ${100 + at}`.padEnd(60, "W");
+  await tab.open(job);
+  await tab.resize(1366, 4000);
+  const onScreen = await screensReading(tab);
+  assert.equal(onScreen.length, 40);
+  assert.deepEqual((await print(tab, "A5")).flatMap(driversReading).sort(), onScreen.sort());
 }));

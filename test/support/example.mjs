@@ -44,3 +44,8 @@ export function exampleJob() {
 }
 
 export const driveLimited = (name, drive) => ({ name, bridges: [{ name: "Bridge 1", drive }] });
+
+// Returns a function that draws whole numbers below a limit, and the same ones on every run.
+export function seeded(seed) {
+  return (limit) => (seed = seed * 48271 % 2147483647) % limit;
+}
