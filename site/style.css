@@ -125,6 +125,17 @@ dialog.editor.wide { width: 54rem; }
   /* Browsers leave out backgrounds, and the gauges, the legend and the warning are made of them. */
   main { print-color-adjust: exact; }
 
+  /* Half a row would be a route without its verdict, or a bridge without its limits. */
+  tr, li { break-inside: avoid; }
+
+  /* Chromium miscounts the height of a grid that runs over many sheets, and the next panel then
+     covers the last routes. */
+  main { display: block; }
+  main > :not(.masthead) { margin-top: 0.9rem; }
+
+  /* A long row starts a new sheet, so its panel's heading would otherwise have a sheet to itself. */
+  #saved:has(.whose) { break-inside: auto; }
+
   /* Paper doesn't scroll, so a table has to wrap to fit. */
   .panel td { white-space: normal; overflow-wrap: anywhere; }
   #bridges td:nth-child(-n + 2) { min-width: 6rem; }

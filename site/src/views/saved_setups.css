@@ -8,4 +8,6 @@ form input { flex: 1; width: 13rem; min-width: 8rem; }
 @media print {
   .title { min-width: 9rem; }
   .opens, .axles { white-space: nowrap; }
+  .opened, .unweighed { break-inside: avoid; }
+  .whose { display: block; margin-top: 0.3rem; font-weight: 600; }
 }

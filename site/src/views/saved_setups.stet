@@ -6,6 +6,7 @@ import extra/data_table
 import ../desk
 import ../job { Saved }
 import ../loads { groups }
+import ../passages { passages }
 import ../rig { Rig, Setup }
 import ../route { Route }
 import ../verdict { Verdict, loads_of, routes_opened, verdict_on }
@@ -107,7 +108,7 @@ view Cell(row: Contender, field: Str) {
   match field {
     "name" => <Title name={row.name} setup={row.setup}/>
     "loads" => <AxleCell setup={row.setup}/>
-    "opens" => <Opens count={row.opens} fitting={@fitting}/>
+    "opens" => <Opens name={row.name} count={row.opens} fitting={@fitting}/>
     "actions" => <Actions name={row.name} fitting={@fitting}/>
     else => {
       route =
@@ -131,8 +132,9 @@ fn routes_with(wanted: Verdict, fitting: Rig?) -> List<Text> {
 }
 
 // A sheet of paper has no room for a column for each route, so there the Open ones are listed, and
-// then those that are Weigh first.
-view Opens(count: Int, fitting: Rig?) {
+// then those that are Weigh first. A long list may run on to another sheet, which has to make sense
+// by itself. So it's in passages that are never split, and each names its setup and its verdict.
+view Opens(name: Str, count: Int, fitting: Rig?) {
   live opened = routes_with(:open, fitting)
   live to_weigh: List<Text> = if desk.has_tolerance {
     routes_with(:weigh_first, fitting)
@@ -140,14 +142,20 @@ view Opens(count: Int, fitting: Rig?) {
     []
   }
 
+  live is_long = passages(@opened + @to_weigh).size > 1
+
   <strong class="opens">"{count} of {desk.kept.routes.size}"</strong>
-  <div class="opened paper-only">
-    if desk.has_tolerance and count > 0 { <strong class="passing">"Open: "</strong> }
-    {@opened.join(", ")}
-  </div>
-  if not @to_weigh.is_empty() {
+  for at, passage in passages(@opened) key at {
+    <div class="opened paper-only">
+      if @is_long { <small class="whose">{name}</small> }
+      if desk.has_tolerance { <strong class="passing">"Open: "</strong> }
+      {passage.join(", ")}
+    </div>
+  }
+  for at, passage in passages(@to_weigh) key at {
     <div class="unweighed paper-only">
-      <strong class="doubtful">"Weigh first: "</strong>{@to_weigh.join(", ")}
+      if @is_long { <small class="whose">{name}</small> }
+      <strong class="doubtful">"Weigh first: "</strong>{passage.join(", ")}
     </div>
   }
 }
