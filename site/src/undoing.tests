@@ -1,4 +1,5 @@
 // Undo's keys, wherever they're pressed.
+import random
 import test_tabs { BrowserTab, css, open_tab }
 import ./reading { axle_loads, enter, supports, verdicts }
 
@@ -30,4 +31,98 @@ test "in a support's field, Ctrl+Z is Undo and Ctrl+Shift+Z is Redo" {
   expect standing(tab) == at_61 and tab.is_focused(rear_field)
   tab.press("tab")
   expect standing(tab) == at_61 and tab.is_disabled("Redo")
+}
+
+const fields = ["Front support in metres", rear_field, "Setup name"]
+const name_field = 2
+
+// A plain model of the two supports' positions, the field that she's in, and what she's typed
+// there.
+data Model {
+  now: List<Text> = ["3.0", "55.0"],
+  earlier: List<List<Text>> = [],
+  later: List<List<Text>> = [],
+  field: Int? = none,
+  typed: Text? = none,
+}
+
+// What the supports' fields should say.
+fn Model.shown(self) -> List<Text> {
+  List.filled_by(2, at => if @field == at { @typed else @now[at] } else { @now[at] })
+}
+
+fn Model.enter(edit self) {
+  entered = @shown()
+  @typed = none
+  if entered == @now { return }
+  @earlier.push(replace(edit @now, entered))
+  @later.clear()
+}
+
+fn Model.go_to(edit self, field: Int?) {
+  if field != @field { @enter() }
+  @field = field
+}
+
+fn Model.undo(edit self) {
+  if @field == name_field or @typed.take() is not none { return }
+  if @earlier.pop() is some(was) { @later.push(replace(edit @now, was)) }
+}
+
+fn Model.redo(edit self) {
+  if @field == name_field { return }
+  @typed = none
+  if @later.pop() is some(was) { @earlier.push(replace(edit @now, was)) }
+}
+
+test "whatever keys are pressed, a support's field shows where it stands, or what she's typing" {
+  set_time_limit(300s)
+  var rng = random.new(each(1, 2)), model = Model {}
+  texts = [["1.0", "2.5", "3.0"], ["48.0", "55.0", "61.0"], ["a", "b", "c"]]
+  tab = open_tab("/")
+  for _ in 0..70 {
+    match rng.below(10) {
+      0..=2 => {
+        field = rng.below(3)
+        model.go_to(field)
+        text = texts[field][rng.below(3)]
+        model.typed = text
+        tab.type(fields[field], text)
+      }
+      3 | 4 if model.field is some(0 | 1) => {
+        model.enter()
+        tab.press("enter")
+      }
+      5 => {
+        model.go_to(none)
+        tab.focus("Edit blade")
+      }
+      6 => {
+        model.redo()
+        tab.press("ctrl+shift+z")
+      }
+      else => {
+        model.undo()
+        tab.press("ctrl+z")
+      }
+    }
+
+    expect tab.texts(css(".handle")) == model.now.map(position => "{position} m")
+    expect supports(tab) == (model.shown()[0], model.shown()[1])
+    expect tab.is_disabled("Undo") == model.earlier.is_empty()
+  }
+}
+
+test "Ctrl+Z in a setup's name or in a form undoes just the text there" {
+  tab = open_tab("/")
+  enter(tab, rear_field, "61.0")
+  field = each("Setup name", "Weight tolerance")
+  if field != "Setup name" { tab.click("Edit blade") }
+  tab.type(field, "5")
+
+  // The browser has one history for all fields, so the later presses reach the support's text.
+  for _ in 0..3 { tab.press("ctrl+z") }
+  expect tab.value(field) == "" and tab.is_focused(field)
+  if field != "Setup name" { tab.click("Cancel") }
+  expect standing(tab) == "61.0: 7,753 kg, 20,415 kg, 21,632 kg, Open"
 }
