@@ -5,6 +5,7 @@ import widgets/toasts
 import widgets/tooltips
 import ./desk
 import ./printer { BrowserPrinter, Printer }
+import ./undo_keys { commands }
 import ./views/axle_list { AxleList }
 import ./views/axle_loads { AxleLoads }
 import ./views/bridges { Bridges }
@@ -24,13 +25,6 @@ with Printer = BrowserPrinter {}
 claim before desk.replace_job(incoming) {
   desk.would_lose_work(incoming) returned false or dialog.confirm returned true
 }
-
-type Shortcut = undo | redo
-
-const commands: List<shortcuts.Command<Shortcut>> = [
-  shortcuts.Command { id: Shortcut.undo, label: "Undo", keys: "mod+z" },
-  shortcuts.Command { id: Shortcut.redo, label: "Redo", keys: "mod+shift+z" },
-]
 
 view Page() {
   var listener = shortcuts.Listener()

@@ -77,21 +77,21 @@ fn Model.redo(edit self) {
 
 test "whatever keys are pressed, a support's field shows where it stands, or what she's typing" {
   set_time_limit(300s)
-  var rng = random.new(each(1, 2)), model = Model {}
+  var rng = random.new(each(1, 2, 3)), model = Model {}
   texts = [["1.0", "2.5", "3.0"], ["48.0", "55.0", "61.0"], ["a", "b", "c"]]
   tab = open_tab("/")
   for _ in 0..70 {
     match rng.below(10) {
-      0..=2 => {
-        field = rng.below(3)
+      0..=4 => {
+        field = rng.below(5) / 2
         model.go_to(field)
         text = texts[field][rng.below(3)]
         model.typed = text
         tab.type(fields[field], text)
-      }
-      3 | 4 if model.field is some(0 | 1) => {
-        model.enter()
-        tab.press("enter")
+        if field != name_field and rng.below(2) == 0 {
+          model.enter()
+          tab.press("enter")
+        }
       }
       5 => {
         model.go_to(none)
@@ -125,4 +125,16 @@ test "Ctrl+Z in a setup's name or in a form undoes just the text there" {
   expect tab.value(field) == "" and tab.is_focused(field)
   if field != "Setup name" { tab.click("Cancel") }
   expect standing(tab) == "61.0: 7,753 kg, 20,415 kg, 21,632 kg, Open"
+}
+
+test "a drag that begins with a figure half typed enters it first, as a step of its own" {
+  tab = open_tab("/")
+  tab.type(rear_field, "58")
+  tab.point_at(css(".plot"), 10.0, 10.0)
+  tab.pointer_down()
+  tab.point_at(css(".plot"), tab.bounding_box(css(".plot")).width * 0.75, 10.0)
+  tab.pointer_up()
+  expect supports(tab).1 == "57.0"
+  tab.press_in(rear_field, "ctrl+z")
+  expect supports(tab) == ("3.0", "58.0")
 }

@@ -1,11 +1,14 @@
 // The fields that set the supports and the ballast.
+import browser
 import icons { Icon }
+import widgets/shortcuts
 import widgets/toasts
 import ../blade { Support }
 import ../desk
 import ../forms/entries { read_position }
 import ../loads { ballast_weight }
 import ../rig { Ballast }
+import ../undo_keys { commands }
 import ../units { kg, mark_metres, mark_number, max_mark }
 import ../vehicle { Blocks, Mount }
 
@@ -38,6 +41,40 @@ fn enter(support: Support, typed: Str) {
 }
 
 view SupportField(support: Support) {
+  var listener = shortcuts.Listener()
+
+  // She has typed something, and not yet entered it.
+  var is_typing = false
+  live position = mark_number(desk.current.setup.mark(support))
+
+  fn hear_edit(handle: EventHandle) {
+    change = browser.event_of(handle)?.as<InputEvent>() else return
+    match change.input_type {
+      // The browser's own undo would change the text and leave the support. It has one history for
+      // all fields, so it can reach this one from another.
+      "historyUndo" | "historyRedo" => change.prevent_default()
+      "insertLineBreak" => @is_typing = false
+      else => @is_typing = true
+    }
+  }
+
+  fn drop_text(handle: EventHandle) {
+    @is_typing = false
+    field = browser.event_of(handle)?.target?.as<HTMLInputElement>() else return
+    field.value = @position
+  }
+
+  fn press(event: KeyEvent) {
+    // A listener would leave these keys to a text field.
+    match @listener.press(KeyEvent { ..event, in_text_field: false }, commands) else return {
+      :undo => if @is_typing { drop_text(event.handle) } else { desk.go_back() }
+      :redo => {
+        drop_text(event.handle)
+        desk.go_forward()
+      }
+    }
+  }
+
   <div class="control">
     <span class="caption">{support.label} <small>"from the root"</small></span>
     <div class="stepper">
@@ -52,8 +89,11 @@ view SupportField(support: Support) {
         <input
           inputmode="decimal"
           aria-label="{support.label} in metres"
-          value={mark_number(desk.current.setup.mark(support))}
+          value={@position}
           on.change={enter(support, value)}
+          on.beforeinput={hear_edit(event.handle)}
+          on.keydown={press(event)}
+          on.blur={@is_typing = false}
         />
         "m"
       </span>
