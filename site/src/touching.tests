@@ -1,0 +1,81 @@
+// The page under fingers, on a phone.
+import test_tabs { BrowserTab, css, open_blank_tab }
+import ./reading { supports }
+
+with test_tabs
+
+fn open_phone() -> BrowserTab {
+  tab = open_blank_tab()
+  tab.add_touch_screen()
+  tab.resize(390, 800)
+  tab.visit("/")
+  tab
+}
+
+// Scrolls the target to the middle of the screen.
+fn bring_into_view(tab: BrowserTab, target: Str) {
+  tab.hover(target)
+  tab.scroll_by(target, 0.0, tab.bounding_box(target).y - 300.0)
+}
+
+fn is_untouched(tab: BrowserTab) -> Bool {
+  supports(tab) == ("3.0", "55.0")
+    and tab.is_disabled("Undo")
+    and tab.stored(:unsent, "job") is none
+}
+
+test "a swipe from the map scrolls the page, and neither it nor a pinch moves a support" {
+  tab = open_phone()
+  map = css(".plot")
+  bring_into_view(tab, map)
+  before = tab.bounding_box(map)
+  tab.finger_down(map, 240.0, 260.0)
+  tab.finger_move(map, 240.0, 60.0)
+  tab.finger_up()
+  expect is_untouched(tab)
+  expect tab.bounding_box(map).y < before.y - 150.0
+
+  tab.finger_down(map, 110.0, 220.0)
+  tab.finger_down(map, 160.0, 220.0, finger: 2)
+  tab.finger_move(map, 40.0, 220.0)
+  tab.finger_move(map, 230.0, 220.0, finger: 2)
+  tab.finger_up()
+  tab.finger_up(finger: 2)
+  expect is_untouched(tab)
+}
+
+// Where a position is on the example's map, which runs from 42.0 to 62.0 m and from 0.3 to 4.0 m.
+fn place_of(tab: BrowserTab, front: F64, rear: F64) -> (F64, F64) {
+  map = tab.bounding_box(css(".plot"))
+  ((rear - 41.95) / 20.1 * map.width, (4.05 - front) / 3.8 * map.height)
+}
+
+test "a tap on the map moves the supports there, and so does a drag from the dot, as one step" {
+  set_time_limit(120s)
+  tab = open_phone()
+  map = css(".plot")
+  bring_into_view(tab, map)
+  (dot_x, dot_y) = place_of(tab, 3.0, 55.0)
+
+  // A finger may land a little off the dot, and a tap may be right beside it.
+  for (front, rear, miss) in [
+    (1.0, 46.0, none),
+    (2.9, 56.0, none),
+    (3.8, 55.0, some(0.0)),
+    (1.0, 60.0, some(16.0)),
+    (3.7, 48.0, some(-16.0)),
+  ] {
+    (x, y) = place_of(tab, front, rear)
+    if miss is some(pixels) {
+      tab.finger_down(map, dot_x + pixels, dot_y + pixels)
+      tab.finger_move(map, x, y)
+    } else {
+      tab.finger_down(map, x, y)
+    }
+
+    tab.finger_up()
+    expect supports(tab) == (front.to_fixed(1), rear.to_fixed(1))
+    tab.press("ctrl+z")
+    expect supports(tab) == ("3.0", "55.0") and tab.is_disabled("Undo")
+  }
+}
