@@ -79,3 +79,46 @@ test "a tap on the map moves the supports there, and so does a drag from the dot
     expect supports(tab) == ("3.0", "55.0") and tab.is_disabled("Undo")
   }
 }
+
+// In a pinch, the finger that's on the control comes down either first or second.
+type Gesture = swipe | pinch_from | pinch_to
+
+fn make(tab: BrowserTab, gesture: Gesture, x: F64, y: F64) {
+  page = css("main")
+  if gesture == :swipe {
+    // No swipe is quite straight.
+    tab.finger_down(page, x, y)
+    tab.finger_move(page, x + 12.0, y - 70.0)
+    tab.finger_up()
+    return
+  }
+
+  away = if x < 195.0 { 1.0 } else { -1.0 }
+  if gesture == :pinch_from { tab.finger_down(page, x, y) }
+  tab.finger_down(page, x + away * 60.0, y + 30.0, finger: 2)
+  if gesture == :pinch_to { tab.finger_down(page, x, y) }
+  tab.finger_move(page, x - away * 25.0, y)
+  tab.finger_move(page, x + away * 120.0, y + 60.0, finger: 2)
+  tab.finger_up(finger: 2)
+  tab.finger_up()
+}
+
+test "no swipe or pinch changes the job, whichever control it starts on" {
+  set_time_limit(300s)
+  gesture = each(Gesture.all)
+  tab = open_phone()
+  tab.resize(390, 3000)
+
+  // A swipe from the dot is a drag.
+  controls = css("button, input, .handle, .plot" + if gesture == :swipe { "" } else { ", .here" })
+  boxes = tab.bounding_boxes(controls).filter(box => 80.0 < box.y < 2800.0)
+  expect boxes.size > 25
+  for box in boxes {
+    make(tab, gesture, box.x + box.width / 2.0, box.y + box.height / 2.0)
+    expect is_untouched(tab) and tab.value("Ballast blocks") == "0"
+    if gesture == :swipe {
+      expect tab.bounding_box(css("main")).y < -30.0
+      tab.scroll_by(css(".plot"), 0.0, -200.0)
+    }
+  }
+}
