@@ -13,8 +13,10 @@ for (const start of [".plot", ".here", ".handle"]) {
     await tab.open(exampleJob());
     const box = await tab.run((it) => document.querySelector(it).getBoundingClientRect().toJSON(), start);
     const [x, y] = [box.x + box.width / 2, box.y + box.height / 2];
-    for (let apart = 0; apart <= 50; apart += 5) {
-      const touchPoints = [{ id: 0, x, y: y - apart }, { id: 1, x, y: y + 60 + apart }];
+
+    // Chromium scales each finger's place by the zoom so far, which is steady only if one stays still.
+    for (let apart = 0; apart <= 200; apart += 20) {
+      const touchPoints = [{ id: 0, x, y }, { id: 1, x, y: y + 60 + apart }];
       await tab.send("Input.dispatchTouchEvent", { type: apart ? "touchMove" : "touchStart", touchPoints });
       await tab.drawn();
     }

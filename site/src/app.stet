@@ -1,4 +1,5 @@
 // A planner that trades a turbine blade's weight among the axle groups that carry it.
+import browser
 import widgets/dialog
 import widgets/shortcuts
 import widgets/toasts
@@ -26,6 +27,14 @@ claim before desk.replace_job(incoming) {
   desk.would_lose_work(incoming) returned false or dialog.confirm returned true
 }
 
+// A second finger makes a pinch, so whatever either finger has hold of is put back. The window
+// hears of it last, after any control that it has landed on.
+fn watch_for_pinches() {
+  window.on_pointerdown(event => {
+    if event.pointer_type == "touch" and not event.is_primary { desk.abandon() }
+  })
+}
+
 view Page() {
   var listener = shortcuts.Listener()
 
@@ -37,7 +46,7 @@ view Page() {
     }
   }
 
-  <main on.keydown={press(event)}>
+  <main on.keydown={press(event)} on.mount={watch_for_pinches()}>
     <header class="masthead">
       <hgroup>
         <h1>"Blade Load Across Axles"</h1>

@@ -7,7 +7,8 @@ with test_tabs
 table Grip | selector: Str                         | pull: F64 {
   truck    | ".handle[aria-label='Front support']" | -20.0
   trailer  | ".handle[aria-label='Rear support']"  | 40.0
-  dot      | ".plot"                               | 100.0
+  map      | ".plot"                               | 100.0
+  dot      | ".here"                               | -60.0
   ballast  | "input[type=range]"                   | 100.0
 }
 
@@ -46,6 +47,8 @@ test "a drag is either kept or put back, and what's then shown is what was saved
   tab = open_tab("/")
   before = axle_loads(tab)
   for ending in Ending.all {
+    // Away from the dot, only a mouse drags.
+    if grip == :map and ending is :lifted | :interrupted { continue }
     during = drag(tab, grip, ending)
     expect during != before
 

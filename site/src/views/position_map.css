@@ -19,7 +19,7 @@
 .ticks.upward small { right: 0.4rem; translate: 0 50%; }
 .ticks.across small { top: 0.2rem; translate: -50%; }
 
-.plot { position: relative; outline: 1px solid var(--border); cursor: crosshair; touch-action: none; user-select: none; }
+.plot { position: relative; outline: 1px solid var(--border); cursor: crosshair; touch-action: manipulation; user-select: none; }
 .plot svg { position: absolute; width: 100%; height: 100%; shape-rendering: crispEdges; }
 .hatched { background: repeating-linear-gradient(135deg, var(--card) 0 4px, var(--border) 4px 6px); }
 .plot path { fill: currentColor; }
@@ -30,8 +30,22 @@
    They differ from the Open shade in lightness too, for those who can't tell the hues apart. */
 .to-weigh { color: light-dark(#c0a0f5, #7448c8); }
 
+.dot { touch-action: pinch-zoom; }
+
+/* The dot is too small for a finger, so this takes the touches near it. It stays on the map. */
+.pad {
+  position: absolute;
+  left: clamp(1.5rem, var(--across), 100% - 1.5rem);
+  bottom: clamp(1.5rem, var(--upward), 100% - 1.5rem);
+  width: 3rem;
+  height: 3rem;
+  translate: -50% 50%;
+}
+
 .here {
   position: absolute;
+  left: var(--across);
+  bottom: var(--upward);
   width: 1.1rem;
   height: 1.1rem;
   translate: -50% 50%;

@@ -95,14 +95,26 @@ fn point(event: PointerEvent) {
 
 view Plot() {
   var pointer: Int? = none
+
+  // A finger that lands away from the dot may be there to scroll or zoom, so it moves nothing
+  // unless the browser takes it for a tap.
+  var awaits_tap = false
   live is_bare = desk.patches.is_empty() and (desk.patches_to_weigh?.is_empty() else true)
 
   <div
     class="plot hatched"
+    role="presentation"
     on.pointerdown={
       if event.button != 0 { return }
+      @awaits_tap = event.touch and @pointer != event.id
+      if @awaits_tap { return }
       @pointer = event.id
       point(event)
+    }
+    on.click={
+      if not @awaits_tap { return }
+      point(event)
+      desk.settle()
     }
     on.pointermove={if @pointer == event.id and desk.is_trying { point(event) }}
     on.pointerup={if @pointer.take() is not none { desk.settle() }}
@@ -133,11 +145,15 @@ view Plot() {
     if @is_bare and not desk.in_view.is_empty() {
       <p class="nothing">"No position works with this ballast{desk.at_worst}."</p>
     }
-    <span
-      class="here"
-      style.left="{@across.percent(desk.current.setup.rear)}%"
-      style.bottom="{@upward.percent(desk.current.setup.front)}%"
-    ></span>
+    <div
+      class="dot"
+      style.--across="{@across.percent(desk.current.setup.rear)}%"
+      style.--upward="{@upward.percent(desk.current.setup.front)}%"
+      on.pointerdown={if event.touch { @pointer = event.id }}
+    >
+      <span class="pad"></span>
+      <span class="here"></span>
+    </div>
   </div>
 }
 

@@ -25,7 +25,7 @@ text { text-anchor: middle; }
   flex-direction: column;
   align-items: center;
   cursor: ew-resize;
-  touch-action: none;
+  touch-action: pan-y pinch-zoom;
   outline: none;
 }
 
