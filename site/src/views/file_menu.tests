@@ -239,3 +239,51 @@ test "a job from before there were tolerances has none, and the answers that it 
   expect axle_loads(tab) == ["7,647 kg", "19,387 kg", "22,766 kg", "49,800 kg"]
   expect tab.texts(css(".route small")) == ["Drive group 413 kg under at Sawmill bridge"]
 }
+
+fn question(tab: BrowserTab) -> Text { tab.texts(css("dialog")).join(" ") }
+
+fn message(tab: BrowserTab) -> Text {
+  (tab.texts(css(".toast")).last() else panic("no message")).replace(" ×", "")
+}
+
+test "the question gives Undo's three limits, and Undo then brings the job back" {
+  set_time_limit(120s)
+  tab = open_tab("/")
+  set_tolerances(tab, balance: "")
+  go_back_to_example(tab)
+  for limit in ["200 more changes", "reload", "another tab"] {
+    expect question(tab).contains(limit)
+  }
+
+  tab.click("Replace my job")
+  expect message(tab) == "This is the example again. Undo brings back your job."
+  tab.click("Undo")
+  expect tolerances(tab) == ("500", "")
+}
+
+test "a job that can't be read is replaced after a yes, and no Undo is promised" {
+  set_time_limit(180s)
+  file: Text? = each(none, some(job_at(550)), some(job_at(480)))
+  tab = open_tab("/")
+  tab.store(:unsent, "job", `{damaged`)
+  tab.reload()
+  for answer in ["Keep my job", "Replace my job"] {
+    expect tab.is_visible("Download the kept text") and tab.stored(:unsent, "job") == `{damaged`
+    if file is some(text) { open_text(tab, text) } else { go_back_to_example(tab) }
+    expect is_asking(tab) and not question(tab).contains("Undo")
+    tab.click(answer)
+  }
+
+  expect message(tab)
+    == if file is none { "This is the example again." } else { "The job is open." }
+  expect not tab.is_visible(css(".unreadable"))
+  tab.reload()
+  expect not tab.is_visible(css(".unreadable"))
+  expect tab.stored(:unsent, "job") == (file else job_at(550))
+}
+
+test "on a first visit, going back to the example says that nothing changed" {
+  tab = open_tab("/")
+  go_back_to_example(tab)
+  expect not is_asking(tab) and message(tab) == "Nothing changed. This is already the example."
+}
