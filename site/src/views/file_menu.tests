@@ -287,3 +287,64 @@ test "on a first visit, going back to the example says that nothing changed" {
   go_back_to_example(tab)
   expect not is_asking(tab) and message(tab) == "Nothing changed. This is already the example."
 }
+
+// The job that the browser has, in whichever place, or the example's if it has none.
+fn kept_text(tab: BrowserTab) -> Text {
+  tab.stored(:unsent, "job") else tab.stored(:local, "job") else job_at(550)
+}
+
+// Says yes to any question, and then holds the message to what has really happened.
+fn expect_true_message(tab: BrowserTab, incoming: Str) {
+  before = kept_text(tab)
+  if is_asking(tab) { tab.click("Replace my job") }
+  said = message(tab)
+  expect kept_text(tab) == incoming
+  expect said.contains("Nothing changed") == (before == incoming)
+
+  tab.press_in("Edit blade", "ctrl+z")
+  expect said.contains("Undo") == (before != incoming and kept_text(tab) == before)
+}
+
+test "whatever was kept and whatever comes in, the message mentions Undo just when that works" {
+  set_time_limit(300s)
+  area = each(test_tabs.TabStorageArea.unsent, :local)
+  tab = open_tab("/")
+  for kept in [none, some(job_at(550)), some(job_at(480)), some(Text("damaged"))] {
+    for file in [none, some(job_at(550)), some(job_at(480))] {
+      tab.store(:unsent, "job", none)
+      tab.store(area, "job", kept)
+      tab.reload()
+      if file is some(text) { open_text(tab, text) } else { go_back_to_example(tab) }
+      expect question(tab).contains("Undo") == (is_asking(tab) and kept != "damaged")
+      expect_true_message(tab, file else job_at(550))
+    }
+  }
+}
+
+test "the message is true even if another tab changes the job while the question is open" {
+  set_time_limit(120s)
+  tab = open_tab("/")
+  for meanwhile in [job_at(550), job_at(480), "damaged"] {
+    enter(tab, "Rear support in metres", "60")
+    go_back_to_example(tab)
+    tab.store(:unsent, "job", meanwhile)
+    expect_true_message(tab, job_at(550))
+  }
+}
+
+test "Undo reaches back over as many changes as the question says" {
+  set_time_limit(300s)
+  tab = open_tab("/")
+  enter(tab, "Rear support in metres", "60")
+  go_back_to_example(tab)
+  limit = question(tab).words().list().filter_map(word => word.to_int()).first()
+    else panic("the question gives no number")
+  tab.click("Replace my job")
+  tab.focus("Rear support")
+  for count in 1..limit {
+    tab.press(if count % 2 == 0 { "left" } else { "right" })
+  }
+
+  for _ in 0..limit { tab.press("ctrl+z") }
+  expect supports(tab) == ("3.0", "60.0") and tab.is_disabled("Undo")
+}
