@@ -22,7 +22,9 @@ live store =
 live older_store = storage.slot("job", example.first_job())
 live has_saved = @store.found is not none or @store.is_unreadable
 
-var history = undo.History<Job>.new(max_steps: 200)
+pub const undo_steps = 200
+
+var history = undo.History<Job>.new(max_steps: undo_steps)
 
 // The rig as it is in the middle of a drag. It joins the job when the drag ends.
 var trying: Rig? = none
@@ -71,12 +73,28 @@ fn keep(take changed: Job) {
   @store.set(changed)
 }
 
-pub fn replace_job(incoming: Job) { keep(incoming) }
+// What became of the job that was there.
+pub type Replaced = unchanged | undoable | for_good
+
+pub fn replace_job(incoming: Job) -> Replaced {
+  (was_unreadable, is_same) = (@is_unreadable, incoming == @kept)
+  keep(incoming)
+  if not was_unreadable { return if is_same { :unchanged } else { :undoable } }
+
+  // The example was only standing in for that job, so it has yet to be saved. A slot won't write
+  // its default over text that it can't read, so that goes first.
+  if is_same {
+    _ = Storage.set(:unsent, "job", none)
+    @store.read_again()
+    @store.set(incoming)
+  }
+
+  :for_good
+}
 
 pub fn would_lose_work(incoming: Job) -> Bool {
   // A job that can't be read is still the planner's, though the example stands in for it.
-  is_her_own = @is_unreadable or @kept != example.first_job()
-  is_her_own and incoming != @kept
+  @is_unreadable or (@kept != example.first_job() and incoming != @kept)
 }
 
 // Another tab has changed the job, and going back from here would erase its work.

@@ -26,7 +26,8 @@ fn may_replace(incoming: Job, name: Str) -> Bool {
   loss = if desk.is_unreadable {
     "The job that couldn't be read will be gone"
   } else {
-    "Undo brings your job back until the page is reloaded. Then it's gone"
+    "Undo can bring your job back until you make {desk.undo_steps} more changes, reload the page, "
+      + "or make a change in another tab. Then it's gone"
   }
 
   await dialog.confirm(
@@ -46,8 +47,11 @@ fn open_job(file: File) {
   }
 
   if not await may_replace(opened, "the one in this file") { return }
-  desk.replace_job(opened)
-  toasts.show("The job is open. Undo brings back the one before.")
+  toasts.show(match desk.replace_job(opened) {
+    :unchanged => "Nothing changed. That job is already open."
+    :undoable => "The job is open. Undo brings back the one before."
+    :for_good => "The job is open."
+  })
 }
 
 // The job that a browser keeps isn't held to a file's rules, so it may not open again.
@@ -67,8 +71,11 @@ action start_over() {
   skip if running
 
   if not await may_replace(example.first_job(), "the example") { return }
-  desk.replace_job(example.first_job())
-  toasts.show("This is the example again. Undo brings back your job.")
+  toasts.show(match desk.replace_job(example.first_job()) {
+    :unchanged => "Nothing changed. This is already the example."
+    :undoable => "This is the example again. Undo brings back your job."
+    :for_good => "This is the example again."
+  })
 }
 
 pub view FileMenu() {

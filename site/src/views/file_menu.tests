@@ -152,11 +152,11 @@ test "a change to any part of the example makes Open ask, unless the file has th
   }
 }
 
-test "Open asks before it replaces a job that couldn't be read" {
+test "both ways ask before they replace a job that couldn't be read" {
   tab = open_tab("/")
   tab.store(:unsent, "job", "damaged")
   go_back_to_example(tab)
-  expect not is_asking(tab)
+  tab.click("Keep my job")
   open_text(tab, job_at(480))
   tab.click("Keep my job")
   expect tab.stored(:unsent, "job") == "damaged"
@@ -242,8 +242,9 @@ test "a job from before there were tolerances has none, and the answers that it 
 
 fn question(tab: BrowserTab) -> Text { tab.texts(css("dialog")).join(" ") }
 
+// The newest is first.
 fn message(tab: BrowserTab) -> Text {
-  (tab.texts(css(".toast")).last() else panic("no message")).replace(" ×", "")
+  (tab.texts(css(".toast")).first() else panic("no message")).replace(" ×", "")
 }
 
 test "the question gives Undo's three limits, and Undo then brings the job back" {
@@ -282,6 +283,18 @@ test "a job that can't be read is replaced after a yes, and no Undo is promised"
   expect tab.stored(:unsent, "job") == (file else job_at(550))
 }
 
+test "the example replaces a job that can't be read in every tab, and an older job stays away" {
+  (tab, other) = (open_tab("/"), open_tab("/"))
+  tab.store(:local, "job", job_at(480))
+  tab.store(:unsent, "job", "damaged")
+  expect other.is_visible(css(".unreadable"))
+  go_back_to_example(tab)
+  tab.click("Replace my job")
+  for shown in [tab, other] {
+    expect supports(shown) == ("3.0", "55.0") and not shown.is_visible(css(".unreadable"))
+  }
+}
+
 test "on a first visit, going back to the example says that nothing changed" {
   tab = open_tab("/")
   go_back_to_example(tab)
@@ -294,8 +307,7 @@ fn kept_text(tab: BrowserTab) -> Text {
 }
 
 // Says yes to any question, and then holds the message to what has really happened.
-fn expect_true_message(tab: BrowserTab, incoming: Str) {
-  before = kept_text(tab)
+fn expect_true_message(tab: BrowserTab, before: Str, incoming: Str) {
   if is_asking(tab) { tab.click("Replace my job") }
   said = message(tab)
   expect kept_text(tab) == incoming
@@ -316,7 +328,7 @@ test "whatever was kept and whatever comes in, the message mentions Undo just wh
       tab.reload()
       if file is some(text) { open_text(tab, text) } else { go_back_to_example(tab) }
       expect question(tab).contains("Undo") == (is_asking(tab) and kept != "damaged")
-      expect_true_message(tab, file else job_at(550))
+      expect_true_message(tab, kept else job_at(550), file else job_at(550))
     }
   }
 }
@@ -328,7 +340,7 @@ test "the message is true even if another tab changes the job while the question
     enter(tab, "Rear support in metres", "60")
     go_back_to_example(tab)
     tab.store(:unsent, "job", meanwhile)
-    expect_true_message(tab, job_at(550))
+    expect_true_message(tab, meanwhile, job_at(550))
   }
 }
 
