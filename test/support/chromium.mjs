@@ -59,18 +59,20 @@ function tabAt(address, send) {
     await send("Page.removeScriptToEvaluateOnNewDocument", { identifier });
   }
 
-  async function resize(width, height, deviceScaleFactor = 1) {
-    await send("Emulation.setDeviceMetricsOverride", { width, height, deviceScaleFactor, mobile: false });
+  async function resize(width, height) {
+    await send("Emulation.setDeviceMetricsOverride", { width, height, deviceScaleFactor: 0, mobile: false });
     await drawn();
   }
 
   return { send, run, drawn, open, resize };
 }
 
-export async function withTab(use) {
+// `scale` is how many of the screen's pixels there are across one of the page's.
+export async function withTab(use, scale = 1) {
   const server = await serveSite();
   const profile = mkdtempSync(join(tmpdir(), "blade-test-"));
   const flags = ["--headless", "--remote-debugging-pipe", `--user-data-dir=${profile}`];
+  flags.push(`--force-device-scale-factor=${scale}`);
   if (process.env.STET_NO_BROWSER_SANDBOX === "1") flags.push("--no-sandbox");
   const chromium = spawn(process.env.CHROME_PATH ?? "chromium", flags, {
     stdio: ["ignore", "ignore", "ignore", "pipe", "pipe"],
