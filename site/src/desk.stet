@@ -79,7 +79,9 @@ pub type Replaced = unchanged | undoable | for_good
 pub fn replace_job(incoming: Job) -> Replaced {
   (was_unreadable, is_same) = (@is_unreadable, incoming == @kept)
   keep(incoming)
-  if not was_unreadable { return if is_same { :unchanged } else { :undoable } }
+  if not was_unreadable {
+    return if is_same { :unchanged } else { :undoable }
+  }
 
   // The example was only standing in for that job, so it has yet to be saved. A slot won't write
   // its default over text that it can't read, so that goes first.

@@ -19,10 +19,29 @@
 .ticks.upward small { right: 0.4rem; translate: 0 50%; }
 .ticks.across small { top: 0.2rem; translate: -50%; }
 
-.plot { position: relative; outline: 1px solid var(--border); cursor: crosshair; touch-action: manipulation; user-select: none; }
-.plot svg { position: absolute; width: 100%; height: 100%; shape-rendering: crispEdges; }
+/* The drawing is a whole number of pixels wide and isn't clipped, or a strip at its edge could be lost. */
+.plot {
+  position: relative;
+  width: round(down, 100%, 1px);
+  outline: 1px solid var(--border);
+  cursor: crosshair;
+  touch-action: manipulation;
+  user-select: none;
+}
+
+.plot svg { position: absolute; width: 100%; height: 100%; overflow: visible; shape-rendering: crispEdges; }
 .hatched { background: repeating-linear-gradient(135deg, var(--card) 0 4px, var(--border) 4px 6px); }
-.plot path { fill: currentColor; }
+
+/* A strip may be far thinner than a pixel, so each has an outline that fills every pixel it touches.
+   Chromium draws an outline of exactly one pixel as a hairline, which skips the smallest patches. */
+.plot path { fill: currentColor; stroke-width: 1.1px; vector-effect: non-scaling-stroke; }
+.plot path:not(.allowed) { stroke: currentColor; }
+
+/* A browser that's zoomed out has less than one pixel to each of the page's. */
+@media (resolution < 1x) {
+  .plot path { stroke-width: 2.2px; }
+}
+
 .allowed { color: var(--closed); }
 .shade { color: color-mix(in oklch, var(--many) var(--depth), var(--few)); }
 

@@ -131,6 +131,9 @@ view Plot() {
           class="allowed"
           d={@fronts.flat_map(front => @rears.map(rear => box(front, rear))).join("")}
         />
+
+        // Where shades share a pixel, the later one wins, so those that open more routes go later.
+        if desk.patches_to_weigh is some(patches) { <path class="to-weigh" d={shading(patches)}/> }
         for opens in 1..=desk.in_view.size {
           <path
             class="shade"
@@ -139,7 +142,6 @@ view Plot() {
             d={shading(desk.patches.filter(patch => patch.opens == opens))}
           />
         }
-        if desk.patches_to_weigh is some(patches) { <path class="to-weigh" d={shading(patches)}/> }
       </g>
     </svg>
     if @is_bare and not desk.in_view.is_empty() {
