@@ -1,5 +1,8 @@
 # Reviews
 
+The owner has decided all of the first two reviews' bugs and questions. README.md gives the rules and
+the limits that came of them, and for the rest the page stays as it is.
+
 ## 2027-01-08, at a982531
 
 Three small bugs. None gives a wrong load or verdict, or loses a job that the page could read.
