@@ -27,12 +27,11 @@ claim before desk.replace_job(incoming) {
   desk.would_lose_work(incoming) returned false or dialog.confirm returned true
 }
 
-// A second finger makes a pinch, so whatever either finger has hold of is put back. The window
-// hears of it last, after any control that it has landed on.
-fn watch_for_pinches() {
-  window.on_pointerdown(event => {
-    if event.pointer_type == "touch" and not event.is_primary { desk.abandon() }
-  })
+// A second finger makes a pinch, and one that lands on a page that's still scrolling is there to
+// stop it. The browser lets no page cancel that touch. Either way, whatever it has hold of is put
+// back.
+fn watch_fingers(page: HTMLElement) {
+  page.on_touchstart(event => if event.touches.size > 1 or not event.cancelable { desk.abandon() })
 }
 
 view Page() {
@@ -46,7 +45,7 @@ view Page() {
     }
   }
 
-  <main on.keydown={press(event)} on.mount={watch_for_pinches()}>
+  <main on.keydown={press(event)} on.mount={watch_fingers(element)}>
     <header class="masthead">
       <hgroup>
         <h1>"Blade Load Across Axles"</h1>
