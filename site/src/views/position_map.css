@@ -42,6 +42,10 @@
   .plot path { stroke-width: 2.2px; }
 }
 
+@media (resolution < 0.5x) {
+  .plot path { stroke-width: 4.4px; }
+}
+
 .allowed { color: var(--closed); }
 .shade { color: color-mix(in oklch, var(--many) var(--depth), var(--few)); }
 
