@@ -1,5 +1,6 @@
 #!/usr/bin/env node
-// What a page test's fingers can't show: that a pinch zooms, and a page that scrolls on after a swipe.
+// What a page test's pointers can't show: a pinch's zoom, a page that scrolls on after a swipe, and a
+// drag with the right button.
 import assert from "node:assert/strict";
 import { test } from "node:test";
 import { withTab } from "./support/chromium.mjs";
@@ -75,3 +76,31 @@ for (const control of [".dot", "[type=range]"]) {
     if (!wasCaught) context.skip("No finger caught the page while it was moving");
   });
 }
+
+async function dragLeft(tab, selector, button) {
+  const { x, y } = await middleOf(tab, selector);
+  for (const [type, moved] of [["mousePressed", 0], ["mouseMoved", 40], ["mouseReleased", 40]]) {
+    await tab.send("Input.dispatchMouseEvent", { type, button, clickCount: 1, x: x - moved, y });
+    await tab.drawn();
+  }
+}
+
+const supports = (tab) =>
+  tab.run(() => [...document.querySelectorAll(".stepper input")].map((field) => field.value));
+
+test("only the mouse's main button drags", () => withTab(async (tab) => {
+  await tab.open(exampleJob());
+  await tab.resize(1366, 1200);
+  const starts = ["[aria-label='Front support']", "[aria-label='Rear support']", ".plot", ".here"];
+  for (const start of starts) {
+    await dragLeft(tab, start, "right");
+    assert.deepEqual(await supports(tab), ["3.0", "55.0"]);
+    assert(await isUnchanged(tab));
+  }
+
+  for (const start of starts) {
+    const before = await supports(tab);
+    await dragLeft(tab, start, "left");
+    assert.notDeepEqual(await supports(tab), before);
+  }
+}));

@@ -169,3 +169,22 @@ test "random use never breaks the page" {
   set_time_limit(180s)
   open_tab("/").run_random_steps(80)
 }
+
+test "a change replaces a job that can't be read without asking, and Undo doesn't bring it back" {
+  tab = open_tab("/")
+  notice = css(".unreadable")
+  tab.store(:unsent, "job", `{damaged`)
+  tab.reload()
+
+  // A press that moves nothing is no change.
+  tab.click("Rear support")
+  expect tab.is_visible(notice) and tab.stored(:unsent, "job") == `{damaged`
+
+  tab.click("Rear support towards the tip")
+  expect tab.count(css("dialog")) == 0 and not tab.is_visible(notice)
+  expect supports(tab) == ("3.0", "55.1")
+  tab.click("Undo")
+  expect supports(tab) == ("3.0", "55.0") and tab.is_disabled("Undo") and not tab.is_visible(notice)
+  tab.reload()
+  expect supports(tab) == ("3.0", "55.0") and not tab.is_visible(notice)
+}

@@ -122,3 +122,17 @@ test "no swipe or pinch changes the job, whichever control it starts on" {
     }
   }
 }
+
+test "a finger on the slider stays abandoned after a second finger has come and gone" {
+  tab = open_phone()
+  other = each(Text("Rear support"), css(".here"), css("h1"))
+  tab.resize(390, 3000)
+  tab.finger_down("Ballast blocks", 8.0, 8.0)
+  tab.finger_move("Ballast blocks", 100.0, 8.0)
+  expect tab.texts(css("#ballast")) != ["0 blocks, 0 kg"]
+  tab.finger_down(other, 8.0, 8.0, finger: 2)
+  tab.finger_up(finger: 2)
+  tab.finger_move("Ballast blocks", 200.0, 8.0)
+  tab.finger_up()
+  expect is_untouched(tab) and tab.texts(css("#ballast")) == ["0 blocks, 0 kg"]
+}

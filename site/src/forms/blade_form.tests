@@ -116,3 +116,20 @@ test "a tolerance that's refused is named, and changes nothing" {
     expect tab.is_disabled("Undo")
   }
 }
+
+test "of several mistakes, the weight tolerance's comes first, then the balance's, then a zone's" {
+  tab = open_tab("/")
+  tab.click("Edit blade")
+  tab.type("Weight tolerance", "2%")
+  tab.type("Balance tolerance", "0,3")
+  tab.type("Zone 4 ends", "79")
+  tab.click("Apply")
+  expect tab.texts(css(".mistake"))
+    == ["Enter the weight tolerance in whole kilograms, such as 500."]
+  enter(tab, "Weight tolerance", "500")
+  expect tab.texts(css(".mistake")) == [
+    "Enter the balance tolerance in metres, with up to two places after a decimal point, such as 0.25.",
+  ]
+  enter(tab, "Balance tolerance", "0.3")
+  expect tab.texts(css(".mistake")) == ["Zone 4 runs past the tip."]
+}

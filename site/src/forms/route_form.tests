@@ -157,3 +157,19 @@ test "a name on another route gets no place, and a long name doesn't hide its pl
   expect tab.texts(css("#bridges td:first-child"))[5] == "High Tarn arch"
   expect not tab.overflows_horizontally(css("#bridges td:first-child"))
 }
+
+test "of limits that leave as much to spare, the reason gives the earlier bridge's first" {
+  (ford, arch, expected) =
+    each((1, 2, "Trailer group 100 kg under at Ford"), (2, 1, "Drive group 100 kg under at Arch"))
+  tab = open_tab("/")
+  tab.click("Add route")
+  tab.type("Route name", "Bypass")
+  tab.click("Add bridge")
+  fill(tab, ford, "Bridge name", "Ford")
+  fill(tab, ford, "Trailer group", "22,866")
+  fill(tab, arch, "Bridge name", "Arch")
+  fill(tab, arch, "Drive group", "19,487")
+  fill(tab, arch, "Total weight", "49,900")
+  tab.click("Apply")
+  expect verdicts(tab)[4] == "Open" and tab.texts(css(".route small"))[4] == expected
+}

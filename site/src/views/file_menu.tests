@@ -360,3 +360,20 @@ test "Undo reaches back over as many changes as the question says" {
   for _ in 0..limit { tab.press("ctrl+z") }
   expect supports(tab) == ("3.0", "60.0") and tab.is_disabled("Undo")
 }
+
+test "a file is refused for its support and then its ballast, but not for a saved setup's zones" {
+  tab = open_tab("/")
+  for (rear, blocks, ending) in [
+    (515, 13, "The rear support, at 51.5 m, is outside the clamping zones."),
+    (550, 13, "The setup has 13 blocks of ballast, but the vehicle has 12."),
+    (550, 0, "The job is open. Undo brings back the one before."),
+  ] {
+    current = `"rear":` + "{rear}" + `,"ballast":{"blocks":` + "{blocks}"
+    text = job_at(550).replace(`"rear":550,"ballast":{"blocks":0`, current)
+    open_text(tab, text.replace(`"rear":610`, `"rear":515`))
+    expect message(tab).ends_with(ending)
+  }
+
+  expect tab.texts(css("#saved :is(.title strong, .opens, .axles)"))[3..]
+    == ["Trailer far back", "0 of 4", "This blade can't be clamped there"]
+}

@@ -135,3 +135,15 @@ test "the table of bridges compares each limit with the highest load, and still 
   expect cells[5] == "3,700 kg under, at worst limit 54,000 kg"
   expect cells[10] == "1,129 kg over, at worst limit 22,000 kg"
 }
+
+test "a picked route that's removed is picked again after Undo, but not after a reload" {
+  tab = open_tab("/")
+  (subject, picked) = (css("#map-subject"), css(".picked strong"))
+  pick_route(tab, "Moor pass")
+  tab.click("Remove Moor pass")
+  expect tab.texts(subject) == ["All routes, with no ballast"]
+  tab.click("Undo")
+  expect tab.texts(subject) == ["Moor pass, with no ballast"] and tab.texts(picked) == ["Moor pass"]
+  tab.reload()
+  expect tab.texts(subject) == ["All routes, with no ballast"] and tab.texts(picked) == []
+}
