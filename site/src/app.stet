@@ -5,6 +5,7 @@ import widgets/shortcuts
 import widgets/toasts
 import widgets/tooltips
 import ./desk
+import ./drag
 import ./printer { BrowserPrinter, Printer }
 import ./undo_keys { commands }
 import ./views/axle_list { AxleList }
@@ -27,13 +28,6 @@ claim before desk.replace_job(incoming) {
   desk.would_lose_work(incoming) returned false or dialog.confirm returned true
 }
 
-// A second finger makes a pinch, and one that lands on a page that's still scrolling is there to
-// stop it. The browser lets no page cancel that touch. Either way, whatever it has hold of is put
-// back.
-fn watch_fingers(page: HTMLElement) {
-  page.on_touchstart(event => if event.touches.size > 1 or not event.cancelable { desk.abandon() })
-}
-
 view Page() {
   var listener = shortcuts.Listener()
 
@@ -45,7 +39,7 @@ view Page() {
     }
   }
 
-  <main on.keydown={press(event)} on.mount={watch_fingers(element)}>
+  <main on.keydown={press(event)} on.mount={drag.watch_fingers(element)}>
     <header class="masthead">
       <hgroup>
         <h1>"Blade Load Across Axles"</h1>

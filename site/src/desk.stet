@@ -129,6 +129,8 @@ pub fn refit(blade: Blade, vehicle: Vehicle) {
   use_rig(fitted)
 }
 
+pub fn begin_trying() { @trying = @current }
+
 pub fn try_support(support: Support, mark: Mark) {
   var moved = @current
   moved.slide(support, mark)

@@ -5,6 +5,7 @@ import widgets/shortcuts
 import widgets/toasts
 import ../blade { Support }
 import ../desk
+import ../drag
 import ../forms/entries { read_position }
 import ../loads { ballast_weight }
 import ../rig { Ballast }
@@ -109,25 +110,18 @@ view SupportField(support: Support) {
 }
 
 view BallastSlider() {
-  var is_held = false
+  live grip = drag.grip()
   live ballast = desk.current.setup.ballast
   live weight = kg(ballast_weight(desk.current.vehicle, @ballast))
 
   fn grab(event: PointerEvent) {
     // A disabled slider hears a press, but may never hear its release.
-    if event.button != 0 or desk.current.vehicle.blocks == 0 { return }
-    @is_held = true
-    desk.try_ballast(@ballast)
+    if desk.current.vehicle.blocks > 0 { _ = @grip.grab(event) }
   }
 
+  // The browser moves the thumb itself, for the keys too, and doesn't know of an abandoned drag.
   fn slide(blocks: Blocks) {
-    is_abandoned = @is_held and not desk.is_trying
-    if not is_abandoned { desk.try_ballast(Ballast { ..@ballast, blocks }) }
-  }
-
-  fn let_go(keeps_move: Bool) {
-    @is_held = false
-    if keeps_move { desk.settle() } else { desk.abandon() }
+    if not @grip.is_abandoned { desk.try_ballast(Ballast { ..@ballast, blocks }) }
   }
 
   <div class="control ballast">
@@ -146,8 +140,8 @@ view BallastSlider() {
       on.input={slide(value)}
       on.change={desk.settle()}
       on.pointerdown={grab(event)}
-      on.pointerup={let_go(keeps_move: true)}
-      on.pointercancel={let_go(keeps_move: false)}
+      on.pointerup={@grip.let_go(keeps_move: true)}
+      on.pointercancel={@grip.let_go(keeps_move: false)}
     />
   </div>
 }

@@ -1,7 +1,9 @@
 // A map of every pair of support positions, shaded by how many routes each opens.
+import browser
 import icons { Icon }
 import widgets/toasts
 import ../desk
+import ../drag
 import ../reach { Stretch }
 import ../rig { Rig }
 import ../survey { Patch, allowed_stretches, best_setup }
@@ -93,32 +95,32 @@ fn point(event: PointerEvent) {
   desk.try_support(:rear, @across.mark_at(event.x / event.width))
 }
 
-view Plot() {
-  var pointer: Int? = none
+fn is_on_dot(event: PointerEvent) -> Bool {
+  browser.event_of(event.handle)?.target?.as<Element>()?.closest(".dot") is not none
+}
 
-  // A finger that lands away from the dot may be there to scroll or zoom, so it moves nothing
-  // unless the browser takes it for a tap.
-  var awaits_tap = false
+view Plot() {
+  live grip = drag.grip()
   live is_bare = desk.patches.is_empty() and (desk.patches_to_weigh?.is_empty() else true)
+
+  fn press(event: PointerEvent) {
+    if @grip.grab(event, finger_may_scroll: not is_on_dot(event)) { point(event) }
+  }
+
+  fn tap(event: PointerEvent) {
+    if not @grip.awaits_tap { return }
+    point(event)
+    desk.settle()
+  }
 
   <div
     class="plot hatched"
     role="presentation"
-    on.pointerdown={
-      if event.button != 0 { return }
-      @awaits_tap = event.touch and @pointer != event.id
-      if @awaits_tap { return }
-      @pointer = event.id
-      point(event)
-    }
-    on.click={
-      if not @awaits_tap { return }
-      point(event)
-      desk.settle()
-    }
-    on.pointermove={if @pointer == event.id and desk.is_trying { point(event) }}
-    on.pointerup={if @pointer.take() is not none { desk.settle() }}
-    on.pointercancel={if @pointer.take() is not none { desk.abandon() }}
+    on.pointerdown={press(event)}
+    on.click={tap(event)}
+    on.pointermove={if @grip.follows(event) { point(event) }}
+    on.pointerup={@grip.let_go_if_held(keeps_move: true)}
+    on.pointercancel={@grip.let_go_if_held(keeps_move: false)}
   >
     <svg
       viewBox="{@across.start} {-@upward.start - @upward.size} {@across.size} {@upward.size}"
@@ -151,7 +153,6 @@ view Plot() {
       class="dot"
       style.--across="{@across.percent(desk.current.setup.rear)}%"
       style.--upward="{@upward.percent(desk.current.setup.front)}%"
-      on.pointerdown={if event.touch { @pointer = event.id }}
     >
       <span class="pad"></span>
       <span class="here"></span>

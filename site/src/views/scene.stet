@@ -2,38 +2,26 @@
 import icons { Icon }
 import ../blade { Support }
 import ../desk
+import ../drag
 import ../loads { Part }
-import ../units { Mark, kg, mark_metres, mark_number, max_mark, metres }
+import ../units { kg, mark_metres, mark_number, max_mark, metres }
 import ../wording
 import ./artwork { BladeArt, TrailerArt, TruckArt }
 import ./framing { Frame, from_cm, from_mark, road }
 import ./landscape { Landscape }
 
-// The support that's being dragged, and where it and the pointer were when the drag began.
-data Grip { support: Support, mark: Mark, pointer: Int, pointer_x: F64 }
-
-var grip: Grip? = none
-
 live blade = desk.current.blade
 live frame = Frame(@blade, desk.current.vehicle)
+live grip = drag.grip()
 
-fn grab(support: Support, event: PointerEvent) {
-  if event.button != 0 { return }
-  mark = desk.current.setup.mark(support)
-  @grip = Grip { support, mark, pointer: event.id, pointer_x: event.client_x }
-  desk.try_support(support, mark)
-}
+// The support that the grip last took hold of.
+var dragged = Support.front
 
-fn drag(event: PointerEvent) {
-  held = @grip else return
-  if event.id != held.pointer or not desk.is_trying { return }
-  moved = @frame.marks_in(event.client_x - held.pointer_x, event.width)
-  desk.try_support(held.support, (held.mark + moved).clamp(0, max_mark))
-}
-
-fn let_go(keeps_move: Bool) {
-  if @grip.take() is none { return }
-  if keeps_move { desk.settle() } else { desk.abandon() }
+fn follow(event: PointerEvent) {
+  if @grip.follows(event) and @grip.hold is some(start) {
+    moved = @frame.marks_in(event.client_x - start.client_x, event.width)
+    desk.try_support(@dragged, (start.setup.mark(@dragged) + moved).clamp(0, max_mark))
+  }
 }
 
 pub view Scene() {
@@ -46,9 +34,9 @@ pub view Scene() {
   }
   <div
     class="scene"
-    on.pointermove={drag(event)}
-    on.pointerup={let_go(keeps_move: true)}
-    on.pointercancel={let_go(keeps_move: false)}
+    on.pointermove={follow(event)}
+    on.pointerup={@grip.let_go_if_held(keeps_move: true)}
+    on.pointercancel={@grip.let_go_if_held(keeps_move: false)}
   >
     <svg
       viewBox="0 0 {framing.width} {framing.height}"
@@ -85,6 +73,8 @@ fn nudge(support: Support, event: KeyEvent) {
 view Handle(support: Support) {
   live mark = desk.current.setup.mark(support)
 
+  // Only an element with both on.pointerdown and on.pointermove keeps a pointer that leaves it, so
+  // this has an empty one. The moves bubble up to the scene, whose width gives their scale.
   <div
     class="handle"
     role="slider"
@@ -95,7 +85,7 @@ view Handle(support: Support) {
     aria-valuenow={from_mark(@mark)}
     aria-valuetext="{mark_metres(@mark)} from the root"
     style.left="{@frame.x(from_mark(@mark)) / framing.width * 100.0}%"
-    on.pointerdown={grab(support, event)}
+    on.pointerdown={if @grip.grab(event) { @dragged = support }}
     on.pointermove={}
     on.keydown={nudge(support, event)}
   >
