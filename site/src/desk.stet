@@ -1,10 +1,10 @@
 // The page's state. Views read it, and change it only through the functions here.
-import storage
 import extra/undo
 import widgets/toasts
 import ./blade { Blade, Support }
 import ./example
 import ./job { Job }
+import ./keeping { kept_job }
 import ./ranges { ranges_of }
 import ./rig { Ballast, Rig }
 import ./route { Route }
@@ -14,13 +14,7 @@ import ./vehicle { Vehicle }
 import ./verdict { loads_of }
 import ./wording
 
-// Of the browser's areas, only `:unsent` keeps the latest saves through a crash.
-live store =
-  storage.slot("job", example.first_job(), area: :unsent, on.outside_change: forget_history())
-
-// Older versions of the page kept the job here. It's never written, and stands in until a save.
-live older_store = storage.slot("job", example.first_job())
-live has_saved = @store.found is not none or @store.is_unreadable
+live store = kept_job(on.outside_change: forget_history())
 
 pub const undo_steps = 200
 
@@ -32,8 +26,8 @@ var trying: Rig? = none
 // The route that has been singled out. It may since have been removed.
 var picked: Text? = none
 
-pub live kept = if @has_saved { @store.value } else { @older_store.value }
-pub live is_unreadable = if @has_saved { @store.is_unreadable } else { @older_store.is_unreadable }
+pub live kept = @store.job
+pub live is_unreadable = @store.is_unreadable
 pub live can_undo = @history.can_undo()
 pub live can_redo = @history.can_redo()
 pub live current = @trying else @kept.rig
@@ -58,19 +52,17 @@ pub live patches_to_weigh: List<survey.Patch>? = if @focus is some(route) and @h
   none
 }
 
-// The job's text just as the browser has it, even if it can't be read.
-pub fn stored_text() -> Text? {
-  Storage.get(if @has_saved { :unsent } else { :local }, "job")
-}
+pub fn stored_text() -> Text? { @store.text() }
 
 pub fn pick(route_name: Text?) { @picked = route_name }
 
-// Saves a change, as one step for Undo.
-fn keep(take changed: Job) {
+// Saves a change, as one step for Undo. The job that's already on show is saved again only if it
+// replaces one that can't be read, for which it was just standing in.
+fn keep(take changed: Job, replaces_unreadable: Bool = false) {
   @trying = none
-  if changed == @kept { return }
-  @history.record(@kept)
-  @store.set(changed)
+  is_different = changed != @kept
+  if is_different { @history.record(@kept) }
+  if is_different or replaces_unreadable { @store.save(changed) }
 }
 
 // What became of the job that was there.
@@ -78,20 +70,8 @@ pub type Replaced = unchanged | undoable | for_good
 
 pub fn replace_job(incoming: Job) -> Replaced {
   (was_unreadable, is_same) = (@is_unreadable, incoming == @kept)
-  keep(incoming)
-  if not was_unreadable {
-    return if is_same { :unchanged } else { :undoable }
-  }
-
-  // The example was only standing in for that job, so it has yet to be saved. A slot won't write
-  // its default over text that it can't read, so that goes first.
-  if is_same {
-    _ = Storage.set(:unsent, "job", none)
-    @store.read_again()
-    @store.set(incoming)
-  }
-
-  :for_good
+  keep(incoming, replaces_unreadable: was_unreadable)
+  if was_unreadable { :for_good } else if is_same { :unchanged } else { :undoable }
 }
 
 pub fn would_lose_work(incoming: Job) -> Bool {
@@ -108,13 +88,13 @@ fn forget_history() {
 pub fn go_back() {
   @trying = none
   var earlier = copy @kept
-  if @history.undo(edit earlier) { @store.set(earlier) }
+  if @history.undo(edit earlier) { @store.save(earlier) }
 }
 
 pub fn go_forward() {
   @trying = none
   var later = copy @kept
-  if @history.redo(edit later) { @store.set(later) }
+  if @history.redo(edit later) { @store.save(later) }
 }
 
 pub fn use_rig(chosen: Rig) { keep(Job { ..@kept, rig: chosen }) }
