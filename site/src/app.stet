@@ -32,7 +32,7 @@ view Page() {
   var listener = shortcuts.Listener()
 
   fn press(event: KeyEvent) {
-    if event.key == "Escape" { desk.abandon() }
+    if event.key == "Escape" { drag.abandon() }
     match @listener.press(event, commands) else return {
       :undo => desk.go_back()
       :redo => desk.go_forward()

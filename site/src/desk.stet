@@ -1,17 +1,15 @@
-// The page's state. Views read it, and change it only through the functions here.
+// The job that the planner is working on. Every change to it is made here, as one step for Undo.
 import extra/undo
 import widgets/toasts
 import ./blade { Blade, Support }
 import ./example
 import ./job { Job }
 import ./keeping { kept_job }
-import ./ranges { ranges_of }
+import ./preview
 import ./rig { Ballast, Rig }
 import ./route { Route }
-import ./survey
 import ./units { Mark }
-import ./vehicle { Vehicle }
-import ./verdict { loads_of }
+import ./vehicle { Mount, Vehicle }
 import ./wording
 
 live store = kept_job(on.outside_change: forget_history())
@@ -20,9 +18,6 @@ pub const undo_steps = 200
 
 var history = undo.History<Job>.new(max_steps: undo_steps)
 
-// The rig as it is in the middle of a drag. It joins the job when the drag ends.
-var trying: Rig? = none
-
 // The route that has been singled out. It may since have been removed.
 var picked: Text? = none
 
@@ -30,27 +25,10 @@ pub live kept = @store.job
 pub live is_unreadable = @store.is_unreadable
 pub live can_undo = @history.can_undo()
 pub live can_redo = @history.can_redo()
-pub live current = @trying else @kept.rig
-pub live is_trying = @trying is not none
-pub live loads = loads_of(@current)
-pub live load_ranges = ranges_of(@current)
-pub live has_tolerance = @current.blade.has_tolerance()
-pub live at_worst = wording.at_worst(@current.blade)
+
+// The rig that's on show, which in the middle of a drag isn't yet the job's.
+pub live current = preview.tried else @kept.rig
 pub live focus: Route? = @kept.routes.first_where(route => route.name == @picked)
-
-// The routes that the gauges, the shading and the search are about.
-pub live in_view: List<Route> = if @focus is some(route) { [route] } else { @kept.routes }
-
-// The shading doesn't depend on where the supports are, so a drag doesn't work it out again.
-live ballast = @current.setup.ballast
-pub live patches = survey.patches(@kept.rig.blade, @kept.rig.vehicle, @ballast, @in_view)
-
-// Where the picked route is Weigh first. It's none if the map has no such thing to mark.
-pub live patches_to_weigh: List<survey.Patch>? = if @focus is some(route) and @has_tolerance {
-  survey.patches_to_weigh(@kept.rig.blade, @kept.rig.vehicle, @ballast, route)
-} else {
-  none
-}
 
 pub fn stored_text() -> Text? { @store.text() }
 
@@ -59,7 +37,7 @@ pub fn pick(route_name: Text?) { @picked = route_name }
 // Saves a change, as one step for Undo. The job that's already on show is saved again only if it
 // replaces one that can't be read, for which it was just standing in.
 fn keep(take changed: Job, replaces_unreadable: Bool = false) {
-  @trying = none
+  preview.drop()
   is_different = changed != @kept
   if is_different { @history.record(@kept) }
   if is_different or replaces_unreadable { @store.save(changed) }
@@ -81,18 +59,18 @@ pub fn would_lose_work(incoming: Job) -> Bool {
 
 // Another tab has changed the job, and going back from here would erase its work.
 fn forget_history() {
-  @trying = none
+  preview.drop()
   @history.clear()
 }
 
 pub fn go_back() {
-  @trying = none
+  preview.drop()
   var earlier = copy @kept
   if @history.undo(edit earlier) { @store.save(earlier) }
 }
 
 pub fn go_forward() {
-  @trying = none
+  preview.drop()
   var later = copy @kept
   if @history.redo(edit later) { @store.save(later) }
 }
@@ -109,30 +87,20 @@ pub fn refit(blade: Blade, vehicle: Vehicle) {
   use_rig(fitted)
 }
 
-pub fn begin_trying() { @trying = @current }
-
-pub fn try_support(support: Support, mark: Mark) {
-  var moved = @current
+pub fn slide(support: Support, mark: Mark) {
+  var moved = copy @current
   moved.slide(support, mark)
-  @trying = moved
+  use_rig(moved)
 }
-
-pub fn try_ballast(ballast: Ballast) {
-  var loaded = @current
-  loaded.set_ballast(ballast)
-  @trying = loaded
-}
-
-// Keeps whatever was being tried.
-pub fn settle() {
-  if @trying.take() is some(tried) { use_rig(tried) }
-}
-
-pub fn abandon() { @trying = none }
 
 pub fn step(support: Support, count: Int) {
-  try_support(support, @current.blade.step(support, @current.setup.mark(support), count))
-  settle()
+  slide(support, @current.blade.step(support, @current.setup.mark(support), count))
+}
+
+pub fn move_ballast(mount: Mount) {
+  var loaded = copy @current
+  loaded.set_ballast(Ballast { ..loaded.setup.ballast, mount })
+  use_rig(loaded)
 }
 
 pub fn save_setup(name: Str) {

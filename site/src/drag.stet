@@ -4,8 +4,31 @@
 // its pointer is still down: by Escape, by a second finger, or by any change to the job. That
 // pointer then moves nothing more.
 import browser
+import ./blade { Support }
 import ./desk
-import ./rig { Setup }
+import ./preview
+import ./rig { Ballast, Setup }
+import ./units { Mark }
+import ./vehicle { Blocks }
+
+pub fn try_support(support: Support, mark: Mark) {
+  var moved = desk.current
+  moved.slide(support, mark)
+  preview.show(moved)
+}
+
+pub fn try_blocks(blocks: Blocks) {
+  var loaded = desk.current
+  loaded.set_ballast(Ballast { ..loaded.setup.ballast, blocks })
+  preview.show(loaded)
+}
+
+// Keeps whatever was being tried.
+pub fn settle() {
+  if preview.tried is some(tried) { desk.use_rig(tried) }
+}
+
+pub fn abandon() { preview.drop() }
 
 // The pointer that has hold of a control, and where it and the setup were when it came down.
 pub data Hold { pointer: Int, client_x: F64, setup: Setup }
@@ -13,7 +36,7 @@ pub data Hold { pointer: Int, client_x: F64, setup: Setup }
 // Each control has a grip of its own, so it stays held whatever another finger does elsewhere.
 pub helper grip() {
   pub var hold: Hold? = none
-  pub live is_abandoned = @hold is not none and not desk.is_trying
+  pub live is_abandoned = @hold is not none and preview.tried is none
 
   // The last press was a finger's, and counts only if the browser takes it for a tap.
   pub var awaits_tap = false
@@ -25,7 +48,7 @@ pub helper grip() {
     @awaits_tap = event.touch and finger_may_scroll
     if @awaits_tap { return false }
     @hold = Hold { pointer: event.id, client_x: event.client_x, setup: desk.current.setup }
-    desk.begin_trying()
+    preview.show(desk.current)
     true
   }
 
@@ -34,7 +57,7 @@ pub helper grip() {
 
   pub fn let_go(keeps_move: Bool) {
     @hold = none
-    if keeps_move { desk.settle() } else { desk.abandon() }
+    if keeps_move { settle() } else { abandon() }
   }
 
   // The same, for a picture, which also hears the release of a pointer that never took hold.
@@ -47,5 +70,5 @@ pub helper grip() {
 // stop it. The browser lets no page cancel that touch. Either way, whatever it has hold of is put
 // back.
 pub fn watch_fingers(page: HTMLElement) {
-  page.on_touchstart(event => if event.touches.size > 1 or not event.cancelable { desk.abandon() })
+  page.on_touchstart(event => if event.touches.size > 1 or not event.cancelable { abandon() })
 }

@@ -3,6 +3,7 @@ import fields
 import extra/data_table
 import ../axles { Axle, axles_of }
 import ../desk
+import ../figures
 import ../loads { groups }
 import ../units { kg }
 import ../vehicle { max_axles }
@@ -28,7 +29,7 @@ fn columns() -> List<data_table.Column> {
     data_table.column("group", "Group", sortable: false),
     data_table.column("load", "Load", sortable: false, numeric: true),
   ]
-  if desk.has_tolerance {
+  if figures.has_tolerance {
     shown.push(data_table.column("at_worst", "At worst", sortable: false, numeric: true))
   }
 

@@ -1,5 +1,6 @@
 // The load on each axle group against its limits, and what the total is made of.
 import ../desk
+import ../figures
 import ../loads { Part, ballast_weight }
 import ../units { kg }
 import ../wording
@@ -19,11 +20,11 @@ view Reading(part: Part) {
   <div class="reading" data-part={part}>
     <div class="line">
       <h3>{part.label(desk.current.vehicle)}</h3>
-      <strong class="load">{kg(desk.loads.on(part))}</strong>
+      <strong class="load">{kg(figures.loads.on(part))}</strong>
     </div>
     if part == :steer and @axles >= 2 { <small class="spread">"on {@axles} axles together"</small> }
-    if desk.has_tolerance {
-      range = desk.load_ranges.on(part)
+    if figures.has_tolerance {
+      range = figures.load_ranges.on(part)
       <small class="range">"{range.lowest.with_commas()} to {kg(range.highest)}"</small>
     }
     <Gauge part={part}/>
@@ -32,7 +33,7 @@ view Reading(part: Part) {
 }
 
 fn caps_on(part: Part) -> List<Cap> {
-  desk.in_view.filter_map(route => Cap {
+  figures.in_view.filter_map(route => Cap {
     route: route.name,
     limit: try route.limit(part, desk.current.vehicle),
   })
@@ -41,8 +42,8 @@ fn caps_on(part: Part) -> List<Cap> {
 // A bar for the load, with a tick at each route's limit. What's past the lowest limit is red.
 // A bracket under it runs from the lowest possible load to the highest.
 view Gauge(part: Part) {
-  live load = desk.loads.on(part)
-  live range = desk.load_ranges.on(part)
+  live load = figures.loads.on(part)
+  live range = figures.load_ranges.on(part)
   live caps = caps_on(part)
   live lowest: Cap? = @caps.min_by(cap => cap.limit)
   live minimum = if part == :steer { desk.current.vehicle.steer_minimum } else { 0 }
@@ -55,7 +56,7 @@ view Gauge(part: Part) {
     if @load >= @minimum {
       <span class="borne" style.width="{percent(min(@load, @lowest?.limit else @load))}%"></span>
     }
-    if desk.has_tolerance {
+    if figures.has_tolerance {
       <span
         class="bracket"
         style.left="{percent(@range.lowest)}%"
@@ -79,17 +80,17 @@ view Gauge(part: Part) {
   </div>
   if @lowest is some(cap) {
     <small class.failing={@range.highest > cap.limit}>
-      "{wording.against(cap.limit - @range.highest)} the limit for {cap.route}{desk.at_worst}"
+      "{wording.against(cap.limit - @range.highest)} the limit for {cap.route}{figures.at_worst}"
     </small>
   } else {
     <small>"No limit entered"</small>
   }
   if @range.lowest < @minimum and part == :steer {
     <small class="failing">
-      "{kg(@minimum - @range.lowest)} short of its minimum{desk.at_worst}"
+      "{kg(@minimum - @range.lowest)} short of its minimum{figures.at_worst}"
     </small>
   } else if part == :steer {
-    <small>"{kg(@range.lowest - @minimum)} more than its minimum{desk.at_worst}"</small>
+    <small>"{kg(@range.lowest - @minimum)} more than its minimum{figures.at_worst}"</small>
   }
 }
 

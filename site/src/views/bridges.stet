@@ -2,6 +2,7 @@
 import fields
 import extra/data_table
 import ../desk
+import ../figures
 import ../loads { Part }
 import ../route { Bridge }
 import ../units { kg }
@@ -30,12 +31,12 @@ fn Crossing.spare(self, part: Part) -> Int? {
 }
 
 fn spare_at(bridge: Bridge, part: Part) -> Int? {
-  (try bridge.limit(part, desk.current.vehicle)) - desk.load_ranges.on(part).highest
+  (try bridge.limit(part, desk.current.vehicle)) - figures.load_ranges.on(part).highest
 }
 
 fn crossings() -> List<Crossing> {
   var rows = List<Crossing>()
-  for route in desk.in_view {
+  for route in figures.in_view {
     for position, bridge in route.bridges {
       rows.push(Crossing {
         id: "{position} {route.name}",
@@ -87,10 +88,10 @@ pub view Bridges() {
 
 view Standing(part: Part, spare: Int?) {
   if spare is some(left) {
-    limit = kg(desk.load_ranges.on(part).highest + left)
+    limit = kg(figures.load_ranges.on(part).highest + left)
     <span>
-      <span class.failing={left < 0}>"{wording.against(left)}{desk.at_worst}"</span>
-      if desk.has_tolerance {
+      <span class.failing={left < 0}>"{wording.against(left)}{figures.at_worst}"</span>
+      if figures.has_tolerance {
         <small class="muted below">"limit {limit}"</small>
       } else {
         <small class="muted">" {limit}"</small>

@@ -8,7 +8,6 @@ import ../desk
 import ../drag
 import ../forms/entries { read_position }
 import ../loads { ballast_weight }
-import ../rig { Ballast }
 import ../undo_keys { commands }
 import ../units { kg, mark_metres, mark_number, max_mark }
 import ../vehicle { Blocks, Mount }
@@ -31,8 +30,7 @@ fn enter(support: Support, typed: Str) {
     return
   }
 
-  desk.try_support(support, wanted.units.clamp(0, max_mark))
-  desk.settle()
+  desk.slide(support, wanted.units.clamp(0, max_mark))
   mark = desk.current.setup.mark(support)
   if mark != wanted.units {
     toasts.show(
@@ -121,7 +119,7 @@ view BallastSlider() {
 
   // The browser moves the thumb itself, for the keys too, and doesn't know of an abandoned drag.
   fn slide(blocks: Blocks) {
-    if not @grip.is_abandoned { desk.try_ballast(Ballast { ..@ballast, blocks }) }
+    if not @grip.is_abandoned { drag.try_blocks(blocks) }
   }
 
   <div class="control ballast">
@@ -138,17 +136,12 @@ view BallastSlider() {
       disabled={desk.current.vehicle.blocks == 0}
       value={@ballast.blocks}
       on.input={slide(value)}
-      on.change={desk.settle()}
+      on.change={drag.settle()}
       on.pointerdown={grab(event)}
       on.pointerup={@grip.let_go(keeps_move: true)}
       on.pointercancel={@grip.let_go(keeps_move: false)}
     />
   </div>
-}
-
-fn move_ballast(mount: Mount) {
-  desk.try_ballast(Ballast { ..desk.current.setup.ballast, mount })
-  desk.settle()
 }
 
 table effect(mount: Mount) -> Str {
@@ -164,7 +157,7 @@ view MountPicker() {
     <span class="caption">"Ballast mount" <small>{effect(@chosen)}</small></span>
     <div class="segmented" role="group" aria-label="Ballast mount">
       for mount in Mount.all {
-        <button aria-pressed={mount == @chosen} on.click={move_ballast(mount)}>
+        <button aria-pressed={mount == @chosen} on.click={desk.move_ballast(mount)}>
           {mount.label}
         </button>
       }

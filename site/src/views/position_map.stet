@@ -4,6 +4,7 @@ import icons { Icon }
 import widgets/toasts
 import ../desk
 import ../drag
+import ../figures
 import ../reach { Stretch }
 import ../rig { Rig }
 import ../survey { Patch, allowed_stretches, best_setup }
@@ -29,7 +30,7 @@ pub view PositionMap() {
       <button
         class="primary screen-only"
         data-tip="Opens the most routes, with the least ballast"
-        disabled={desk.in_view.is_empty()}
+        disabled={figures.in_view.is_empty()}
         on.click={find_best()}
       >
         <Icon name={icons.crosshair}/>"Find best setup"
@@ -56,7 +57,7 @@ pub view PositionMap() {
 
 fn find_best() {
   (blade, vehicle) = (desk.current.blade, desk.current.vehicle)
-  setup = best_setup(blade, vehicle, desk.in_view) else {
+  setup = best_setup(blade, vehicle, figures.in_view) else {
     toasts.show(no_setup_found(), kind: :warning)
     return
   }
@@ -68,7 +69,7 @@ fn find_best() {
 }
 
 fn no_setup_found() -> Text {
-  if desk.has_tolerance {
+  if figures.has_tolerance {
     "No setup opens {desk.focus?.name else "a route"} within the tolerances."
   } else {
     "No position or ballast opens {desk.focus?.name else "any route"}."
@@ -87,12 +88,12 @@ fn shading(patches: [Patch]) -> Text {
 
 // How far a shade is from the palest to the deepest, as a percentage.
 fn depth(opens: Int) -> Int {
-  if desk.in_view.size <= 1 { 60 } else { 100 * (opens - 1) / (desk.in_view.size - 1) }
+  if figures.in_view.size <= 1 { 60 } else { 100 * (opens - 1) / (figures.in_view.size - 1) }
 }
 
 fn point(event: PointerEvent) {
-  desk.try_support(:front, @upward.mark_at(1.0 - event.y / event.height))
-  desk.try_support(:rear, @across.mark_at(event.x / event.width))
+  drag.try_support(:front, @upward.mark_at(1.0 - event.y / event.height))
+  drag.try_support(:rear, @across.mark_at(event.x / event.width))
 }
 
 fn is_on_dot(event: PointerEvent) -> Bool {
@@ -101,7 +102,7 @@ fn is_on_dot(event: PointerEvent) -> Bool {
 
 view Plot() {
   live grip = drag.grip()
-  live is_bare = desk.patches.is_empty() and (desk.patches_to_weigh?.is_empty() else true)
+  live is_bare = figures.patches.is_empty() and (figures.patches_to_weigh?.is_empty() else true)
 
   fn press(event: PointerEvent) {
     if @grip.grab(event, finger_may_scroll: not is_on_dot(event)) { point(event) }
@@ -110,7 +111,7 @@ view Plot() {
   fn tap(event: PointerEvent) {
     if not @grip.awaits_tap { return }
     point(event)
-    desk.settle()
+    drag.settle()
   }
 
   <div
@@ -135,19 +136,21 @@ view Plot() {
         />
 
         // Where shades share a pixel, the later one wins, so those that open more routes go later.
-        if desk.patches_to_weigh is some(patches) { <path class="to-weigh" d={shading(patches)}/> }
-        for opens in 1..=desk.in_view.size {
+        if figures.patches_to_weigh is some(patches) {
+          <path class="to-weigh" d={shading(patches)}/>
+        }
+        for opens in 1..=figures.in_view.size {
           <path
             class="shade"
             data-opens={opens}
             style.--depth="{depth(opens)}%"
-            d={shading(desk.patches.filter(patch => patch.opens == opens))}
+            d={shading(figures.patches.filter(patch => patch.opens == opens))}
           />
         }
       </g>
     </svg>
-    if @is_bare and not desk.in_view.is_empty() {
-      <p class="nothing">"No position works with this ballast{desk.at_worst}."</p>
+    if @is_bare and not figures.in_view.is_empty() {
+      <p class="nothing">"No position works with this ballast{figures.at_worst}."</p>
     }
     <div
       class="dot"
@@ -164,10 +167,10 @@ view Legend() {
   <div class="legend">
     <small>"Routes open:"</small>
     <small><span class="swatch allowed"></span>"0"</small>
-    for opens in 1..=desk.in_view.size {
+    for opens in 1..=figures.in_view.size {
       <small><span class="swatch shade" style.--depth="{depth(opens)}%"></span>"{opens}"</small>
     }
-    if desk.patches_to_weigh is not none {
+    if figures.patches_to_weigh is not none {
       <small><span class="swatch to-weigh"></span>"Weigh first"</small>
     }
     <small class="end"><span class="swatch hatched"></span>"No clamping"</small>

@@ -4,6 +4,7 @@ import icons { Icon }
 import unicode
 import extra/data_table
 import ../desk
+import ../figures
 import ../job { Saved }
 import ../loads { groups }
 import ../passages { passages }
@@ -136,7 +137,7 @@ fn routes_with(wanted: Verdict, fitting: Rig?) -> List<Text> {
 // by itself. So it's in passages that are never split, and each names its setup and its verdict.
 view Opens(name: Str, count: Int, fitting: Rig?) {
   live opened = routes_with(:open, fitting)
-  live to_weigh: List<Text> = if desk.has_tolerance {
+  live to_weigh: List<Text> = if figures.has_tolerance {
     routes_with(:weigh_first, fitting)
   } else {
     []
@@ -148,7 +149,7 @@ view Opens(name: Str, count: Int, fitting: Rig?) {
   for at, passage in passages(@opened) key at {
     <div class="opened paper-only">
       if @is_long { <small class="whose">{name}</small> }
-      if desk.has_tolerance { <strong class="passing">"Open: "</strong> }
+      if figures.has_tolerance { <strong class="passing">"Open: "</strong> }
       {passage.join(", ")}
     </div>
   }

@@ -3,6 +3,7 @@ import icons { Icon }
 import ../blade { Support }
 import ../desk
 import ../drag
+import ../figures
 import ../loads { Part }
 import ../units { kg, mark_metres, mark_number, max_mark, metres }
 import ../wording
@@ -20,7 +21,7 @@ var dragged = Support.front
 fn follow(event: PointerEvent) {
   if @grip.follows(event) and @grip.hold is some(start) {
     moved = @frame.marks_in(event.client_x - start.client_x, event.width)
-    desk.try_support(@dragged, (start.setup.mark(@dragged) + moved).clamp(0, max_mark))
+    drag.try_support(@dragged, (start.setup.mark(@dragged) + moved).clamp(0, max_mark))
   }
 }
 
@@ -135,6 +136,6 @@ view Weight(part: Part, x: F64, label_x: F64) {
   <g class="weight">
     <path d="M{x - 3.0} {road + 6.0}v12h-6l9 11l9 -11h-6v-12Z"/>
     <rect x={label_x - 45.0} y={road + 32.0} width="90" height="26" rx="6"/>
-    <text x={label_x} y={road + 50.0}>{kg(desk.loads.on(part))}</text>
+    <text x={label_x} y={road + 50.0}>{kg(figures.loads.on(part))}</text>
   </g>
 }

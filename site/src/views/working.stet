@@ -1,5 +1,6 @@
 // The lever arithmetic written out, so that the planner can check it with a calculator.
 import ../desk
+import ../figures
 import ../loads { Part, ballast_on }
 import ../units { cm_per_mark, kg, metres_number }
 import ../vehicle { Mount }
@@ -17,7 +18,7 @@ pub view Working() {
       </small>
     </header>
     <div class="levers"><BladeLever/><TruckLever/></div>
-    if desk.has_tolerance { <Extremes/> }
+    if figures.has_tolerance { <Extremes/> }
     <small class="muted">
       "These are standing loads on a level road, with each group's axles sharing equally. "
       "Braking, slopes and wind aren't counted, and the example's figures are made up."
@@ -35,7 +36,7 @@ fn term(sign: Str, mount: Mount, arm: Int? = none) -> Text {
 fn times(weight: Int, arm: Int) -> Text { "{weight.with_commas()} × {metres_number(arm)}" }
 
 view BladeLever() {
-  (blade, now) = (desk.current.blade, desk.loads)
+  (blade, now) = (desk.current.blade, figures.loads)
   front = @setup.front * cm_per_mark
   moment = times(blade.weight, blade.balance - front) + term("−", :root, arm: front)
   rear = now.rear_support.with_commas()
@@ -63,7 +64,7 @@ view BladeLever() {
 }
 
 view TruckLever() {
-  now = desk.loads
+  now = figures.loads
   moment = times(now.front_support, @vehicle.turntable)
     + term("+", :nose, arm: @vehicle.wheelbase + @vehicle.nose)
     + term("+", :deck, arm: @vehicle.deck)
