@@ -9,7 +9,7 @@ import ./wording
 pub live loads = loads_of(desk.current)
 pub live load_ranges = ranges_of(desk.current)
 pub live has_tolerance = desk.current.blade.has_tolerance()
-pub live at_worst = wording.at_worst(desk.current.blade)
+pub live at_worst = wording.at_worst(@has_tolerance)
 
 // The routes that the gauges, the shading and the search are about.
 pub live in_view: List<Route> = if desk.focus is some(route) { [route] } else { desk.kept.routes }

@@ -2,19 +2,20 @@
 import ./blade { Blade }
 import ./loads { ballast_weight, groups }
 import ./ranges { ranges_of }
+import ./reasons { reason_for, worst_hazard }
 import ./rig { Ballast, Rig, Setup }
 import ./route { Route }
 import ./units { cm_per_mark, kg, mark_metres, metres }
 import ./vehicle { Vehicle, steering_noun }
-import ./verdict { Hazard, reason_for, rig_to_explain, worst_hazard }
+import ./verdict { Hazard }
 
 pub fn against(spare: Int) -> Text {
   if spare < 0 { "{kg(-spare)} over" } else { "{kg(spare)} under" }
 }
 
 // Ends whatever is said of all the possible blades, unless there's only the data sheet's.
-pub fn at_worst(blade: Blade) -> Text {
-  if blade.has_tolerance() { ", at worst" } else { "" }
+pub fn at_worst(has_tolerance: Bool) -> Text {
+  if has_tolerance { ", at worst" } else { "" }
 }
 
 pub fn blade_size(blade: Blade) -> Text {
@@ -43,7 +44,7 @@ pub fn warning(rig: Rig) -> Text? {
 }
 
 fn worst_warning(rig: Rig) -> Text? {
-  (vehicle, setup, ending) = (rig.vehicle, rig.setup, at_worst(rig.blade))
+  (vehicle, setup, ending) = (rig.vehicle, rig.setup, at_worst(rig.blade.has_tolerance()))
   match try worst_hazard(rig) {
     :hits_cab => "The root reaches {metres(setup.front * cm_per_mark - vehicle.cab_room)} into the cab. Slide the front support towards the root."
     :blade_tips => "The blade lifts off the rear support{ending}. Slide the front support towards the root, or take ballast off the root."
@@ -65,9 +66,9 @@ fn in_short(found: Hazard, vehicle: Vehicle) -> Text {
 
 // Why a route isn't open, or how near it is to closing.
 pub fn reason(route: Route, rig: Rig) -> Text {
-  explained = rig_to_explain(route, rig)
-  ending = at_worst(explained.blade)
-  match reason_for(route, explained) {
+  why = reason_for(route, rig)
+  ending = at_worst(why.is_at_worst)
+  match why.cause {
     :over(margin) | :under(margin) => "{margin.part.label(rig.vehicle)} {against(margin.spare)} at {route.bridge_label(margin.bridge)}{ending}"
     :stopped(found) => in_short(found, rig.vehicle) + ending
     :no_limits => "No limits entered"
