@@ -119,3 +119,16 @@ pub proof fn levers_balance(blade: Specimen, vehicle: Vehicle, setup: Setup) {
   spec holding_truck = (loads.drive - vehicle.drive.empty) * vehicle.wheelbase
   claim 2 * (holding_truck - pressing_truck).abs() <= vehicle.wheelbase
 }
+
+// The turntable is between the truck's groups, so the steering axle takes only a part of any more
+// weight that's put on it, and the drive group takes the rest.
+pub proof fn steering_takes_a_part(vehicle: Vehicle, ballast: Ballast, light: Int, heavy: Int) {
+  require light <= heavy
+
+  spec before = share(truck_moment(vehicle, light, ballast), vehicle.wheelbase)
+  spec after = share(truck_moment(vehicle, heavy, ballast), vehicle.wheelbase)
+  claim 0 <= after - before <= heavy - light
+
+  spec more = truck_moment(vehicle, heavy, ballast) - truck_moment(vehicle, light, ballast)
+  prove 0 <= more <= (heavy - light) * vehicle.wheelbase
+}

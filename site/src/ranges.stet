@@ -4,8 +4,7 @@
 // balance point that's nearer the tip only moves load from the truck to the trailer. That holds
 // after rounding too, so only the extreme blades have to be weighed.
 import ./blade { Blade, Specimen }
-import ./loads { Part, blade_moment, share, weigh }
-import ./reach { steering_takes_a_part }
+import ./loads { Part, blade_moment, share, steering_takes_a_part, weigh }
 import ./rig { Rig, Setup }
 import ./vehicle { Vehicle }
 

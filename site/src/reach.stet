@@ -4,7 +4,7 @@
 // only get heavier. So the positions that work are one unbroken stretch. It starts where the
 // trailer is light enough and the truck heavy enough, and ends where the truck gets too heavy.
 import ./blade { Specimen }
-import ./loads { blade_moment, share, truck_moment, weigh }
+import ./loads { blade_moment, share, steering_takes_a_part, weigh }
 import ./rig { Ballast, Setup }
 import ./route { Limits, is_within }
 import ./units { Mark, cm_per_mark, max_mark }
@@ -135,17 +135,4 @@ proof fn load_moves_to_truck(trial: Trial, near: Mark, far: Mark) {
 proof fn longer_arm_takes_less(moment: Int, short: Int, long: Int) {
   require moment > 0 and 0 < short <= long
   claim share(moment, long) <= share(moment, short)
-}
-
-// The turntable is between the truck's groups, so the steering axle takes only a part of any more
-// weight that's put on it, and the drive group takes the rest.
-pub proof fn steering_takes_a_part(vehicle: Vehicle, ballast: Ballast, light: Int, heavy: Int) {
-  require light <= heavy
-
-  spec before = share(truck_moment(vehicle, light, ballast), vehicle.wheelbase)
-  spec after = share(truck_moment(vehicle, heavy, ballast), vehicle.wheelbase)
-  claim 0 <= after - before <= heavy - light
-
-  spec more = truck_moment(vehicle, heavy, ballast) - truck_moment(vehicle, light, ballast)
-  prove 0 <= more <= (heavy - light) * vehicle.wheelbase
 }
