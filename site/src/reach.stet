@@ -11,8 +11,8 @@ import ./units { Mark, cm_per_mark, max_mark }
 import ./vehicle { Vehicle }
 import ./verdict { all_pass, passes }
 
-// Everything about a setup but its rear support.
-pub data Trial { blade: Specimen, vehicle: Vehicle, ballast: Ballast, front: Mark }
+// A vehicle, with everything about its setup but the rear support.
+pub data Trial { vehicle: Vehicle, ballast: Ballast, front: Mark }
 
 // The marks from `start` up to `end`, which isn't one of them. There may be none.
 pub data Stretch { start: Int, end: Int }
@@ -37,25 +37,25 @@ pub fn Trial.setup(self, rear: Mark) -> Setup {
 }
 
 // The rear positions that pass these limits, whether or not they're in a clamping zone.
-pub fn Trial.workable(self, limits: Limits) -> Stretch {
+pub fn Trial.workable(self, blade: Specimen, limits: Limits) -> Stretch {
   claim every rear in @front + 1..=max_mark {
-    result.has(rear) == passes(@blade, @vehicle, @setup(rear), limits)
+    result.has(rear) == passes(blade, @vehicle, @setup(rear), limits)
   }
 
   // The ballast at the root tips the blade, wherever the trailer is.
-  if blade_moment(@blade, @vehicle, @front, @ballast) <= 0 { return Stretch { start: 0, end: 0 } }
-  Stretch { start: @find(:start, limits), end: @find(:end, limits) }
+  if blade_moment(blade, @vehicle, @front, @ballast) <= 0 { return Stretch { start: 0, end: 0 } }
+  Stretch { start: @find(:start, blade, limits), end: @find(:end, blade, limits) }
 }
 
 // The rear positions that would be workable with each one of these blades.
-pub fn Trial.workable_with(self, blades: [Specimen], limits: Limits) -> Stretch {
+pub fn Trial.workable_with_all(self, blades: [Specimen], limits: Limits) -> Stretch {
   claim every rear in @front + 1..=max_mark {
     result.has(rear) == all_pass(blades, @vehicle, @setup(rear), limits)
   }
 
   var common = Stretch { start: 0, end: max_mark + 1 }
   for specimen in blades {
-    own = Trial { ..self, blade: specimen }.workable(limits)
+    own = @workable(specimen, limits)
     common = Stretch { start: max(common.start, own.start), end: min(common.end, own.end) }
     if common.start >= common.end { break }
   }
@@ -63,11 +63,11 @@ pub fn Trial.workable_with(self, blades: [Specimen], limits: Limits) -> Stretch 
   common
 }
 
-fn Trial.is_past(self, edge: Edge, limits: Limits, rear: Mark) -> Bool {
+fn Trial.is_past(self, edge: Edge, blade: Specimen, limits: Limits, rear: Mark) -> Bool {
   require @front < rear
 
   setup = @setup(rear)
-  loads = weigh(@blade, @vehicle, setup)
+  loads = weigh(blade, @vehicle, setup)
   match edge {
     :start => setup.span() >= @vehicle.shortest_span
       and loads.steer >= @vehicle.steer_minimum
@@ -82,52 +82,61 @@ fn Trial.is_past(self, edge: Edge, limits: Limits, rear: Mark) -> Bool {
 }
 
 // A binary search for the first mark that's past an edge.
-fn Trial.find(self, edge: Edge, limits: Limits) -> Int {
-  proved require blade_moment(@blade, @vehicle, @front, @ballast) > 0
-  claim every rear in @front + 1..=max_mark { @is_past(edge, limits, rear) == (rear >= result) }
+fn Trial.find(self, edge: Edge, blade: Specimen, limits: Limits) -> Int {
+  proved require blade_moment(blade, @vehicle, @front, @ballast) > 0
+  claim every rear in @front + 1..=max_mark {
+    @is_past(edge, blade, limits, rear) == (rear >= result)
+  }
 
   var low: Int = @front + 1, high: Int = max_mark + 1
   while low < high {
     // The edge is after `low - 1`, and no later than `high`.
-    invariant low == @front + 1 or not @is_past(edge, limits, low - 1)
-    invariant high > max_mark or @is_past(edge, limits, high)
+    invariant low == @front + 1 or not @is_past(edge, blade, limits, low - 1)
+    invariant high > max_mark or @is_past(edge, blade, limits, high)
 
     middle = (low + high) / 2
-    if @is_past(edge, limits, middle) { high = middle } else { low = middle + 1 }
+    if @is_past(edge, blade, limits, middle) { high = middle } else { low = middle + 1 }
   }
 
   // If an earlier mark were past the edge, `low - 1` would be too.
-  prove every rear in @front + 1..low { not @is_past(edge, limits, rear) } by {
-    stays_past(self, edge, limits, rear, low - 1)
+  prove every rear in @front + 1..low { not @is_past(edge, blade, limits, rear) } by {
+    stays_past(self, edge, blade, limits, rear, low - 1)
   }
 
   // And since `low` is past it, so is every later mark.
-  prove every rear in low..=max_mark { @is_past(edge, limits, rear) } by {
-    stays_past(self, edge, limits, low, rear)
+  prove every rear in low..=max_mark { @is_past(edge, blade, limits, rear) } by {
+    stays_past(self, edge, blade, limits, low, rear)
   }
 
   low
 }
 
-proof fn stays_past(trial: Trial, edge: Edge, limits: Limits, near: Mark, far: Mark) {
+proof fn stays_past(
+  trial: Trial,
+  edge: Edge,
+  blade: Specimen,
+  limits: Limits,
+  near: Mark,
+  far: Mark,
+) {
   require trial.front < near <= far
-  require blade_moment(trial.blade, trial.vehicle, trial.front, trial.ballast) > 0
-  claim if trial.is_past(edge, limits, near) { trial.is_past(edge, limits, far) }
+  require blade_moment(blade, trial.vehicle, trial.front, trial.ballast) > 0
+  claim if trial.is_past(edge, blade, limits, near) { trial.is_past(edge, blade, limits, far) }
 
-  load_moves_to_truck(trial, near, far)
+  load_moves_to_truck(trial, blade, near, far)
 }
 
-proof fn load_moves_to_truck(trial: Trial, near: Mark, far: Mark) {
+proof fn load_moves_to_truck(trial: Trial, blade: Specimen, near: Mark, far: Mark) {
   require trial.front < near <= far
-  require blade_moment(trial.blade, trial.vehicle, trial.front, trial.ballast) > 0
+  require blade_moment(blade, trial.vehicle, trial.front, trial.ballast) > 0
 
-  spec short = weigh(trial.blade, trial.vehicle, trial.setup(near))
-  spec long = weigh(trial.blade, trial.vehicle, trial.setup(far))
+  spec short = weigh(blade, trial.vehicle, trial.setup(near))
+  spec long = weigh(blade, trial.vehicle, trial.setup(far))
   claim long.rear_support <= short.rear_support
   claim long.steer >= short.steer
   claim long.drive >= short.drive
 
-  spec moment = blade_moment(trial.blade, trial.vehicle, trial.front, trial.ballast)
+  spec moment = blade_moment(blade, trial.vehicle, trial.front, trial.ballast)
   longer_arm_takes_less(moment, trial.setup(near).span(), trial.setup(far).span())
   steering_takes_a_part(trial.vehicle, trial.ballast, short.front_support, long.front_support)
 }

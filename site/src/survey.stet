@@ -89,7 +89,7 @@ pub fn patches(blade: Blade, vehicle: Vehicle, ballast: Ballast, routes: [Route]
 
   allowed = allowed_stretches(blade, :rear)
   fronts = blade.marks(:front)
-  var trial = Trial { blade: blade.data_sheet(), vehicle, ballast, front: 0 }
+  var trial = Trial { vehicle, ballast, front: 0 }
   var patched = List<Patch>()
   for at, front in fronts {
     invariant every setup: Setup {
@@ -149,22 +149,29 @@ pub fn patches_to_weigh(
       }
     }
 
-    trial = Trial { blade: blade.data_sheet(), vehicle, ballast, front }
-    patched.append(row(front, allowed, stretches_in_doubt(trial, extremes, limits)))
+    trial = Trial { vehicle, ballast, front }
+    patched.append(
+      row(front, allowed, stretches_in_doubt(trial, blade.data_sheet(), extremes, limits))
+    )
   }
 
   patched
 }
 
-// Where the trial's own blade passes, but one of the others doesn't.
-fn stretches_in_doubt(trial: Trial, others: [Specimen], limits: Limits) -> List<Stretch> {
+// Where the data sheet's blade passes, but one of the others doesn't.
+fn stretches_in_doubt(
+  trial: Trial,
+  sheet: Specimen,
+  others: [Specimen],
+  limits: Limits,
+) -> List<Stretch> {
   claim every rear in trial.front + 1..=max_mark {
     (count_at(result, rear) > 0)
-      == (passes(trial.blade, trial.vehicle, trial.setup(rear), limits)
+      == (passes(sheet, trial.vehicle, trial.setup(rear), limits)
         and not all_pass(others, trial.vehicle, trial.setup(rear), limits))
   }
 
-  trial.workable(limits).without(trial.workable_with(others, limits))
+  trial.workable(sheet, limits).without(trial.workable_with_all(others, limits))
 }
 
 spec fn pass_count(
@@ -188,7 +195,7 @@ fn workable_stretches(trial: Trial, blades: [Specimen], all_limits: [Limits]) ->
 
   var found = List<Stretch>()
   for limits in all_limits {
-    stretch = trial.workable_with(blades, limits)
+    stretch = trial.workable_with_all(blades, limits)
     if stretch.start < stretch.end { found.push(stretch) }
   }
 
