@@ -4,6 +4,7 @@ import ./ranges { ranges_of }
 import ./route { Route }
 import ./survey
 import ./verdict { loads_of }
+import ./weigh_first
 import ./wording
 
 pub live loads = loads_of(desk.current)
@@ -19,8 +20,8 @@ live ballast = desk.current.setup.ballast
 pub live patches = survey.patches(desk.kept.rig.blade, desk.kept.rig.vehicle, @ballast, @in_view)
 
 // Where the picked route is Weigh first. It's none if the map has no such thing to mark.
-pub live patches_to_weigh: List<survey.Patch>? = if desk.focus is some(route) and @has_tolerance {
-  survey.patches_to_weigh(desk.kept.rig.blade, desk.kept.rig.vehicle, @ballast, route)
+pub live strips_to_weigh: List<weigh_first.Strip>? = if desk.focus is some(route) and @has_tolerance {
+  weigh_first.strips_to_weigh(desk.kept.rig.blade, desk.kept.rig.vehicle, @ballast, route)
 } else {
   none
 }

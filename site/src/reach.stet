@@ -19,9 +19,15 @@ pub data Stretch { start: Int, end: Int }
 
 pub fn Stretch.has(self, mark: Int) -> Bool { @start <= mark < @end }
 
+pub fn Stretch.is_empty(self) -> Bool { @start >= @end }
+
+pub fn Stretch.shared_with(self, other: Stretch) -> Stretch {
+  Stretch { start: max(@start, other.start), end: min(@end, other.end) }
+}
+
 // What's left on each side of `other`. Either piece may be empty.
 pub fn Stretch.without(self, other: Stretch) -> List<Stretch> {
-  if other.start >= other.end { return [self] }
+  if other.is_empty() { return [self] }
   [
     Stretch { start: @start, end: min(@end, other.start) },
     Stretch { start: max(@start, other.end), end: @end },
@@ -55,9 +61,8 @@ pub fn Trial.workable_with_all(self, blades: [Specimen], limits: Limits) -> Stre
 
   var common = Stretch { start: 0, end: max_mark + 1 }
   for specimen in blades {
-    own = @workable(specimen, limits)
-    common = Stretch { start: max(common.start, own.start), end: min(common.end, own.end) }
-    if common.start >= common.end { break }
+    common = common.shared_with(@workable(specimen, limits))
+    if common.is_empty() { break }
   }
 
   common

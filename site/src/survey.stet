@@ -1,14 +1,11 @@
 // Which pairs of positions open how many routes, and the search for the best setup.
 import ./blade { Blade, Specimen, Support }
-import ./loads { weigh }
 import ./reach { Stretch, Trial }
 import ./rig { Ballast, Setup }
 import ./route { Limits, Route }
 import ./units { Mark, max_mark }
 import ./vehicle { Mount, Vehicle }
-import ./verdict {
-  all_may_take, all_pass, extremes_decide, lowest_limits_decide, may_take, open_count, passes,
-}
+import ./verdict { all_pass, extremes_decide, open_count }
 
 // With the front support at `front`, each mark in `rear` opens just `opens` routes.
 pub data Patch { front: Mark, rear: Stretch, opens: Int }
@@ -107,73 +104,6 @@ pub fn patches(blade: Blade, vehicle: Vehicle, ballast: Ballast, routes: [Route]
   patched
 }
 
-// The setup is in the zones, and the data sheet's blade may take the route, but some other may not.
-spec fn needs_weighing(route: Route, blade: Blade, vehicle: Vehicle, setup: Setup) -> Bool {
-  setup.is_clamped(blade)
-    and may_take(route, vehicle, setup, weigh(blade.data_sheet(), vehicle, setup))
-    and not all_may_take(route, blade, vehicle, setup)
-}
-
-// Every allowed pair of positions at which the route is Weigh first.
-pub fn patches_to_weigh(
-  blade: Blade,
-  vehicle: Vehicle,
-  ballast: Ballast,
-  route: Route,
-) -> List<Patch> {
-  claim every setup: Setup {
-    if setup.ballast == ballast {
-      (any patch in result { patch.covers(setup) }) == needs_weighing(route, blade, vehicle, setup)
-    }
-  }
-
-  (limits, extremes) = (route.limits(vehicle), blade.extremes())
-  prove every setup: Setup {
-    if setup.is_clamped(blade) {
-      needs_weighing(route, blade, vehicle, setup)
-        == (passes(blade.data_sheet(), vehicle, setup, limits)
-          and not all_pass(extremes, vehicle, setup, limits))
-    }
-  } by {
-    lowest_limits_decide(route, blade.data_sheet(), vehicle, setup)
-    extremes_decide(route, blade, vehicle, setup)
-  }
-
-  (fronts, allowed) = (blade.marks(:front), allowed_stretches(blade, :rear))
-  var patched = List<Patch>()
-  for at, front in fronts {
-    invariant every setup: Setup {
-      if setup.ballast == ballast {
-        (any patch in patched { patch.covers(setup) })
-          == (fronts[..at].has(setup.front) and needs_weighing(route, blade, vehicle, setup))
-      }
-    }
-
-    trial = Trial { vehicle, ballast, front }
-    patched.append(
-      row(front, allowed, stretches_in_doubt(trial, blade.data_sheet(), extremes, limits))
-    )
-  }
-
-  patched
-}
-
-// Where the data sheet's blade passes, but one of the others doesn't.
-fn stretches_in_doubt(
-  trial: Trial,
-  sheet: Specimen,
-  others: [Specimen],
-  limits: Limits,
-) -> List<Stretch> {
-  claim every rear in trial.front + 1..=max_mark {
-    (count_at(result, rear) > 0)
-      == (passes(sheet, trial.vehicle, trial.setup(rear), limits)
-        and not all_pass(others, trial.vehicle, trial.setup(rear), limits))
-  }
-
-  trial.workable(sheet, limits).without(trial.workable_with_all(others, limits))
-}
-
 spec fn pass_count(
   blades: [Specimen],
   vehicle: Vehicle,
@@ -196,7 +126,7 @@ fn workable_stretches(trial: Trial, blades: [Specimen], all_limits: [Limits]) ->
   var found = List<Stretch>()
   for limits in all_limits {
     stretch = trial.workable_with_all(blades, limits)
-    if stretch.start < stretch.end { found.push(stretch) }
+    if not stretch.is_empty() { found.push(stretch) }
   }
 
   found

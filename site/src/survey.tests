@@ -182,20 +182,6 @@ test "they agree with trying every possible blade in every setup" {
   expect answers.has(none) and blocks.has(0) and blocks.has(3)
 }
 
-test "the Weigh first positions agree with trying every possible blade" (seed: u32) {
-  rough = rough_rig(seed)
-  (tried, ballast) = (route_near(rough, seed), rough.setup.ballast)
-  marked = patches_to_weigh(rough.blade, rough.vehicle, ballast, tried)
-  for front in 0..12 {
-    for rear in front + 1..=12 {
-      expected = Rig.of(rough.blade, rough.vehicle, Setup { front, rear, ballast }) is some(moved)
-        and is_open(tried, moved.without_tolerances())
-        and every_possible(moved).any(exact => not is_open(tried, exact))
-      expect marked.any(patch => patch.front == front and patch.rear.has(rear)) == expected
-    }
-  }
-}
-
 test "the search goes as far as the last block" {
   // At best the steering axle has 7,796 kg, and 24 blocks on the nose add 6,000 × 8.16 ÷ 5.76.
   truck = Vehicle { ..example.truck, blocks: 24, steer_minimum: 7796 + 8500 }

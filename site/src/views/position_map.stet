@@ -7,8 +7,8 @@ import ../drag
 import ../figures
 import ../reach { Stretch }
 import ../rig { Rig }
-import ../survey { Patch, allowed_stretches, best_setup }
-import ../units { mark_number }
+import ../survey { allowed_stretches, best_setup }
+import ../units { Mark, mark_number }
 import ../verdict { is_open }
 import ../wording
 import ./axis { Axis }
@@ -80,9 +80,13 @@ fn box(front: Stretch, rear: Stretch) -> Text {
   "M{rear.start} {front.start}H{rear.end}V{front.end}H{rear.start}Z"
 }
 
-fn shading(patches: [Patch]) -> Text {
-  patches
-    .map(patch => box(Stretch { start: patch.front, end: patch.front + 1 }, patch.rear))
+fn line(front: Mark, rear: Stretch) -> Text { box(Stretch { start: front, end: front + 1 }, rear) }
+
+// The positions that open just this many routes.
+fn shading(opens: Int) -> Text {
+  figures.patches
+    .filter(patch => patch.opens == opens)
+    .map(patch => line(patch.front, patch.rear))
     .join("")
 }
 
@@ -102,7 +106,7 @@ fn is_on_dot(event: PointerEvent) -> Bool {
 
 view Plot() {
   live grip = drag.grip()
-  live is_bare = figures.patches.is_empty() and (figures.patches_to_weigh?.is_empty() else true)
+  live is_bare = figures.patches.is_empty() and (figures.strips_to_weigh?.is_empty() else true)
 
   fn press(event: PointerEvent) {
     if @grip.grab(event, finger_may_scroll: not is_on_dot(event)) { point(event) }
@@ -136,15 +140,15 @@ view Plot() {
         />
 
         // Where shades share a pixel, the later one wins, so those that open more routes go later.
-        if figures.patches_to_weigh is some(patches) {
-          <path class="to-weigh" d={shading(patches)}/>
+        if figures.strips_to_weigh is some(strips) {
+          <path class="to-weigh" d={strips.map(strip => line(strip.front, strip.rear)).join("")}/>
         }
         for opens in 1..=figures.in_view.size {
           <path
             class="shade"
             data-opens={opens}
             style.--depth="{depth(opens)}%"
-            d={shading(figures.patches.filter(patch => patch.opens == opens))}
+            d={shading(opens)}
           />
         }
       </g>
@@ -170,7 +174,7 @@ view Legend() {
     for opens in 1..=figures.in_view.size {
       <small><span class="swatch shade" style.--depth="{depth(opens)}%"></span>"{opens}"</small>
     }
-    if figures.patches_to_weigh is not none {
+    if figures.strips_to_weigh is not none {
       <small><span class="swatch to-weigh"></span>"Weigh first"</small>
     }
     <small class="end"><span class="swatch hatched"></span>"No clamping"</small>
