@@ -2,12 +2,12 @@ import json
 import test_tabs { css, open_tab }
 import ./blade { Blade, Zone }
 import ./example
+import ./helpers {
+  axle_loads, enter, kilograms, listed_loads, pick_route, set_tolerances, supports,
+}
 import ./job { Job }
 import ./rig { Ballast, Rig, Setup }
 import ./vehicle { Group, Mount, Vehicle }
-import ./reading {
-  axle_loads, enter, kilograms, listed_loads, pick_route, set_tolerances, supports,
-}
 
 with test_tabs
 

@@ -1,6 +1,6 @@
 // What has to hold for everything that can be dragged.
 import test_tabs { BrowserTab, css, open_tab }
-import ./reading { axle_loads }
+import ./helpers { axle_loads, change_vehicle, go_back_to_example }
 
 with test_tabs
 
@@ -57,8 +57,7 @@ test "a drag is either kept or put back, and what's then shown is what was saved
     tab.reload()
     expect axle_loads(tab) == expected
 
-    tab.click("More")
-    tab.click("Go back to the example")
+    go_back_to_example(tab)
     if expected != before { tab.click("Replace my job") }
   }
 }
@@ -97,9 +96,7 @@ test "a finger that scrolls the page from the slider adds no ballast, but a tap 
 
 test "a press on the slider while there are no blocks starts no drag" {
   tab = open_tab("/")
-  tab.click("Edit vehicle")
-  tab.type("Blocks available", "0")
-  tab.click("Apply")
+  change_vehicle(tab, [("Blocks available", "0")])
   (controls, slider) = (tab.bounding_box(css(".controls")), tab.bounding_box("Ballast blocks"))
   tab.point_at(css(".controls"), slider.x - controls.x + 8.0, slider.y - controls.y + 8.0)
   tab.pointer_down()

@@ -20,7 +20,8 @@ live ballast = desk.current.setup.ballast
 pub live patches = survey.patches(desk.kept.rig.blade, desk.kept.rig.vehicle, @ballast, @in_view)
 
 // Where the picked route is Weigh first. It's none if the map has no such thing to mark.
-pub live strips_to_weigh: List<weigh_first.Strip>? = if desk.focus is some(route) and @has_tolerance {
+pub live strips_to_weigh: List<weigh_first.Strip>? = if desk.focus is some(route)
+    and @has_tolerance {
   weigh_first.strips_to_weigh(desk.kept.rig.blade, desk.kept.rig.vehicle, @ballast, route)
 } else {
   none

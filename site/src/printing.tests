@@ -2,12 +2,12 @@
 import json
 import test_tabs { BrowserTab, css, open_tab }
 import ./example
-import ./job { Job }
-import ./printer { Printer }
-import ./reading {
+import ./helpers {
   axle_loads, enter, expect_whole_list, pick_route, set_axles, set_supports, set_tolerances,
   verdicts,
 }
+import ./job { Job }
+import ./printer { Printer }
 import ./route { Bridge, Route }
 
 with test_tabs

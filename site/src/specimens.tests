@@ -70,6 +70,8 @@ pub fn route_near(loaded: Rig, seed: u32) -> Route {
   Route { name: "A", bridges }
 }
 
-fn limit_near(load: Int, edit dice: random.Rng) -> Kg? {
-  if dice.below(2) == 0 { none } else { max(load - 1 + dice.below(12), 0) }
+// Half of the limits are left blank. The rest are one of `choices` figures, from `short` under the
+// load.
+pub fn limit_near(load: Int, edit dice: random.Rng, short: Int = 1, choices: Int = 12) -> Kg? {
+  if dice.below(2) == 0 { none } else { max(load - short + dice.below(choices), 0) }
 }

@@ -4,8 +4,7 @@ import ./example
 import ./loads { Loads, weigh }
 import ./rig { Rig }
 import ./route { Bridge }
-import ./specimens { every_possible, rough_rig, route_near }
-import ./units { Kg }
+import ./specimens { every_possible, limit_near, rough_rig, route_near }
 import ./vehicle { Group }
 import ./verdict { is_open }
 
@@ -98,19 +97,15 @@ fn bridge_near(near: Loads, truck: Vehicle, edit dice: random.Rng) -> Bridge {
     near.steer / truck.steer.axles,
     max(near.drive / truck.drive.axles, near.trailer / truck.trailer.axles),
   )
+  (short, choices) = (20, 250)
   Bridge {
     name: "Ford",
-    per_axle: limit_near(heaviest_axle, edit dice),
-    steer: limit_near(near.steer, edit dice),
-    drive: limit_near(near.drive, edit dice),
-    trailer: limit_near(near.trailer, edit dice),
-    whole: limit_near(near.on(:whole), edit dice),
+    per_axle: limit_near(heaviest_axle, edit dice, short, choices),
+    steer: limit_near(near.steer, edit dice, short, choices),
+    drive: limit_near(near.drive, edit dice, short, choices),
+    trailer: limit_near(near.trailer, edit dice, short, choices),
+    whole: limit_near(near.on(:whole), edit dice, short, choices),
   }
-}
-
-// Half of the limits are left blank.
-fn limit_near(load: Int, edit dice: random.Rng) -> Kg? {
-  if dice.below(2) == 0 { none } else { max(load - 20 + dice.below(250), 0) }
 }
 
 // The slow, plain way: every setup that opens a route, with how many it opens.

@@ -1,6 +1,6 @@
 // The page under fingers, on a phone.
 import test_tabs { BrowserTab, css, open_blank_tab }
-import ./reading { supports }
+import ./helpers { place_on_map, supports }
 
 with test_tabs
 
@@ -44,18 +44,12 @@ test "a swipe from the map scrolls the page, and neither it nor a pinch moves a 
   expect is_untouched(tab)
 }
 
-// Where a position is on the example's map, which runs from 42.0 to 62.0 m and from 0.3 to 4.0 m.
-fn place_of(tab: BrowserTab, front: F64, rear: F64) -> (F64, F64) {
-  map = tab.bounding_box(css(".plot"))
-  ((rear - 41.95) / 20.1 * map.width, (4.05 - front) / 3.8 * map.height)
-}
-
 test "a tap on the map moves the supports there, and so does a drag from the dot, as one step" {
   set_time_limit(120s)
   tab = open_phone()
   map = css(".plot")
   bring_into_view(tab, map)
-  (dot_x, dot_y) = place_of(tab, 3.0, 55.0)
+  (dot_x, dot_y) = place_on_map(tab, 3.0, 55.0)
 
   // A finger may land a little off the dot, and a tap may be right beside it.
   for (front, rear, miss) in [
@@ -65,7 +59,7 @@ test "a tap on the map moves the supports there, and so does a drag from the dot
     (1.0, 60.0, some(16.0)),
     (3.7, 48.0, some(-16.0)),
   ] {
-    (x, y) = place_of(tab, front, rear)
+    (x, y) = place_on_map(tab, front, rear)
     if miss is some(pixels) {
       tab.finger_down(map, dot_x + pixels, dot_y + pixels)
       tab.finger_move(map, x, y)

@@ -1,6 +1,6 @@
 // What has to hold for every field that takes a figure.
 import test_tabs { BrowserTab, css, open_tab, role }
-import ./reading { enter, supports }
+import ./helpers { enter, supports }
 
 with test_tabs
 

@@ -1,7 +1,7 @@
 // Undo's keys, wherever they're pressed.
 import random
 import test_tabs { BrowserTab, css, open_tab }
-import ./reading { axle_loads, enter, supports, verdicts }
+import ./helpers { axle_loads, enter, supports, verdicts }
 
 with test_tabs
 

@@ -1,5 +1,5 @@
 import test_tabs { css, open_tab, role }
-import ../reading { axle_loads, enter, set_tolerances, supports, verdicts }
+import ../helpers { axle_loads, enter, set_tolerances, supports, verdicts }
 
 with test_tabs
 

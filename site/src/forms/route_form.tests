@@ -1,5 +1,5 @@
 import test_tabs { BrowserTab, css, open_tab }
-import ../reading { pick_route, verdicts }
+import ../helpers { pick_route, verdicts }
 
 with test_tabs
 

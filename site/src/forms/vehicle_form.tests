@@ -1,17 +1,11 @@
 import test_tabs { BrowserTab, css, open_tab }
-import ../reading { axle_loads, verdicts }
+import ../helpers { axle_loads, change_vehicle, verdicts }
 
 with test_tabs
 
-fn change(tab: BrowserTab, entries: [(Str, Str)]) {
-  tab.click("Edit vehicle")
-  for (field, text) in entries { tab.type(field, text) }
-  tab.click("Apply")
-}
-
 test "every weight and dimension reaches the arithmetic" {
   tab = open_tab("/")
-  change(tab, [
+  change_vehicle(tab, [
     ("Steering, empty", "7000"), ("Drive, empty", "5000"), ("Trailer, empty", "10000"),
     ("Wheelbase", "5"), ("Turntable", "2.5"), ("Block weight", "1000"), ("Nose mount", "1"),
     ("Deck mount", "2"),
@@ -26,25 +20,25 @@ test "every weight and dimension reaches the arithmetic" {
 
 test "a limit for each axle goes by how many axles each group has" {
   tab = open_tab("/")
-  change(tab, [("Steering axles", "2"), ("Drive axles", "3"), ("Trailer axles", "1")])
+  change_vehicle(tab, [("Steering axles", "2"), ("Drive axles", "3"), ("Trailer axles", "1")])
   expect tab.texts(css("#bridges td small"))[..3] == ["21,000 kg", "31,500 kg", "10,500 kg"]
   expect verdicts(tab) == ["Closed", "Closed", "Closed", "Closed"]
 }
 
 test "a rig that doesn't fit together says why" {
   tab = open_tab("/")
-  change(tab, [("Shortest span", "70")])
+  change_vehicle(tab, [("Shortest span", "70")])
   expect tab.texts(css(".hazard")) == ["The supports have to be at least 70.0 m apart."]
   tab.click("Find best setup")
   expect tab.is_visible("No position or ballast opens any route.")
-  change(tab, [("Room behind the cab", "2.75")])
+  change_vehicle(tab, [("Room behind the cab", "2.75")])
   expect tab.has_text(css(".hazard"), "The root reaches 0.25 m into the cab.")
 }
 
 test "ballast that's no longer there comes off" {
   tab = open_tab("/")
   tab.type("Ballast blocks", "5")
-  change(tab, [("Blocks available", "1")])
+  change_vehicle(tab, [("Blocks available", "1")])
   expect tab.texts(css("#ballast")) == ["1 block, 250 kg"]
   expect tab.is_visible("Needs more ballast than there is")
 }
@@ -56,7 +50,7 @@ test "a truck that can't be built is refused" {
     ("0", "The wheelbase can't be zero."),
     ("0.5", "The turntable has to be between the steering and drive groups."),
   )
-  change(tab, [("Wheelbase", typed)])
+  change_vehicle(tab, [("Wheelbase", typed)])
   expect tab.texts(css(".mistake")) == [expected]
 }
 
@@ -64,7 +58,7 @@ test "two steering axles are weighed together against the minimum" {
   tab = open_tab("/")
   gauge = css("[data-part=steer] :is(h3, .load, small)")
   expect tab.texts(gauge)[0] == "Steering axle" and not tab.has_text(gauge, "together")
-  change(tab, [("Steering axles", "2")])
+  change_vehicle(tab, [("Steering axles", "2")])
   expect tab.texts(gauge) == [
     "Steering group",
     "7,647 kg",
@@ -74,7 +68,7 @@ test "two steering axles are weighed together against the minimum" {
   ]
   expect verdicts(tab) == ["Open", "Open", "Closed", "Closed"]
 
-  change(tab, [("Steering minimum", "7,648")])
+  change_vehicle(tab, [("Steering minimum", "7,648")])
   expect verdicts(tab) == ["Closed", "Closed", "Closed", "Closed"]
   expect tab.has_text(css(".hazard"), "The steering group is 1 kg short of its minimum.")
 
@@ -103,9 +97,9 @@ test "with several steering axles, each mention of the steering axle becomes the
   tab.type("Route name", "Bypass")
   tab.type("Steering axle", "7000")
   tab.click("Apply")
-  change(tab, [("Steering minimum", "8000")])
+  change_vehicle(tab, [("Steering minimum", "8000")])
   with_one = all_words(tab).replace("steering axles", "")
-  change(tab, [("Steering axles", "3")])
+  change_vehicle(tab, [("Steering axles", "3")])
   with_three = all_words(tab).replace("steering axles", "")
 
   // They're in the warning, the gauge, three reasons, the table, the arithmetic and both forms.
@@ -117,7 +111,7 @@ test "with several steering axles, each mention of the steering axle becomes the
 test "both forms always say that a steering figure is for all steering axles together" {
   tab = open_tab("/")
   for (axles, limit) in [("1", "Steering axle"), ("2", "Steering group")] {
-    change(tab, [("Steering axles", axles)])
+    change_vehicle(tab, [("Steering axles", axles)])
     for (button, field) in [("Edit vehicle", "Steering minimum"), ("Add route", limit)] {
       tab.click(button)
       expect tab.has_text(css("label:has([aria-label='{field}'])"), "all steering axles together")

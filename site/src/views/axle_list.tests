@@ -1,7 +1,7 @@
 import test_tabs { BrowserTab, css, open_tab }
-import ../reading {
-  axle_loads, enter, expect_whole_list, kilograms, listed_loads, pick_route, set_axles,
-  set_supports, set_tolerances, verdicts,
+import ../helpers {
+  axle_loads, change_vehicle, enter, expect_whole_list, kilograms, listed_loads, pick_route,
+  set_axles, set_supports, set_tolerances, verdicts,
 }
 
 with test_tabs
@@ -72,9 +72,7 @@ test "all 72 axles of the longest vehicle are listed" {
 
 test "a negative load has its minus sign" {
   tab = open_tab("/")
-  tab.click("Edit vehicle")
-  tab.type("Block weight", "4,000")
-  tab.click("Apply")
+  change_vehicle(tab, [("Block weight", "4,000")])
   tab.type("Ballast blocks", "12")
 
   // 48,000 kg on the nose lifts 48,000 × 2.4 ÷ 5.76 = 20,000 kg off the drive group's 19,387 kg.

@@ -1,12 +1,12 @@
 import test_tabs { css, open_tab }
-import ../reading { enter, pick_route, set_tolerances }
+import ../helpers { axle_loads, enter, pick_route, set_tolerances }
 
 with test_tabs
 
 test "each gauge adds its range, and its notes go by the worse end" {
   tab = open_tab("/")
   set_tolerances(tab)
-  expect reading.axle_loads(tab) == ["7,647 kg", "19,387 kg", "22,766 kg", "49,800 kg"]
+  expect axle_loads(tab) == ["7,647 kg", "19,387 kg", "22,766 kg", "49,800 kg"]
   expect tab.texts(css(".range"))
     == ["7,606 to 7,689 kg", "18,986 to 19,792 kg", "22,409 to 23,129 kg", "49,300 to 50,300 kg"]
   expect tab.texts(css(".gauge ~ small")) == [

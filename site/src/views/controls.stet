@@ -20,7 +20,7 @@ pub view Controls() {
   </div>
 }
 
-fn enter(support: Support, typed: Str) {
+fn enter_position(support: Support, typed: Str) {
   wanted = read_position(typed) else {
     now = mark_number(desk.current.setup.mark(support))
     toasts.show(
@@ -89,7 +89,7 @@ view SupportField(support: Support) {
           inputmode="decimal"
           aria-label="{support.label} in metres"
           value={@position}
-          on.change={enter(support, value)}
+          on.change={enter_position(support, value)}
           on.beforeinput={hear_edit(event.handle)}
           on.keydown={press(event)}
           on.blur={@is_typing = false}

@@ -1,11 +1,11 @@
 import test_tabs { css, open_tab }
-import ../reading { axle_loads, supports }
+import ../helpers { axle_loads, enter, supports }
 
 with test_tabs
 
 test "bringing the trailer forward moves load on to it" {
   tab = open_tab("/")
-  reading.enter(tab, "Rear support in metres", "48")
+  enter(tab, "Rear support in metres", "48")
 
   // 26,400 × 21.6 ÷ 45 = 12,672 kg on the rear support.
   expect axle_loads(tab) == ["7,487 kg", "17,841 kg", "24,472 kg", "49,800 kg"]
@@ -14,19 +14,19 @@ test "bringing the trailer forward moves load on to it" {
 test "a position outside the zones is corrected each time, and the page says so" {
   tab = open_tab("/")
   for typed in ["51.0", "51.5"] {
-    reading.enter(tab, "Rear support in metres", typed)
+    enter(tab, "Rear support in metres", typed)
     expect supports(tab) == ("3.0", "50.5")
     expect tab.is_visible("The rear support can't clamp at {typed} m, so it's at 50.5 m.")
   }
 
-  reading.enter(tab, "Front support in metres", "-4")
-  reading.enter(tab, "Rear support in metres", "99999")
+  enter(tab, "Front support in metres", "-4")
+  enter(tab, "Rear support in metres", "99999")
   expect supports(tab) == ("0.3", "62.0")
 }
 
 test "the arrows move a support a tenth of a metre, and across a gap" {
   tab = open_tab("/")
-  reading.enter(tab, "Front support in metres", "1.7")
+  enter(tab, "Front support in metres", "1.7")
   tab.click("Front support towards the tip")
   tab.click("Rear support towards the root")
   expect supports(tab) == ("2.2", "54.9")
@@ -63,8 +63,8 @@ test "the setup that's saved is the one that's shown, after a touch on the slide
 test "a position that's midway between two zones goes to the one nearer the root" {
   tab = open_tab("/")
   tab.click("Edit blade")
-  reading.enter(tab, "Zone 2 starts", "2.3")
-  reading.enter(tab, "Front support in metres", "2.0")
+  enter(tab, "Zone 2 starts", "2.3")
+  enter(tab, "Front support in metres", "2.0")
   expect tab.is_visible("The front support can't clamp at 2.0 m, so it's at 1.7 m.")
   expect axle_loads(tab)[..3] == ["7,612 kg", "19,045 kg", "23,143 kg"]
 }

@@ -1,21 +1,17 @@
 import test_tabs { BrowserTab, css, open_tab }
-import ../reading { axle_loads, enter, set_tolerances, supports, verdicts }
+import ../helpers {
+  axle_loads, download, enter, go_back_to_example, is_asking, message, open_text, question,
+  set_tolerances, supports, verdicts,
+}
 
 with test_tabs
-
-fn open_text(tab: BrowserTab, text: Str) {
-  tab.add_file("job.json", "application/json", text.bytes)
-  tab.type("Open a job", "job.json")
-}
 
 test "a job that's downloaded can be opened again" {
   tab = open_tab("/")
   tab.click("Use Trailer tucked in")
   tab.click("Remove Moor pass")
-  tab.click("More")
-  tab.click("Download this job")
-  tab.click("More")
-  tab.click("Go back to the example")
+  download(tab)
+  go_back_to_example(tab)
   tab.click("Replace my job")
   expect supports(tab) == ("3.0", "55.0")
 
@@ -49,11 +45,6 @@ test "a job that was kept before files were held to the forms' rules isn't lost"
     == ["Coast road", "Forest road", "coast road", "Valley lanes"]
 }
 
-fn download(tab: BrowserTab) {
-  tab.click("More")
-  tab.click("Download this job")
-}
-
 test "a download that won't open again says what to mend" {
   tab = open_tab("/")
   tab.store(:local, "job", json.encode(example.first_job()).replace("Moor pass", "coast road"))
@@ -83,13 +74,6 @@ test "any kept job is downloaded whole, with a warning just when the file would 
   open_text(tab, kept)
   expect was_warned == tab.has_text(css(".toast"), "That file isn't a job")
 }
-
-fn go_back_to_example(tab: BrowserTab) {
-  tab.click("More")
-  tab.click("Go back to the example")
-}
-
-fn is_asking(tab: BrowserTab) -> Bool { tab.is_visible("Keep my job") }
 
 // The example's file, with the rear support on this mark.
 fn job_at(rear: Int) -> Text {
@@ -238,13 +222,6 @@ test "a job from before there were tolerances has none, and the answers that it 
   expect tolerances(tab) == ("", "") and verdicts(tab) == ["Open"]
   expect axle_loads(tab) == ["7,647 kg", "19,387 kg", "22,766 kg", "49,800 kg"]
   expect tab.texts(css(".route small")) == ["Drive group 413 kg under at Sawmill bridge"]
-}
-
-fn question(tab: BrowserTab) -> Text { tab.texts(css("dialog")).join(" ") }
-
-// The newest is first.
-fn message(tab: BrowserTab) -> Text {
-  (tab.texts(css(".toast")).first() else panic("no message")).replace(" ×", "")
 }
 
 test "the question gives Undo's three limits, and Undo then brings the job back" {

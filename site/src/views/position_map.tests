@@ -1,12 +1,11 @@
 import test_tabs { BrowserTab, css, open_tab }
-import ../reading { pick_route, set_tolerances, supports, verdicts }
+import ../helpers { pick_route, place_on_map, set_tolerances, supports, verdicts }
 
 with test_tabs
 
-// The example's map runs over 201 marks from 42.0 m, and up 38 marks from 0.3 m.
 fn point_to(tab: BrowserTab, front: F64, rear: F64) {
-  plot = tab.bounding_box(css(".plot"))
-  tab.point_at(css(".plot"), (rear - 41.95) / 20.1 * plot.width, (4.05 - front) / 3.8 * plot.height)
+  (x, y) = place_on_map(tab, front, rear)
+  tab.point_at(css(".plot"), x, y)
 }
 
 // The parts of one shade that are in the row for a front support at 3.0 m.

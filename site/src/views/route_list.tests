@@ -1,5 +1,5 @@
 import test_tabs { css, open_tab }
-import ../reading { enter, pick_route, set_tolerances, verdicts }
+import ../helpers { axle_loads, enter, pick_route, set_tolerances, verdicts }
 
 with test_tabs
 
@@ -117,7 +117,7 @@ test "steering that could be too light is warned of, and leaves no route Open" {
   tab.click("Add route")
   enter(tab, "Route name", "Site track")
   enter(tab, "Rear support in metres", "50.0")
-  expect reading.axle_loads(tab)[0] == "7,538 kg"
+  expect axle_loads(tab)[0] == "7,538 kg"
   expect tab.has_text(css(".hazard"), "The steering axle is 3 kg short of its minimum, at worst.")
   expect verdicts(tab) == ["Weigh first", "Weigh first", "Closed", "Closed", "Weigh first"]
   for at in [0, 1, 4] {

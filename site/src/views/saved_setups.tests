@@ -1,14 +1,14 @@
 import json
 import test_tabs { BrowserTab, css, open_tab }
 import ../example
+import ../helpers { axle_loads, enter, set_tolerances, supports, verdicts }
 import ../job { Job }
-import ../reading { axle_loads, set_tolerances, supports }
 
 with test_tabs
 
 test "saved setups are compared by the routes that they open, with the best first" {
   tab = open_tab("/")
-  reading.enter(tab, "Rear support in metres", "59.2")
+  enter(tab, "Rear support in metres", "59.2")
   tab.type("Ballast blocks", "4")
   tab.type("Setup name", " Three ways ")
   tab.click("Save setup")
@@ -35,7 +35,7 @@ test "a setup can't be saved twice, and a name that's reused overwrites nothing"
   tab = open_tab("/")
   tab.click("Save setup")
   expect tab.is_disabled("Save setup") and tab.is_visible("Saved as “Setup 3”")
-  reading.enter(tab, "Setup name", "Setup 3")
+  enter(tab, "Setup name", "Setup 3")
   expect tab.count(css("#saved .title")) == 3
 
   tab.click("Rear support towards the tip")
@@ -58,7 +58,7 @@ test "a route with no limits is counted, and said to have none, on screen and on
   if each(false, true) { tab.click("Remove bridge 1") }
   tab.click("Apply")
   note = "Site track has no limits, so nothing on it has been checked."
-  expect reading.verdicts(tab)[4] == "Open"
+  expect verdicts(tab)[4] == "Open"
   expect tab.texts(css("#saved .opens")) == ["3 of 5", "2 of 5"]
   expect tab.texts(css("#saved th"))[5..7] == ["Valley lanes", "Site track (no limits)"]
   expect tab.texts(css("#saved .unchecked")) == [note]
@@ -79,8 +79,8 @@ test "with no blocks, a different mount is still a different setup" {
 test "a saved setup shows all three verdicts, and only Open counts" {
   tab = open_tab("/")
   set_tolerances(tab)
-  reading.enter(tab, "Front support in metres", "1.2")
-  reading.enter(tab, "Rear support in metres", "61.9")
+  enter(tab, "Front support in metres", "1.2")
+  enter(tab, "Rear support in metres", "61.9")
   tab.type("Ballast blocks", "3")
   for button in ["Remove Trailer far back", "Remove Trailer tucked in", "Save setup"] {
     tab.click(button)

@@ -1,5 +1,5 @@
 import test_tabs { BrowserTab, css, open_tab }
-import ../reading { supports }
+import ../helpers { supports }
 
 with test_tabs
 

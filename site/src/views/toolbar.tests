@@ -1,5 +1,5 @@
 import test_tabs { css, open_tab }
-import ../reading { supports }
+import ../helpers { supports }
 
 with test_tabs
 

@@ -1,5 +1,5 @@
 import test_tabs { css, open_tab }
-import ../reading { set_tolerances }
+import ../helpers { set_tolerances }
 
 test "the sums that are written out are the ones that give the loads" with test_tabs {
   tab = open_tab("/")
