@@ -1,11 +1,10 @@
-import json
 import test_tabs { css, open_tab }
 import ./blade { Blade, Zone }
 import ./example
+import ./example_file { example_with, example_with_rig }
 import ./helpers {
   axle_loads, enter, kilograms, listed_loads, pick_route, set_tolerances, supports,
 }
-import ./job { Job }
 import ./rig { Ballast, Rig, Setup }
 import ./vehicle { Group, Mount, Vehicle }
 
@@ -80,9 +79,7 @@ test "with both tolerances back at zero, the page is as it was, with nothing at 
   expect tab.screen() == before and not before.contains("at worst") and tab.count(additions) == 0
 }
 
-fn older_job() -> Text {
-  json.encode(example.first_job()).replace("Moor pass", "High road")
-}
+fn older_job() -> Text { example_with("Moor pass", "High road") }
 
 test "a job that an older version of the page kept is carried on" {
   tab = open_tab("/")
@@ -104,7 +101,7 @@ test "the example isn't passed off as a saved job that couldn't be read" {
 }
 
 test "the notice of a job that can't be read offers its text, unchanged" {
-  whole = older_job().replace("High road", " Höhenweg \u{2028}").replace(",", ",\r\n")
+  whole = example_with("Moor pass", " Höhenweg \u{2028}").replace(",", ",\r\n")
   damaged = whole.first_bytes(whole.size - 5)
   tab = open_tab("/")
   tab.store(:local, "job", older_job())
@@ -121,7 +118,7 @@ test "the notice of a job that can't be read offers its text, unchanged" {
 fn job_text(shape: Blade, truck: Vehicle, mount: Mount) -> Text {
   wanted = Setup { front: 999, rear: 1000, ballast: Ballast { blocks: 24, mount } }
   fitted = Rig.fitted(shape, truck, wanted) else panic("it should fit")
-  json.encode(Job { ..example.first_job(), rig: fitted })
+  example_with_rig(fitted)
 }
 
 test "the loads that are shown add up for the largest and smallest rigs too" {

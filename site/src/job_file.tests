@@ -1,5 +1,6 @@
 import ./blade { Support }
 import ./example
+import ./example_file { example_at, example_with, patched }
 import ./rig { Ballast, Rig }
 import ./route { Bridge }
 import ./units { Cm, Kg, Mark, metres_number }
@@ -7,9 +8,7 @@ import ./vehicle { Vehicle }
 
 // What's said of the example's file, once `good` in it has been changed to `bad`.
 fn complaint(good: Str, bad: Str) -> Text? {
-  text = json.encode(example.first_job())
-  expect text.contains(good)
-  _ = read_job(text.replace(good, bad)) catch mistake { return mistake.message }
+  _ = read_job(example_with(good, bad)) catch mistake { return mistake.message }
   none
 }
 
@@ -138,10 +137,10 @@ test "a file whose support is on a possible balance point is refused, naming tha
       "The front support, at 3.0 m, is on the wrong side of the balance point, which could be at 3.0 m.",
     ),
   )
-  text = json.encode(example.first_job()).replace(`"rear":550`, `"rear":` + "{rear}")
+  text = example_at(rear)
   field = `"balance_tolerance":`
-  expect read_job(text.replace("{field}0", "{field}{most}")).rig.blade.balance_tolerance == most
-  _ = read_job(text.replace("{field}0", "{field}{most + 1}")) catch mistake {
+  expect read_job(patched(text, "{field}0", "{field}{most}")).rig.blade.balance_tolerance == most
+  _ = read_job(patched(text, "{field}0", "{field}{most + 1}")) catch mistake {
     expect mistake.message == expected
     return
   }

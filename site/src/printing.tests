@@ -1,12 +1,10 @@
-// The page as it's laid out for paper. A test can't split it into sheets.
-import json
+// The page as it's laid out for paper, in one long piece. test/sheets.mjs splits it into sheets.
 import test_tabs { BrowserTab, css, open_tab }
-import ./example
+import ./example_file { example_with_routes, patched }
 import ./helpers {
   axle_loads, enter, expect_whole_list, pick_route, set_axles, set_supports, set_tolerances,
   verdicts,
 }
-import ./job { Job }
 import ./printer { Printer }
 import ./route { Bridge, Route }
 
@@ -131,7 +129,7 @@ test "a printout of a large job loses no route and no bridge" {
   })
 
   tab = open_tab("/")
-  tab.store(:unsent, "job", json.encode(Job { ..example.first_job(), routes }))
+  tab.store(:unsent, "job", example_with_routes(routes))
   put_on_paper(tab)
 
   expect verdicts(tab).size == 14
@@ -146,7 +144,7 @@ test "a printout with tolerances fits the sheet with many bridges and the heavie
   strong = Bridge { name: "Ford", per_axle: 1_000_000, whole: 1_000_000 }
   routes =
     List.filled_by(14, number => Route { name: "Road {number}", bridges: List.filled(8, strong) })
-  kept = json.encode(Job { ..example.first_job(), routes }).replace("26400", "900000")
+  kept = patched(example_with_routes(routes), "26400", "900000")
   tab = open_tab("/")
   tab.store(:unsent, "job", kept)
   set_tolerances(tab, weight: "100,000")

@@ -1,5 +1,6 @@
 import ./blade { Zone }
 import ./example
+import ./example_file { patched }
 
 test "a support slides freely in a zone, and stops at its edge" {
   var rig = example.loaded()
@@ -35,5 +36,5 @@ test "a balance tolerance moves each support as little as it can" {
 test "a saved rig whose support is between two zones isn't read" {
   text = json.encode(example.loaded())
   expect json.try_decode<Rig>(text) == example.loaded()
-  expect json.try_decode<Rig>(text.replace(`"rear":550`, `"rear":520`)) is none
+  expect json.try_decode<Rig>(patched(text, `"rear":550`, `"rear":520`)) is none
 }

@@ -1,4 +1,4 @@
-// The example job, as its file has it, for a script to change.
+// The example's rig and routes, with no saved setups, for a script to change.
 export function exampleJob() {
   const route = (name, ...bridges) => ({ name, bridges });
   return {

@@ -1,4 +1,5 @@
 import test_tabs { BrowserTab, css, open_tab }
+import ../example_file { example_at, example_text, example_with, patched }
 import ../helpers {
   axle_loads, download, enter, go_back_to_example, is_asking, message, open_text, question,
   set_tolerances, supports, verdicts,
@@ -26,20 +27,20 @@ test "a file that breaks a rule is refused, and changes nothing" {
   (good, bad) =
     each((`"rear":550`, `"rear":520`), ("per_axle", "per_axel"), ("Moor pass", "Coast road"))
   tab = open_tab("/")
-  open_text(tab, json.encode(example.first_job()).replace(good, bad))
+  open_text(tab, example_with(good, bad))
   expect tab.has_text(css(".toast"), "That file isn't a job") and tab.is_disabled("Undo")
 }
 
 test "a file that a form would refuse says why, and changes nothing" {
   tab = open_tab("/")
-  open_text(tab, json.encode(example.first_job()).replace("Moor pass", "coast road"))
+  open_text(tab, example_with("Moor pass", "coast road"))
   expect tab.has_text(css(".toast"), "There's already a route called coast road.")
   expect tab.is_disabled("Undo")
 }
 
 test "a job that was kept before files were held to the forms' rules isn't lost" {
   tab = open_tab("/")
-  tab.store(:local, "job", json.encode(example.first_job()).replace("Moor pass", "coast road"))
+  tab.store(:local, "job", example_with("Moor pass", "coast road"))
   tab.reload()
   expect tab.texts(css(".route strong"))
     == ["Coast road", "Forest road", "coast road", "Valley lanes"]
@@ -47,7 +48,7 @@ test "a job that was kept before files were held to the forms' rules isn't lost"
 
 test "a download that won't open again says what to mend" {
   tab = open_tab("/")
-  tab.store(:local, "job", json.encode(example.first_job()).replace("Moor pass", "coast road"))
+  tab.store(:local, "job", example_with("Moor pass", "coast road"))
   download(tab)
   expect tab.texts(css(".toast")).any(text => text.contains("already a route called coast road."))
 }
@@ -63,7 +64,7 @@ test "any kept job is downloaded whole, with a warning just when the file would 
     ("Trailer tucked in", ""),
     (`"saved":[`, `"saved":[{"name":"Twin","setup":{"front":30,"rear":610}},`),
   )
-  kept = json.encode(json.decode<Job>(json.encode(example.first_job()).replace(good, odd)))
+  kept = json.encode(json.decode<Job>(example_with(good, odd)))
   tab = open_tab("/")
   tab.store(:local, "job", kept)
   download(tab)
@@ -73,11 +74,6 @@ test "any kept job is downloaded whole, with a warning just when the file would 
   tab.reload()
   open_text(tab, kept)
   expect was_warned == tab.has_text(css(".toast"), "That file isn't a job")
-}
-
-// The example's file, with the rear support on this mark.
-fn job_at(rear: Int) -> Text {
-  json.encode(example.first_job()).replace(`"rear":550`, `"rear":` + "{rear}")
 }
 
 test "going back to the example asks only if the job is the planner's own" {
@@ -104,12 +100,12 @@ test "a file that's declined changes nothing, and one that's accepted can be und
   enter(tab, "Rear support in metres", "60")
   tab.click("Rear support towards the tip")
   tab.click("Undo")
-  open_text(tab, job_at(480))
+  open_text(tab, example_at(480))
   tab.click("Keep my job")
-  expect tab.stored(:unsent, "job") == job_at(600)
+  expect tab.stored(:unsent, "job") == example_at(600)
   expect tab.is_enabled("Redo") and tab.count(css(".toast")) == 0
 
-  open_text(tab, job_at(480))
+  open_text(tab, example_at(480))
   tab.click("Replace my job")
   expect supports(tab) == ("3.0", "48.0")
   tab.click("Undo")
@@ -126,11 +122,11 @@ test "a change to any part of the example makes Open ask, unless the file has th
     ("High Tarn arch", "High Tarn Arch"),
     ("Trailer tucked in", "Tucked in"),
   ] {
-    own = job_at(550).replace(was, now)
+    own = example_with(was, now)
     tab.store(:unsent, "job", own)
     open_text(tab, own)
     expect not is_asking(tab)
-    open_text(tab, job_at(550))
+    open_text(tab, example_text())
     tab.click("Keep my job")
     expect tab.stored(:unsent, "job") == own
   }
@@ -141,7 +137,7 @@ test "both ways ask before they replace a job that couldn't be read" {
   tab.store(:unsent, "job", "damaged")
   go_back_to_example(tab)
   tab.click("Keep my job")
-  open_text(tab, job_at(480))
+  open_text(tab, example_at(480))
   tab.click("Keep my job")
   expect tab.stored(:unsent, "job") == "damaged"
 }
@@ -168,9 +164,9 @@ test "Undo's keys do nothing behind the question" {
 test "a file that's refused asks nothing, and says where its support stands" {
   tab = open_tab("/")
   enter(tab, "Rear support in metres", "60")
-  open_text(tab, job_at(515))
+  open_text(tab, example_at(515))
   expect tab.has_text(css(".toast"), "The rear support, at 51.5 m, is outside the clamping zones.")
-  expect not is_asking(tab) and tab.stored(:unsent, "job") == job_at(600)
+  expect not is_asking(tab) and tab.stored(:unsent, "job") == example_at(600)
 }
 
 fn tolerances(tab: BrowserTab) -> (Text, Text) {
@@ -241,7 +237,7 @@ test "the question gives Undo's three limits, and Undo then brings the job back"
 
 test "a job that can't be read is replaced after a yes, and no Undo is promised" {
   set_time_limit(180s)
-  file: Text? = each(none, some(job_at(550)), some(job_at(480)))
+  file: Text? = each(none, some(example_text()), some(example_at(480)))
   tab = open_tab("/")
   tab.store(:unsent, "job", `{damaged`)
   tab.reload()
@@ -257,12 +253,12 @@ test "a job that can't be read is replaced after a yes, and no Undo is promised"
   expect not tab.is_visible(css(".unreadable"))
   tab.reload()
   expect not tab.is_visible(css(".unreadable"))
-  expect tab.stored(:unsent, "job") == (file else job_at(550))
+  expect tab.stored(:unsent, "job") == (file else example_text())
 }
 
 test "the example replaces a job that can't be read in every tab, and an older job stays away" {
   (tab, other) = (open_tab("/"), open_tab("/"))
-  tab.store(:local, "job", job_at(480))
+  tab.store(:local, "job", example_at(480))
   tab.store(:unsent, "job", "damaged")
   expect other.is_visible(css(".unreadable"))
   go_back_to_example(tab)
@@ -280,7 +276,7 @@ test "on a first visit, going back to the example says that nothing changed" {
 
 // The job that the browser has, in whichever place, or the example's if it has none.
 fn kept_text(tab: BrowserTab) -> Text {
-  tab.stored(:unsent, "job") else tab.stored(:local, "job") else job_at(550)
+  tab.stored(:unsent, "job") else tab.stored(:local, "job") else example_text()
 }
 
 // Says yes to any question, and then holds the message to what has really happened.
@@ -298,14 +294,14 @@ test "whatever was kept and whatever comes in, the message mentions Undo just wh
   set_time_limit(300s)
   area = each(test_tabs.TabStorageArea.unsent, :local)
   tab = open_tab("/")
-  for kept in [none, some(job_at(550)), some(job_at(480)), some(Text("damaged"))] {
-    for file in [none, some(job_at(550)), some(job_at(480))] {
+  for kept in [none, some(example_text()), some(example_at(480)), some(Text("damaged"))] {
+    for file in [none, some(example_text()), some(example_at(480))] {
       tab.store(:unsent, "job", none)
       tab.store(area, "job", kept)
       tab.reload()
       if file is some(text) { open_text(tab, text) } else { go_back_to_example(tab) }
       expect question(tab).contains("Undo") == (is_asking(tab) and kept != "damaged")
-      expect_true_message(tab, kept else job_at(550), file else job_at(550))
+      expect_true_message(tab, kept else example_text(), file else example_text())
     }
   }
 }
@@ -313,11 +309,11 @@ test "whatever was kept and whatever comes in, the message mentions Undo just wh
 test "the message is true even if another tab changes the job while the question is open" {
   set_time_limit(120s)
   tab = open_tab("/")
-  for meanwhile in [job_at(550), job_at(480), "damaged"] {
+  for meanwhile in [example_text(), example_at(480), "damaged"] {
     enter(tab, "Rear support in metres", "60")
     go_back_to_example(tab)
     tab.store(:unsent, "job", meanwhile)
-    expect_true_message(tab, meanwhile, job_at(550))
+    expect_true_message(tab, meanwhile, example_text())
   }
 }
 
@@ -346,8 +342,8 @@ test "a file is refused for its support and then its ballast, but not for a save
     (550, 0, "The job is open. Undo brings back the one before."),
   ] {
     current = `"rear":` + "{rear}" + `,"ballast":{"blocks":` + "{blocks}"
-    text = job_at(550).replace(`"rear":550,"ballast":{"blocks":0`, current)
-    open_text(tab, text.replace(`"rear":610`, `"rear":515`))
+    text = example_with(`"rear":550,"ballast":{"blocks":0`, current)
+    open_text(tab, patched(text, `"rear":610`, `"rear":515`))
     expect message(tab).ends_with(ending)
   }
 

@@ -1,8 +1,7 @@
-import json
 import test_tabs { BrowserTab, css, open_tab }
 import ../example
+import ../example_file { example_with_routes }
 import ../helpers { axle_loads, enter, set_tolerances, supports, verdicts }
-import ../job { Job }
 
 with test_tabs
 
@@ -95,7 +94,7 @@ fn open_with_routes(count: Int, stem: Str) -> BrowserTab {
   routes =
     List.filled_by(count, at => Route { ..example.routes[at % 4], name: "{stem}{6300 + at}" })
   tab = open_tab("/")
-  tab.store(:unsent, "job", json.encode(Job { ..example.first_job(), routes }))
+  tab.store(:unsent, "job", example_with_routes(routes))
   tab
 }
 
