@@ -17,6 +17,14 @@ pub fn kilograms(shown: Str) -> Int {
 
 pub fn verdicts(tab: BrowserTab) -> List<Text> { tab.texts(css(".route .verdict")) }
 
+// What the blade's form has for its two tolerances.
+pub fn tolerances(tab: BrowserTab) -> (Text, Text) {
+  tab.click("Edit blade")
+  shown = (tab.value("Weight tolerance"), tab.value("Balance tolerance"))
+  tab.click("Cancel")
+  shown
+}
+
 // The page is asking whether to replace the job.
 pub fn is_asking(tab: BrowserTab) -> Bool { tab.is_visible("Keep my job") }
 

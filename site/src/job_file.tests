@@ -67,6 +67,30 @@ test "a support that can't stand where a file has it is named, with its position
     == "The rear support, at 20.0 m, is outside the clamping zones and {wrong_side} 24.6 m."
 }
 
+test "a file whose support is on a possible balance point is refused, naming that support" {
+  (rear, most, expected) = each(
+    (
+      420,
+      1739,
+      "The rear support, at 42.0 m, is on the wrong side of the balance point, which could be at 42.0 m.",
+    ),
+    (
+      550,
+      2159,
+      "The front support, at 3.0 m, is on the wrong side of the balance point, which could be at 3.0 m.",
+    ),
+  )
+  text = example_at(rear)
+  field = `"balance_tolerance":`
+  expect read_job(patched(text, "{field}0", "{field}{most}")).rig.blade.balance_tolerance == most
+  _ = read_job(patched(text, "{field}0", "{field}{most + 1}")) catch mistake {
+    expect mistake.message == expected
+    return
+  }
+
+  panic("the file should be refused")
+}
+
 test "a file's other broken rules are in a planner's words" {
   for (good, bad, expected) in [
     (`"blocks":0`, `"blocks":13`, "The setup has 13 blocks of ballast, but the vehicle has 12."),
@@ -122,30 +146,6 @@ test "a file's tolerances are held to the form's rules, in a planner's words" {
   }
 
   expect complaint(`"weight_tolerance":0`, `"weight_tolerance":26399`) is none
-}
-
-test "a file whose support is on a possible balance point is refused, naming that support" {
-  (rear, most, expected) = each(
-    (
-      420,
-      1739,
-      "The rear support, at 42.0 m, is on the wrong side of the balance point, which could be at 42.0 m.",
-    ),
-    (
-      550,
-      2159,
-      "The front support, at 3.0 m, is on the wrong side of the balance point, which could be at 3.0 m.",
-    ),
-  )
-  text = example_at(rear)
-  field = `"balance_tolerance":`
-  expect read_job(patched(text, "{field}0", "{field}{most}")).rig.blade.balance_tolerance == most
-  _ = read_job(patched(text, "{field}0", "{field}{most + 1}")) catch mistake {
-    expect mistake.message == expected
-    return
-  }
-
-  panic("the file should be refused")
 }
 
 // Few names, so that they often clash.

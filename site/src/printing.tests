@@ -99,6 +99,25 @@ test "a printout has the tolerances, the ranges, and the Weigh first routes apar
   expect_to_fit(tab)
 }
 
+test "a saved setup has a list of Open or Weigh first routes only if it has such a route" {
+  tab = open_tab("/")
+  set_tolerances(tab)
+  for rear in ["50.0", "44.0"] {
+    enter(tab, "Rear support in metres", rear)
+    tab.click("Save setup")
+  }
+
+  put_on_paper(tab)
+  for (name, expected) in [
+    ("Setup 3", "0 of 4 Weigh first: Coast road, Forest road"),
+    ("Setup 4", "0 of 4"),
+    ("Trailer far back", "2 of 4 Open: Coast road, Moor pass"),
+  ] {
+    row = tab.texts(css("#saved .title strong")).find(name) else panic("it should be listed")
+    expect tab.texts(css("#saved td:has(.opens)"))[row] == expected
+  }
+}
+
 test "a printout has both figures for every axle, even with 24 in each group" {
   set_time_limit(120s)
   tab = open_tab("/")
@@ -177,23 +196,4 @@ test "the menu's Print asks for one printout" with Printer = FakePrinter {} {
   expect Printer.print.calls.size == 0
   tab.click("Print")
   expect Printer.print.calls.size == 1
-}
-
-test "a saved setup has a list of Open or Weigh first routes only if it has such a route" {
-  tab = open_tab("/")
-  set_tolerances(tab)
-  for rear in ["50.0", "44.0"] {
-    enter(tab, "Rear support in metres", rear)
-    tab.click("Save setup")
-  }
-
-  put_on_paper(tab)
-  for (name, expected) in [
-    ("Setup 3", "0 of 4 Weigh first: Coast road, Forest road"),
-    ("Setup 4", "0 of 4"),
-    ("Trailer far back", "2 of 4 Open: Coast road, Moor pass"),
-  ] {
-    row = tab.texts(css("#saved .title strong")).find(name) else panic("it should be listed")
-    expect tab.texts(css("#saved td:has(.opens)"))[row] == expected
-  }
 }

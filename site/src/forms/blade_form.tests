@@ -30,6 +30,29 @@ test "new zones move the support, and close a saved setup that's left outside th
   expect tab.is_disabled("Use Trailer far back")
 }
 
+test "a balance tolerance that reaches a support moves it, and its saved setup no longer fits" {
+  tab = open_tab("/")
+  enter(tab, "Rear support in metres", "42.0")
+  tab.click("Save setup")
+  set_tolerances(tab, balance: "17.39")
+  expect supports(tab) == ("3.0", "42.0")
+    and not tab.is_visible("This blade can't be clamped there")
+
+  set_tolerances(tab, balance: "17.40")
+  expect supports(tab) == ("3.0", "42.1")
+  expect tab.texts(css("#saved .axles"))[2] == "This blade can't be clamped there"
+  expect tab.texts(css("#saved .opens"))[2] == "0 of 4" and tab.is_disabled("Use Setup 3")
+}
+
+test "a weight may have a space between its thousands" {
+  tab = open_tab("/")
+  tab.click("Edit blade")
+  tab.type("Weight", "31 500")
+  tab.click("Apply")
+  expect axle_loads(tab) == ["7,926 kg", "22,089 kg", "24,885 kg", "54,900 kg"]
+  expect verdicts(tab) == ["Closed", "Closed", "Closed", "Closed"]
+}
+
 test "a form with a mistake changes nothing, and is forgotten when it's canceled" {
   tab = open_tab("/")
   tab.click("Edit blade")
@@ -58,15 +81,6 @@ test "a figure that its field can't hold is refused, and never rounded" {
   }
 }
 
-test "a weight may have a space between its thousands" {
-  tab = open_tab("/")
-  tab.click("Edit blade")
-  tab.type("Weight", "31 500")
-  tab.click("Apply")
-  expect axle_loads(tab) == ["7,926 kg", "22,089 kg", "24,885 kg", "54,900 kg"]
-  expect verdicts(tab) == ["Closed", "Closed", "Closed", "Closed"]
-}
-
 test "refused text is explained, outlasts Add zone, and goes quietly with Cancel" {
   set_time_limit(120s)
   tab = open_tab("/")
@@ -85,20 +99,6 @@ test "refused text is explained, outlasts Add zone, and goes quietly with Cancel
     tab.click("Cancel")
     expect tab.texts(role(:alert)) == [] and tab.is_disabled("Undo")
   }
-}
-
-test "a balance tolerance that reaches a support moves it, and its saved setup no longer fits" {
-  tab = open_tab("/")
-  enter(tab, "Rear support in metres", "42.0")
-  tab.click("Save setup")
-  set_tolerances(tab, balance: "17.39")
-  expect supports(tab) == ("3.0", "42.0")
-    and not tab.is_visible("This blade can't be clamped there")
-
-  set_tolerances(tab, balance: "17.40")
-  expect supports(tab) == ("3.0", "42.1")
-  expect tab.texts(css("#saved .axles"))[2] == "This blade can't be clamped there"
-  expect tab.texts(css("#saved .opens"))[2] == "0 of 4" and tab.is_disabled("Use Setup 3")
 }
 
 test "a tolerance that's refused is named, and changes nothing" {

@@ -32,6 +32,22 @@ test "a new route is judged by each limit that was entered" {
   expect tab.texts(css("#bridges td")) == cells
 }
 
+test "of limits that leave as much to spare, the reason gives the earlier bridge's first" {
+  (ford, arch, expected) =
+    each((1, 2, "Trailer group 100 kg under at Ford"), (2, 1, "Drive group 100 kg under at Arch"))
+  tab = open_tab("/")
+  tab.click("Add route")
+  tab.type("Route name", "Bypass")
+  tab.click("Add bridge")
+  fill(tab, ford, "Bridge name", "Ford")
+  fill(tab, ford, "Trailer group", "22,866")
+  fill(tab, arch, "Bridge name", "Arch")
+  fill(tab, arch, "Drive group", "19,487")
+  fill(tab, arch, "Total weight", "49,900")
+  tab.click("Apply")
+  expect verdicts(tab)[4] == "Open" and tab.texts(css(".route small"))[4] == expected
+}
+
 test "a limit that can't be read is never taken for no limit" {
   set_time_limit(120s)
   tab = open_tab("/")
@@ -86,6 +102,16 @@ test "a bridge takes its limits with it when it's moved" {
   expect tab.texts(css("#bridges td"))[..3] == ["High Tarn arch", "Moor pass", "no limit"]
 }
 
+test "a second Escape, after the one that drops a bridge, doesn't lose what was typed" {
+  tab = open_tab("/")
+  tab.click("Edit Moor pass")
+  fill(tab, 1, "Total weight", "40000")
+  tab.press_in(css("dialog button[aria-label*='Quarry overpass']"), "space")
+  tab.press("escape")
+  tab.press("escape")
+  expect tab.count(css(".editor")) == 1
+}
+
 test "a form that was left open doesn't put back a limit that another tab has lowered" {
   (tab, other) = (open_tab("/"), open_tab("/"))
   tab.click("Edit Coast road")
@@ -106,16 +132,6 @@ test "a route that another tab has removed comes back only if the planner says s
   expect other.count(css(".route")) == 3
   tab.click("Replace them")
   expect other.texts(css(".route strong"))[3..] == ["Coast road"]
-}
-
-test "a second Escape, after the one that drops a bridge, doesn't lose what was typed" {
-  tab = open_tab("/")
-  tab.click("Edit Moor pass")
-  fill(tab, 1, "Total weight", "40000")
-  tab.press_in(css("dialog button[aria-label*='Quarry overpass']"), "space")
-  tab.press("escape")
-  tab.press("escape")
-  expect tab.count(css(".editor")) == 1
 }
 
 fn add_quarry_lane(tab: BrowserTab, bridge_name: Str) {
@@ -156,20 +172,4 @@ test "a name on another route gets no place, and a long name doesn't hide its pl
   )
   expect tab.texts(css("#bridges td:first-child"))[5] == "High Tarn arch"
   expect not tab.overflows_horizontally(css("#bridges td:first-child"))
-}
-
-test "of limits that leave as much to spare, the reason gives the earlier bridge's first" {
-  (ford, arch, expected) =
-    each((1, 2, "Trailer group 100 kg under at Ford"), (2, 1, "Drive group 100 kg under at Arch"))
-  tab = open_tab("/")
-  tab.click("Add route")
-  tab.type("Route name", "Bypass")
-  tab.click("Add bridge")
-  fill(tab, ford, "Bridge name", "Ford")
-  fill(tab, ford, "Trailer group", "22,866")
-  fill(tab, arch, "Bridge name", "Arch")
-  fill(tab, arch, "Drive group", "19,487")
-  fill(tab, arch, "Total weight", "49,900")
-  tab.click("Apply")
-  expect verdicts(tab)[4] == "Open" and tab.texts(css(".route small"))[4] == expected
 }

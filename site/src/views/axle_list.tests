@@ -1,5 +1,8 @@
 import test_tabs { BrowserTab, css, open_tab }
-import ../helpers { axle_loads, change_vehicle, enter, expect_whole_list, kilograms, listed_loads, pick_route, set_axles, set_supports, set_tolerances, verdicts }
+import ../helpers {
+  axle_loads, change_vehicle, enter, expect_whole_list, kilograms, listed_loads, pick_route,
+  set_axles, set_supports, set_tolerances, verdicts,
+}
 
 with test_tabs
 

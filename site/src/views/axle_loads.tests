@@ -3,6 +3,34 @@ import ../helpers { axle_loads, enter, pick_route, set_tolerances }
 
 with test_tabs
 
+test "the gauges go by the lowest limit of all, or by the route that's picked" {
+  tab = open_tab("/")
+  expect tab.texts(css(".reading small"))[..5] == [
+    "1,853 kg under the limit for Forest road",
+    "147 kg more than its minimum",
+    "2,387 kg over the limit for Valley lanes",
+    "766 kg over the limit for Moor pass",
+    "2,200 kg under the limit for Valley lanes",
+  ]
+
+  pick_route(tab, "Forest road")
+  expect tab.texts(css("[data-part=drive] small")) == ["413 kg under the limit for Forest road"]
+  expect tab.texts(css("[data-part=whole] small"))[0] == "No limit entered"
+  expect tab.count(css(".reading .failing")) == 0
+  tab.click("Show all routes")
+  expect tab.count(css(".reading .failing")) == 2
+}
+
+test "a gauge's bar turns red at the limit's tick, and is as long as the load" {
+  tab = open_tab("/")
+  pick_route(tab, "Valley lanes")
+  whole = tab.bounding_box(css("[data-part=drive] .excess"))
+  borne = tab.bounding_box(css("[data-part=drive] .borne"))
+  tick = tab.bounding_box(css("[data-part=drive] .tick"))
+  expect (borne.width - whole.width * 17_000.0 / 19_387.0).abs() < 1.0
+  expect (borne.x + borne.width - tick.x - tick.width / 2.0).abs() < 1.0
+}
+
 test "each gauge adds its range, and its notes go by the worse end" {
   tab = open_tab("/")
   set_tolerances(tab)

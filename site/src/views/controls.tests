@@ -24,6 +24,15 @@ test "a position outside the zones is corrected each time, and the page says so"
   expect supports(tab) == ("0.3", "62.0")
 }
 
+test "a position that's midway between two zones goes to the one nearer the root" {
+  tab = open_tab("/")
+  tab.click("Edit blade")
+  enter(tab, "Zone 2 starts", "2.3")
+  enter(tab, "Front support in metres", "2.0")
+  expect tab.is_visible("The front support can't clamp at 2.0 m, so it's at 1.7 m.")
+  expect axle_loads(tab)[..3] == ["7,612 kg", "19,045 kg", "23,143 kg"]
+}
+
 test "the arrows move a support a tenth of a metre, and across a gap" {
   tab = open_tab("/")
   enter(tab, "Front support in metres", "1.7")
@@ -58,13 +67,4 @@ test "the setup that's saved is the one that's shown, after a touch on the slide
   shown = axle_loads(tab)
   tab.click("Save setup")
   expect tab.is_disabled("Use Setup 3") and axle_loads(tab) == shown
-}
-
-test "a position that's midway between two zones goes to the one nearer the root" {
-  tab = open_tab("/")
-  tab.click("Edit blade")
-  enter(tab, "Zone 2 starts", "2.3")
-  enter(tab, "Front support in metres", "2.0")
-  expect tab.is_visible("The front support can't clamp at 2.0 m, so it's at 1.7 m.")
-  expect axle_loads(tab)[..3] == ["7,612 kg", "19,045 kg", "23,143 kg"]
 }

@@ -40,6 +40,37 @@ test "the shading follows the ballast" {
   expect tab.texts(css("#map-subject")) == ["Valley lanes, with 250 kg on the nose"]
 }
 
+test "the shading is drawn where the axes say" {
+  // The moor pass needs the front support at 1.1 m or more, and the rear at 57.4 m or more.
+  tab = open_tab("/")
+  pick_route(tab, "Moor pass")
+  (plot, shade) = (tab.bounding_box(css(".plot")), tab.bounding_box(css("path.shade")))
+  expect (shade.y - plot.y).abs() < 1.0
+  expect (shade.height - plot.height * 30.0 / 38.0).abs() < 1.0
+  expect (shade.x - plot.x - plot.width * 154.0 / 201.0).abs() < 1.0
+}
+
+test "a picked route's Weigh first positions are marked, with a key" {
+  tab = open_tab("/")
+  pick_route(tab, "Forest road")
+  expect tab.count(css(".to-weigh")) == 0
+  set_tolerances(tab)
+  expect row_of(tab, "path.to-weigh") == ["M485 30H502V31H485", "M551 30H573V31H551"]
+  expect tab.texts(css(".legend small:has(.to-weigh)")) == ["Weigh first"]
+  tab.click("Show all routes")
+  expect tab.count(css(".to-weigh")) == 0
+}
+
+test "the map says that no position works only where it has nothing to mark" {
+  tab = open_tab("/")
+  set_tolerances(tab, weight: "3,000")
+  pick_route(tab, "Valley lanes")
+  expect tab.texts(css(".nothing")) == ["No position works with this ballast, at worst."]
+  tab.type("Ballast blocks", "1")
+  expect shaded_row(tab, 1) == [] and row_of(tab, "path.to-weigh") == ["M420 30H453V31H420"]
+  expect tab.count(css(".nothing")) == 0
+}
+
 test "dragging on the map moves both supports, and the dot stays under the pointer" {
   tab = open_tab("/")
   tab.resize(1440, 1000)
@@ -73,16 +104,6 @@ test "the best setup opens three routes, or the one that's picked" {
   expect tab.texts(css("#ballast")) == ["1 block, 250 kg"]
 }
 
-test "the shading is drawn where the axes say" {
-  // The moor pass needs the front support at 1.1 m or more, and the rear at 57.4 m or more.
-  tab = open_tab("/")
-  pick_route(tab, "Moor pass")
-  (plot, shade) = (tab.bounding_box(css(".plot")), tab.bounding_box(css("path.shade")))
-  expect (shade.y - plot.y).abs() < 1.0
-  expect (shade.height - plot.height * 30.0 / 38.0).abs() < 1.0
-  expect (shade.x - plot.x - plot.width * 154.0 / 201.0).abs() < 1.0
-}
-
 test "with tolerances, the shading and the best setup go by the routes that are Open" {
   tab = open_tab("/")
   set_tolerances(tab)
@@ -111,25 +132,4 @@ test "if no setup opens a route within the tolerances, the search says so and mo
   tab.click("Find best setup")
   expect tab.is_visible("No setup opens Valley lanes within the tolerances.")
   expect supports(tab) == ("3.0", "55.0") and tab.stored(:unsent, "job") == before
-}
-
-test "a picked route's Weigh first positions are marked, with a key" {
-  tab = open_tab("/")
-  pick_route(tab, "Forest road")
-  expect tab.count(css(".to-weigh")) == 0
-  set_tolerances(tab)
-  expect row_of(tab, "path.to-weigh") == ["M485 30H502V31H485", "M551 30H573V31H551"]
-  expect tab.texts(css(".legend small:has(.to-weigh)")) == ["Weigh first"]
-  tab.click("Show all routes")
-  expect tab.count(css(".to-weigh")) == 0
-}
-
-test "the map says that no position works only where it has nothing to mark" {
-  tab = open_tab("/")
-  set_tolerances(tab, weight: "3,000")
-  pick_route(tab, "Valley lanes")
-  expect tab.texts(css(".nothing")) == ["No position works with this ballast, at worst."]
-  tab.type("Ballast blocks", "1")
-  expect shaded_row(tab, 1) == [] and row_of(tab, "path.to-weigh") == ["M420 30H453V31H420"]
-  expect tab.count(css(".nothing")) == 0
 }

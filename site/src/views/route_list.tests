@@ -28,51 +28,16 @@ test "light steering closes a route that the bridges allow, until ballast mends 
   expect tab.count(css(".hazard")) == 0
 }
 
-test "the gauges go by the lowest limit of all, or by the route that's picked" {
+test "a picked route that's removed is picked again after Undo, but not after a reload" {
   tab = open_tab("/")
-  expect tab.texts(css(".reading small"))[..5] == [
-    "1,853 kg under the limit for Forest road",
-    "147 kg more than its minimum",
-    "2,387 kg over the limit for Valley lanes",
-    "766 kg over the limit for Moor pass",
-    "2,200 kg under the limit for Valley lanes",
-  ]
-
-  pick_route(tab, "Forest road")
-  expect tab.texts(css("[data-part=drive] small")) == ["413 kg under the limit for Forest road"]
-  expect tab.texts(css("[data-part=whole] small"))[0] == "No limit entered"
-  expect tab.count(css(".reading .failing")) == 0
-  tab.click("Show all routes")
-  expect tab.count(css(".reading .failing")) == 2
-}
-
-test "the table of bridges has each limit, and what's to spare" {
-  tab = open_tab("/")
+  (subject, picked) = (css("#map-subject"), css(".picked strong"))
   pick_route(tab, "Moor pass")
-  expect tab.texts(css("#bridges td")) == [
-    "Quarry overpass",
-    "Moor pass",
-    "3,853 kg under 11,500 kg",
-    "3,613 kg under 23,000 kg",
-    "23,234 kg under 46,000 kg",
-    "4,200 kg under 54,000 kg",
-    "High Tarn arch",
-    "Moor pass",
-    "no limit",
-    "3,613 kg under 23,000 kg",
-    "766 kg over 22,000 kg",
-    "no limit",
-  ]
-}
-
-test "a gauge's bar turns red at the limit's tick, and is as long as the load" {
-  tab = open_tab("/")
-  pick_route(tab, "Valley lanes")
-  whole = tab.bounding_box(css("[data-part=drive] .excess"))
-  borne = tab.bounding_box(css("[data-part=drive] .borne"))
-  tick = tab.bounding_box(css("[data-part=drive] .tick"))
-  expect (borne.width - whole.width * 17_000.0 / 19_387.0).abs() < 1.0
-  expect (borne.x + borne.width - tick.x - tick.width / 2.0).abs() < 1.0
+  tab.click("Remove Moor pass")
+  expect tab.texts(subject) == ["All routes, with no ballast"]
+  tab.click("Undo")
+  expect tab.texts(subject) == ["Moor pass, with no ballast"] and tab.texts(picked) == ["Moor pass"]
+  tab.reload()
+  expect tab.texts(subject) == ["All routes, with no ballast"] and tab.texts(picked) == []
 }
 
 test "a route is Weigh first while its limit is between the data sheet's load and the highest" {
@@ -125,25 +90,4 @@ test "steering that could be too light is warned of, and leaves no route Open" {
   }
 
   expect tab.texts(css("#open-count")) == ["0 of 5 routes open"]
-}
-
-test "the table of bridges compares each limit with the highest load, and still shows the limit" {
-  tab = open_tab("/")
-  set_tolerances(tab)
-  pick_route(tab, "Moor pass")
-  cells = tab.texts(css("#bridges td"))
-  expect cells[5] == "3,700 kg under, at worst limit 54,000 kg"
-  expect cells[10] == "1,129 kg over, at worst limit 22,000 kg"
-}
-
-test "a picked route that's removed is picked again after Undo, but not after a reload" {
-  tab = open_tab("/")
-  (subject, picked) = (css("#map-subject"), css(".picked strong"))
-  pick_route(tab, "Moor pass")
-  tab.click("Remove Moor pass")
-  expect tab.texts(subject) == ["All routes, with no ballast"]
-  tab.click("Undo")
-  expect tab.texts(subject) == ["Moor pass, with no ballast"] and tab.texts(picked) == ["Moor pass"]
-  tab.reload()
-  expect tab.texts(subject) == ["All routes, with no ballast"] and tab.texts(picked) == []
 }

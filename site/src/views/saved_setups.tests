@@ -22,6 +22,37 @@ test "saved setups are compared by the routes that they open, with the best firs
   expect tab.texts(css("#saved .axles"))[1] == "7,753 / 20,415 / 21,632 kg"
 }
 
+test "a saved setup shows all three verdicts, and only Open counts" {
+  tab = open_tab("/")
+  set_tolerances(tab)
+  enter(tab, "Front support in metres", "1.2")
+  enter(tab, "Rear support in metres", "61.9")
+  tab.type("Ballast blocks", "3")
+  for button in ["Remove Trailer far back", "Remove Trailer tucked in", "Save setup"] {
+    tab.click(button)
+  }
+
+  expect tab.texts(css("#saved .opens")) == ["1 of 4"]
+  expect tab.texts(css("#saved .verdict")) == ["Open", "Weigh first", "Weigh first", "Closed"]
+}
+
+test "a route with no limits is counted, and said to have none, on screen and on paper" {
+  tab = open_tab("/")
+  tab.click("Add route")
+  tab.type("Route name", "Site track")
+  if each(false, true) { tab.click("Remove bridge 1") }
+  tab.click("Apply")
+  note = "Site track has no limits, so nothing on it has been checked."
+  expect verdicts(tab)[4] == "Open"
+  expect tab.texts(css("#saved .opens")) == ["3 of 5", "2 of 5"]
+  expect tab.texts(css("#saved th"))[5..7] == ["Valley lanes", "Site track (no limits)"]
+  expect tab.texts(css("#saved .unchecked")) == [note]
+
+  tab.set_printing(true)
+  expect tab.texts(css("#saved .opened"))[0] == "Coast road, Moor pass, Site track (no limits)"
+  expect tab.texts(css("#saved .unchecked")) == [note]
+}
+
 test "using a setup brings back its supports and its ballast" {
   tab = open_tab("/")
   tab.click("Use Trailer tucked in")
@@ -42,31 +73,6 @@ test "a setup can't be saved twice, and a name that's reused overwrites nothing"
   expect tab.is_visible("Saved as “Setup 3 (2)”") and tab.count(css("#saved .title")) == 4
 }
 
-test "with no saved setups, the table says what it's for" {
-  tab = open_tab("/")
-  tab.click("Remove Trailer far back")
-  expect tab.texts(css("#saved .title strong")) == ["Trailer tucked in"]
-  tab.click("Remove Trailer tucked in")
-  expect tab.is_visible("Save a few setups to compare the routes that they open.")
-}
-
-test "a route with no limits is counted, and said to have none, on screen and on paper" {
-  tab = open_tab("/")
-  tab.click("Add route")
-  tab.type("Route name", "Site track")
-  if each(false, true) { tab.click("Remove bridge 1") }
-  tab.click("Apply")
-  note = "Site track has no limits, so nothing on it has been checked."
-  expect verdicts(tab)[4] == "Open"
-  expect tab.texts(css("#saved .opens")) == ["3 of 5", "2 of 5"]
-  expect tab.texts(css("#saved th"))[5..7] == ["Valley lanes", "Site track (no limits)"]
-  expect tab.texts(css("#saved .unchecked")) == [note]
-
-  tab.set_printing(true)
-  expect tab.texts(css("#saved .opened"))[0] == "Coast road, Moor pass, Site track (no limits)"
-  expect tab.texts(css("#saved .unchecked")) == [note]
-}
-
 test "with no blocks, a different mount is still a different setup" {
   tab = open_tab("/")
   tab.click("Save setup")
@@ -75,18 +81,12 @@ test "with no blocks, a different mount is still a different setup" {
   expect tab.is_enabled("Use Setup 3") and tab.is_disabled("Use Setup 4")
 }
 
-test "a saved setup shows all three verdicts, and only Open counts" {
+test "with no saved setups, the table says what it's for" {
   tab = open_tab("/")
-  set_tolerances(tab)
-  enter(tab, "Front support in metres", "1.2")
-  enter(tab, "Rear support in metres", "61.9")
-  tab.type("Ballast blocks", "3")
-  for button in ["Remove Trailer far back", "Remove Trailer tucked in", "Save setup"] {
-    tab.click(button)
-  }
-
-  expect tab.texts(css("#saved .opens")) == ["1 of 4"]
-  expect tab.texts(css("#saved .verdict")) == ["Open", "Weigh first", "Weigh first", "Closed"]
+  tab.click("Remove Trailer far back")
+  expect tab.texts(css("#saved .title strong")) == ["Trailer tucked in"]
+  tab.click("Remove Trailer tucked in")
+  expect tab.is_visible("Save a few setups to compare the routes that they open.")
 }
 
 // The example with this many routes, whose names are `stem` and a number.
