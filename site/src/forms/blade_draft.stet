@@ -2,8 +2,8 @@
 import ../blade { Blade, Support, Zone }
 import ../units { Cm, Mark, cm_per_mark, kg, max_kg, metres }
 import ./entries {
-  Mistake, length_of, length_text, length_tolerance_of, read_cm, read_length_tolerance,
-  read_weight_tolerance, read_whole, weight_of, weight_tolerance_of, whole_text,
+  Mistake, length_of, length_text, read_cm, read_tolerance, read_whole, tolerance_of, weight_of,
+  whole_text,
 }
 
 pub data ZoneDraft { key id: Int, from: Text = "", to: Text = "" }
@@ -22,8 +22,8 @@ pub fn BladeDraft.of(blade: Blade) -> BladeDraft {
   claim read_cm(result.length) == blade.length
     and read_whole(result.weight) == blade.weight
     and read_cm(result.balance) == blade.balance
-    and read_weight_tolerance(result.weight_tolerance) == blade.weight_tolerance
-    and read_length_tolerance(result.balance_tolerance) == blade.balance_tolerance
+    and read_tolerance(result.weight_tolerance, :weight) == blade.weight_tolerance
+    and read_tolerance(result.balance_tolerance, :balance) == blade.balance_tolerance
   claim every mark: Mark {
     result.covers(mark) == any zone in blade.zones { zone.from <= mark <= zone.to }
   }
@@ -75,8 +75,8 @@ spec fn BladeDraft.covers(self, mark: Mark) -> Bool {
 spec fn BladeDraft.is_sound(self) -> Bool {
   (some(length), some(weight), some(balance)) =
     (read_cm(@length), read_whole(@weight), read_cm(@balance)) else return false
-  weight_play = read_weight_tolerance(@weight_tolerance) else return false
-  balance_play = read_length_tolerance(@balance_tolerance) else return false
+  weight_play = read_tolerance(@weight_tolerance, :weight) else return false
+  balance_play = read_tolerance(@balance_tolerance, :balance) else return false
   0 < balance - balance_play <= balance + balance_play < length <= 20_000
     and 1 <= weight - weight_play <= weight + weight_play <= 1_000_000
     and (every zone in @zones { zone.is_sound(length) })
@@ -90,8 +90,8 @@ pub fn BladeDraft.finish(self) -> Blade {
     read_cm(@length) == result.length
       and read_whole(@weight) == result.weight
       and read_cm(@balance) == result.balance
-      and read_weight_tolerance(@weight_tolerance) == result.weight_tolerance
-      and read_length_tolerance(@balance_tolerance) == result.balance_tolerance
+      and read_tolerance(@weight_tolerance, :weight) == result.weight_tolerance
+      and read_tolerance(@balance_tolerance, :balance) == result.balance_tolerance
   }
 
   // A mark is in one of the blade's zones just when it's in one that was typed.
@@ -110,8 +110,8 @@ pub fn BladeDraft.finish(self) -> Blade {
     fail Mistake { message: "The balance point has to be between the root and the tip." }
   }
 
-  weight_tolerance = weight_tolerance_of(@weight_tolerance, "the weight tolerance")
-  balance_tolerance = length_tolerance_of(@balance_tolerance, "the balance tolerance")
+  weight_tolerance = tolerance_of(@weight_tolerance, :weight)
+  balance_tolerance = tolerance_of(@balance_tolerance, :balance)
 
   var zones = List<Zone>()
   for position, zone in @zones { zones.push(zone.finish(position + 1, length)) }

@@ -54,9 +54,10 @@ pub fn length_text(length: Cm) -> Text {
   Metres.units(length).text()
 }
 
-// `what` names the field, and `how` says what it takes.
-fn refusal(typed: Str, what: Str, how: Str) -> Mistake {
-  Mistake { message: if typed.is_blank() { "Enter {what}." } else { "Enter {what} {how}." } }
+// `what` names the field, `how` says what it takes, and `note` follows as a sentence of its own.
+fn refusal(typed: Str, what: Str, how: Str, note: Str? = none) -> Mistake {
+  request = if typed.is_blank() { "Enter {what}." } else { "Enter {what} {how}." }
+  Mistake { message: if note is some(more) { "{request} {more}" } else { request } }
 }
 
 pub fn weight_of(typed: Str, what: Str, least: Kg = 0) -> Kg {
@@ -76,33 +77,24 @@ pub fn length_of(typed: Str, what: Str) -> Cm {
   fail refusal(typed, what, "{how}, such as 24.65")
 }
 
+pub table Tolerance | takes: Str {
+  weight            | "in whole kilograms, such as 500"
+  balance           | "in metres, with up to two places after a decimal point, such as 0.25"
+}
+
 // A tolerance is read like any other figure, except that a blank is zero.
-pub fn read_weight_tolerance(typed: Str) -> Int? {
-  if typed.is_blank() { 0 } else { read_whole(typed) }
-}
-
-pub fn read_length_tolerance(typed: Str) -> Int? {
-  if typed.is_blank() { 0 } else { read_cm(typed) }
-}
-
-fn tolerance_refusal(typed: Str, what: Str, how: Str) -> Mistake {
-  why = if typed.trim().starts_with("-") {
-    " It's plus or minus, so it can't be negative."
-  } else {
-    ""
+pub fn read_tolerance(typed: Str, kind: Tolerance) -> Int? {
+  if typed.is_blank() { return 0 }
+  match kind {
+    :weight => read_whole(typed)
+    :balance => read_cm(typed)
   }
-
-  Mistake { message: "Enter {what} {how}.{why}" }
 }
 
 // How large a tolerance may be depends on the figure that it goes with, so that's for the caller.
-pub fn weight_tolerance_of(typed: Str, what: Str) -> Int {
-  if read_weight_tolerance(typed) is some(weight) and weight >= 0 { return weight }
-  fail tolerance_refusal(typed, what, "in whole kilograms, such as 500")
-}
-
-pub fn length_tolerance_of(typed: Str, what: Str) -> Int {
-  if read_length_tolerance(typed) is some(length) and length >= 0 { return length }
-  how = "in metres, with up to two places after a decimal point, such as 0.25"
-  fail tolerance_refusal(typed, what, how)
+pub fn tolerance_of(typed: Str, kind: Tolerance) -> Int {
+  if read_tolerance(typed, kind) is some(tolerance) and tolerance >= 0 { return tolerance }
+  is_negative = typed.trim().starts_with("-")
+  note: Str? = if is_negative { "It's plus or minus, so it can't be negative." } else { none }
+  fail refusal(typed, "the {kind.name} tolerance", kind.takes, note)
 }
