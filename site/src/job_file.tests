@@ -6,11 +6,13 @@ import ./route { Bridge }
 import ./units { Cm, Kg, Mark, metres_number }
 import ./vehicle { Vehicle }
 
-// What's said of the example's file, once `good` in it has been changed to `bad`.
-fn complaint(good: Str, bad: Str) -> Text? {
-  _ = read_job(example_with(good, bad)) catch mistake { return mistake.message }
+fn complaint_about(text: Str) -> Text? {
+  _ = read_job(text) catch mistake { return mistake.message }
   none
 }
+
+// What's said of the example's file, once `good` in it has been changed to `bad`.
+fn complaint(good: Str, bad: Str) -> Text? { complaint_about(example_with(good, bad)) }
 
 test "a file is refused for what a form would refuse" {
   expect complaint(`"weight":26400`, `"weight":0`)
@@ -89,6 +91,26 @@ test "a file whose support is on a possible balance point is refused, naming tha
   }
 
   panic("the file should be refused")
+}
+
+test "a support is judged by the data sheet, then the tolerances are, and then it's judged by them" {
+  for (rear, tolerance, expected) in [
+    (
+      35,
+      2460,
+      "The rear support, at 3.5 m, is on the wrong side of the balance point, which is at",
+    ),
+    (550, 2460, "The balance tolerance is too large"),
+    (
+      550,
+      2160,
+      "The front support, at 3.0 m, is on the wrong side of the balance point, which could",
+    ),
+  ] {
+    text =
+      patched(example_at(rear), `"balance_tolerance":0`, `"balance_tolerance":` + "{tolerance}")
+    expect (complaint_about(text) else "").starts_with(expected)
+  }
 }
 
 test "a file's other broken rules are in a planner's words" {

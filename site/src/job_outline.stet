@@ -49,11 +49,13 @@ fn RigOutline.check(self) {
     zones.push(zone_between(zone.from * cm_per_mark, zone.to * cm_per_mark, at + 1, @blade.length))
   }
 
-  check_support(:front, @setup.front, zones, @blade.balance)
-  check_support(:rear, @setup.rear, zones, @blade.balance)
+  // Only the first fault is told, so the order matters. A support that's wrong for the data sheet
+  // mustn't be blamed on a tolerance. And a tolerance that can't be right mustn't be blamed on a
+  // support, or be used to say where the balance point could be.
+  @setup.check_supports(zones, @blade.balance, tolerance: 0)
   @blade.check_tolerances(zones)
-  check_support(:front, @setup.front, zones, @blade.balance - @blade.balance_tolerance, "could be")
-  check_support(:rear, @setup.rear, zones, @blade.balance + @blade.balance_tolerance, "could be")
+  @setup.check_supports(zones, @blade.balance, tolerance: @blade.balance_tolerance)
+
   check_turntable(@vehicle.turntable, @vehicle.wheelbase)
   if @setup.ballast.blocks > @vehicle.blocks {
     used = @setup.ballast.blocks.with_noun("block", "blocks")
@@ -76,7 +78,12 @@ fn BladeOutline.check_tolerances(self, zones: [Zone]) {
   _ = with_tolerances(exact, @weight_tolerance, @balance_tolerance)
 }
 
-fn check_support(support: Support, mark: Int, zones: [Zone], balance: Cm, verb: Str = "is") {
+fn SetupOutline.check_supports(self, zones: [Zone], balance: Cm, tolerance: Int) {
+  check_support(:front, @front, zones, balance, tolerance)
+  check_support(:rear, @rear, zones, balance, tolerance)
+}
+
+fn check_support(support: Support, mark: Int, zones: [Zone], balance: Cm, tolerance: Int) {
   var faults = List<Text>()
   if not zones.any(zone => zone.from <= mark <= zone.to) {
     faults.push("outside the clamping zones")
@@ -84,9 +91,11 @@ fn check_support(support: Support, mark: Int, zones: [Zone], balance: Cm, verb: 
 
   // A file may have any number here.
   from_root = i128(mark) * cm_per_mark
-  is_on_its_side = if support == :front { from_root < balance } else { from_root > balance }
+  nearest = if support == :front { balance - tolerance } else { balance + tolerance }
+  is_on_its_side = if support == :front { from_root < nearest } else { from_root > nearest }
   if not is_on_its_side {
-    faults.push("on the wrong side of the balance point, which {verb} at {metres(balance)}")
+    verb = if tolerance == 0 { "is" } else { "could be" }
+    faults.push("on the wrong side of the balance point, which {verb} at {metres(nearest)}")
   }
 
   if faults.is_empty() { return }
