@@ -1,7 +1,7 @@
 import icons { Icon }
 import ../desk
 import ./blade_draft { BladeDraft }
-import ./parts { FormDialog, LengthField, NumberField }
+import ./parts { FigureField, FormDialog }
 
 pub view BladeForm(on.close) {
   var draft = BladeDraft.of(desk.current.blade)
@@ -26,17 +26,27 @@ pub view BladeForm(on.close) {
     on.close={on.close()}
   >
     <div class="fields">
-      <LengthField label="Length" length={edit @draft.length}/>
-      <NumberField label="Weight" number={edit @draft.weight} hint="With any frames fixed to it"/>
-      <LengthField label="Balance point" length={edit @draft.balance} hint="From the root"/>
+      <FigureField label="Length" kind={:length} text={edit @draft.length}/>
+      <FigureField
+        label="Weight"
+        kind={:weight}
+        text={edit @draft.weight}
+        hint="With any frames fixed to it"
+      />
+      <FigureField
+        label="Balance point"
+        kind={:length}
+        text={edit @draft.balance}
+        hint="From the root"
+      />
     </div>
     <hgroup>
       <h3>"Tolerances"</h3>
       <p>"How far the real blade may be from its data sheet, plus or minus. Blank means zero."</p>
     </hgroup>
     <div class="fields">
-      <NumberField label="Weight tolerance" number={edit @draft.weight_tolerance}/>
-      <LengthField label="Balance tolerance" length={edit @draft.balance_tolerance}/>
+      <FigureField label="Weight tolerance" kind={:weight} text={edit @draft.weight_tolerance}/>
+      <FigureField label="Balance tolerance" kind={:length} text={edit @draft.balance_tolerance}/>
     </div>
     <hgroup>
       <h3>"Clamping zones"</h3>
@@ -44,8 +54,8 @@ pub view BladeForm(on.close) {
     </hgroup>
     for i, zone in @draft.zones {
       <div class="zone-fields">
-        <LengthField label="Zone {i + 1} starts" length={edit @draft.zones[i].from}/>
-        <LengthField label="Zone {i + 1} ends" length={edit @draft.zones[i].to}/>
+        <FigureField label="Zone {i + 1} starts" kind={:length} text={edit @draft.zones[i].from}/>
+        <FigureField label="Zone {i + 1} ends" kind={:length} text={edit @draft.zones[i].to}/>
         <button
           type="button"
           class="ghost icon"

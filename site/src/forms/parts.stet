@@ -69,21 +69,25 @@ fn may_overwrite() -> Bool {
   )
 }
 
-pub view NumberField(label: Str, edit number: Text, unit: Str = "kg", hint: Str = "") {
-  <label>
-    {label}
-    <span class="input">
-      <input inputmode="numeric" aria-label={label} value={edit @number}/>{unit}
-    </span>
-    if not hint.is_empty() { <small>{hint}</small> }
-  </label>
+// What a field takes. `keys` is the keyboard that a phone shows for it.
+pub table Figure | unit: Str | keys: Literal | placeholder: Str? {
+  count          | ""        | "numeric"     | none
+  weight         | "kg"      | "numeric"     | none
+  limit          | "kg"      | "numeric"     | "no limit"
+  length         | "m"       | "decimal"     | none
 }
 
-pub view LengthField(label: Str, edit length: Text, hint: Str = "") {
+pub view FigureField(label: Str, kind: Figure, edit text: Text, hint: Str = "") {
   <label>
     {label}
     <span class="input">
-      <input inputmode="decimal" aria-label={label} value={edit @length}/>"m"
+      <input
+        inputmode={kind.keys}
+        aria-label={label}
+        placeholder={kind.placeholder}
+        value={edit @text}
+      />
+      {kind.unit}
     </span>
     if not hint.is_empty() { <small>{hint}</small> }
   </label>

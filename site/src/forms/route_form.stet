@@ -3,7 +3,7 @@ import extra/sortable { Sortable }
 import ../desk
 import ../loads { Part }
 import ../route { Route }
-import ./parts { FormDialog }
+import ./parts { FigureField, FormDialog }
 import ./route_draft { BridgeDraft, RouteDraft }
 
 // Edits `original`, or makes a new route if that's none.
@@ -80,25 +80,16 @@ view BridgeFields(number: Int, edit bridge: BridgeDraft, on.remove) {
       </button>
     </div>
     <div class="fields">
-      <LimitField label="Each axle" limit={edit @bridge.per_axle}/>
-      <LimitField
+      <FigureField label="Each axle" kind={:limit} text={edit @bridge.per_axle}/>
+      <FigureField
         label={Part.steer.label(desk.current.vehicle)}
-        limit={edit @bridge.steer}
+        kind={:limit}
+        text={edit @bridge.steer}
         hint="For all steering axles together"
       />
-      <LimitField label="Drive group" limit={edit @bridge.drive}/>
-      <LimitField label="Trailer group" limit={edit @bridge.trailer}/>
-      <LimitField label="Total weight" limit={edit @bridge.whole}/>
+      <FigureField label="Drive group" kind={:limit} text={edit @bridge.drive}/>
+      <FigureField label="Trailer group" kind={:limit} text={edit @bridge.trailer}/>
+      <FigureField label="Total weight" kind={:limit} text={edit @bridge.whole}/>
     </div>
   </div>
-}
-
-view LimitField(label: Str, edit limit: Text, hint: Str = "") {
-  <label>
-    {label}
-    <span class="input">
-      <input inputmode="numeric" aria-label={label} placeholder="no limit" value={edit @limit}/>"kg"
-    </span>
-    if not hint.is_empty() { <small>{hint}</small> }
-  </label>
 }

@@ -1,7 +1,7 @@
 import ../desk
 import ../vehicle { steering_noun }
 import ./entries { read_whole }
-import ./parts { FormDialog, LengthField, NumberField }
+import ./parts { FigureField, FormDialog }
 import ./vehicle_draft { VehicleDraft }
 
 pub view VehicleForm(on.close) {
@@ -36,22 +36,34 @@ pub view VehicleForm(on.close) {
 view TruckFields(edit draft: VehicleDraft) {
   <hgroup><h3>"Truck"</h3><p>"Measure to the middle of each axle group."</p></hgroup>
   <div class="fields">
-    <NumberField label="Steering axles" unit="" number={edit @draft.steer.axles}/>
-    <NumberField label="Steering, empty" number={edit @draft.steer.empty}/>
-    <NumberField label="Drive axles" unit="" number={edit @draft.drive.axles}/>
-    <NumberField label="Drive, empty" number={edit @draft.drive.empty}/>
+    <FigureField label="Steering axles" kind={:count} text={edit @draft.steer.axles}/>
+    <FigureField label="Steering, empty" kind={:weight} text={edit @draft.steer.empty}/>
+    <FigureField label="Drive axles" kind={:count} text={edit @draft.drive.axles}/>
+    <FigureField label="Drive, empty" kind={:weight} text={edit @draft.drive.empty}/>
   </div>
   <div class="fields">
-    <NumberField
+    <FigureField
       label="Steering minimum"
-      number={edit @draft.steer_minimum}
+      kind={:weight}
+      text={edit @draft.steer_minimum}
       hint="The least load on all steering axles together"
     />
-    <LengthField label="Wheelbase" length={edit @draft.wheelbase} hint="From steering to drive"/>
-    <LengthField label="Turntable" length={edit @draft.turntable} hint="Ahead of the drive group"/>
-    <LengthField
+    <FigureField
+      label="Wheelbase"
+      kind={:length}
+      text={edit @draft.wheelbase}
+      hint="From steering to drive"
+    />
+    <FigureField
+      label="Turntable"
+      kind={:length}
+      text={edit @draft.turntable}
+      hint="Ahead of the drive group"
+    />
+    <FigureField
       label="Room behind the cab"
-      length={edit @draft.cab_room}
+      kind={:length}
+      text={edit @draft.cab_room}
       hint="Ahead of the turntable"
     />
   </div>
@@ -60,11 +72,12 @@ view TruckFields(edit draft: VehicleDraft) {
 view TrailerFields(edit draft: VehicleDraft) {
   <hgroup><h3>"Trailer"</h3><p>"The rear support stands over the middle of its axles."</p></hgroup>
   <div class="fields">
-    <NumberField label="Trailer axles" unit="" number={edit @draft.trailer.axles}/>
-    <NumberField label="Trailer, empty" number={edit @draft.trailer.empty}/>
-    <LengthField
+    <FigureField label="Trailer axles" kind={:count} text={edit @draft.trailer.axles}/>
+    <FigureField label="Trailer, empty" kind={:weight} text={edit @draft.trailer.empty}/>
+    <FigureField
       label="Shortest span"
-      length={edit @draft.shortest_span}
+      kind={:length}
+      text={edit @draft.shortest_span}
       hint="Between the two supports"
     />
   </div>
@@ -75,13 +88,19 @@ view BallastFields(edit draft: VehicleDraft) {
 
   <h3>"Ballast"</h3>
   <div class="fields">
-    <NumberField label="Blocks available" unit="" number={edit @draft.blocks}/>
-    <NumberField label="Block weight" number={edit @draft.block_weight}/>
-    <LengthField
+    <FigureField label="Blocks available" kind={:count} text={edit @draft.blocks}/>
+    <FigureField label="Block weight" kind={:weight} text={edit @draft.block_weight}/>
+    <FigureField
       label="Nose mount"
-      length={edit @draft.nose}
+      kind={:length}
+      text={edit @draft.nose}
       hint="Ahead of the steering {steering_noun(@steering_axles)}"
     />
-    <LengthField label="Deck mount" length={edit @draft.deck} hint="Ahead of the drive group"/>
+    <FigureField
+      label="Deck mount"
+      kind={:length}
+      text={edit @draft.deck}
+      hint="Ahead of the drive group"
+    />
   </div>
 }
