@@ -2,7 +2,7 @@
 
 @palette { color: #0f6674 }
 
-/* Each view's own styles are beside it, in src/views. */
+/* This has what the views share. Each view's own styles are beside it. */
 :root {
   --paper: light-dark(#edf1f1, #0b1316);
   --ink: light-dark(#16303a, #e2edf0);
@@ -75,31 +75,6 @@ dialog.editor.wide { width: 54rem; }
 
 .bench { display: grid; grid-template-columns: minmax(19rem, 1fr) 2fr minmax(19rem, 1fr); gap: 0.9rem; }
 
-/* A name that's cut short could be another route's. */
-#saved th, #saved th *, #bridges .wrap { white-space: normal; overflow-wrap: anywhere; }
-#saved th { padding-block: 0.3rem; }
-
-/* A limit that ran on from "at worst" would read as a load. */
-#bridges .below { display: block; }
-
-/* The routes scroll between each setup's name, which the table pins, and its buttons. The second
-   shadow covers the box's padding, where they would show again. */
-@media screen and (min-width: 48rem) {
-  #saved tr > :nth-child(3) { padding-inline-start: 1.5rem; }
-
-  /* A scroll bar that hid itself would leave no sign that there are more routes. */
-  #saved .pin-first { scrollbar-color: auto; scrollbar-width: auto; }
-  #saved .pin-first::-webkit-scrollbar { height: 0.55rem; }
-  #saved .pin-first::-webkit-scrollbar-thumb { border-radius: 1rem; background: var(--muted-foreground); }
-
-  #saved tr > :last-child:not(:only-child) {
-    position: sticky;
-    right: 0;
-    background: var(--card);
-    box-shadow: inset 1px 0 var(--border), 1rem 0 var(--card);
-  }
-}
-
 @media (max-width: 70rem) {
   .bench { grid-template-columns: 1fr 1fr; }
 }
@@ -118,10 +93,6 @@ dialog.editor.wide { width: 54rem; }
   /* Without its arrow, a heading that sorts is only words. */
   .panel th svg { display: none; }
 
-  /* The comparison keeps its first two columns and its loads, which are last but one. */
-  #saved tr > :nth-child(n + 3):not(:nth-last-child(2)) { display: none; }
-  #saved tr > :nth-last-child(2) { padding-inline-start: 2.5rem; }
-
   /* Browsers leave out backgrounds, and the gauges, the legend and the warning are made of them. */
   main { print-color-adjust: exact; }
 
@@ -133,11 +104,6 @@ dialog.editor.wide { width: 54rem; }
   main { display: block; }
   main > :not(.masthead) { margin-top: 0.9rem; }
 
-  /* A long row starts a new sheet, so its panel's heading would otherwise have a sheet to itself. */
-  #saved:has(.whose) { break-inside: auto; }
-
   /* Paper doesn't scroll, so a table has to wrap to fit. */
   .panel td { white-space: normal; overflow-wrap: anywhere; }
-  #bridges td:nth-child(-n + 2) { min-width: 6rem; }
-  #bridges td span > * { display: block; overflow-wrap: normal; }
 }

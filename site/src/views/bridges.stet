@@ -89,7 +89,7 @@ pub view Bridges() {
 view Standing(part: Part, spare: Int?) {
   if spare is some(left) {
     limit = kg(figures.load_ranges.on(part).highest + left)
-    <span>
+    <span class="standing">
       <span class.failing={left < 0}>"{wording.against(left)}{figures.at_worst}"</span>
       if figures.has_tolerance {
         <small class="muted below">"limit {limit}"</small>

@@ -36,6 +36,9 @@ fn route_label(route: Route) -> Text {
   if route.has_limits() { route.name } else { "{route.name} (no limits)" }
 }
 
+// The order matters to saved_setups.css, which picks columns by number, since a table's headings
+// take no class. A printout keeps only the first two and the last but one. On screen, the routes
+// scroll from the third on, and the first and the last stay put.
 fn columns() -> List<data_table.Column> {
   var all: List<data_table.Column> = [
     data_table.column("name", "Setup", width: 215),
@@ -109,7 +112,10 @@ view Cell(row: Contender, field: Str) {
   match field {
     "name" => <Title name={row.name} setup={row.setup}/>
     "loads" => <AxleCell setup={row.setup}/>
-    "opens" => <Opens name={row.name} count={row.opens} fitting={@fitting}/>
+    "opens" => {
+      <strong class="opens">"{row.opens} of {desk.kept.routes.size}"</strong>
+      <RoutesOnPaper name={row.name} fitting={@fitting}/>
+    }
     "actions" => <Actions name={row.name} fitting={@fitting}/>
     else => {
       route =
@@ -135,7 +141,7 @@ fn routes_with(wanted: Verdict, fitting: Rig?) -> List<Text> {
 // A sheet of paper has no room for a column for each route, so there the Open ones are listed, and
 // then those that are Weigh first. A long list may run on to another sheet, which has to make sense
 // by itself. So it's in passages that are never split, and each names its setup and its verdict.
-view Opens(name: Str, count: Int, fitting: Rig?) {
+view RoutesOnPaper(name: Str, fitting: Rig?) {
   live opened = routes_with(:open, fitting)
   live to_weigh: List<Text> = if figures.has_tolerance {
     routes_with(:weigh_first, fitting)
@@ -144,19 +150,26 @@ view Opens(name: Str, count: Int, fitting: Rig?) {
   }
 
   live is_long = passages(@opened + @to_weigh).size > 1
+  live whose: Text? = if @is_long { name } else { none }
 
-  <strong class="opens">"{count} of {desk.kept.routes.size}"</strong>
-  for at, passage in passages(@opened) key at {
-    <div class="opened paper-only">
-      if @is_long { <small class="whose">{name}</small> }
-      if figures.has_tolerance { <strong class="passing">"Open: "</strong> }
+  <Passages given={:open} routes={@opened} whose={@whose}/>
+  <Passages given={:weigh_first} routes={@to_weigh} whose={@whose}/>
+}
+
+view Passages(given: Verdict, routes: [Text], whose: Text?) {
+  live is_open = given == :open
+
+  for at, passage in passages(routes) key at {
+    <div class="paper-only" class.opened={@is_open} class.unweighed={not @is_open}>
+      if whose is some(name) { <small class="whose">{name}</small> }
+
+      // With no tolerances, only Open routes are listed, and the column's heading says so.
+      if figures.has_tolerance {
+        <strong class={if @is_open { "passing" } else { "doubtful" }}>
+          "{given.label}: "
+        </strong>
+      }
       {passage.join(", ")}
-    </div>
-  }
-  for at, passage in passages(@to_weigh) key at {
-    <div class="unweighed paper-only">
-      if @is_long { <small class="whose">{name}</small> }
-      <strong class="doubtful">"Weigh first: "</strong>{passage.join(", ")}
     </div>
   }
 }
