@@ -2,7 +2,9 @@ import test_tabs { css, open_tab }
 import ./blade { Blade, Zone }
 import ./example
 import ./example_file { example_with_rig }
-import ./helpers { axle_loads, kilograms, listed_loads, pick_route, set_tolerances, supports }
+import ./helpers {
+  axle_loads, enter, kilograms, listed_loads, pick_route, set_tolerances, supports, verdicts,
+}
 import ./rig { Ballast, Rig, Setup }
 import ./vehicle { Group, Mount, Vehicle }
 
@@ -13,6 +15,33 @@ test "the first visit shows the example's loads, and their sum" {
   expect supports(tab) == ("3.0", "55.0")
   expect axle_loads(tab) == ["7,647 kg", "19,387 kg", "22,766 kg", "49,800 kg"]
   expect tab.texts(css("#makeup")) == ["Blade 26,400 + vehicle 23,400 + ballast 0"]
+}
+
+test "README.md's example runs as it's shown" {
+  tab = open_tab("/")
+  (count, reasons) = (css("#open-count"), css(".route small"))
+  expect tab.is_visible("78.0 m · 26,400 kg") and tab.texts(count) == ["2 of 4 routes open"]
+  expect tab.texts(reasons)[2] == "Trailer group 766 kg over at High Tarn arch"
+
+  enter(tab, "Rear support in metres", "59.2")
+  expect axle_loads(tab) == ["7,724 kg", "20,129 kg", "21,947 kg", "49,800 kg"]
+  expect verdicts(tab) == ["Open", "Closed", "Open", "Closed"]
+  expect tab.texts(reasons)[1] == "Drive group 329 kg over at Sawmill bridge"
+
+  tab.type("Ballast blocks", "4")
+  expect axle_loads(tab) == ["9,140 kg", "19,713 kg", "21,947 kg", "50,800 kg"]
+  expect tab.texts(reasons)[1] == "Drive group 87 kg under at Sawmill bridge"
+  expect tab.texts(count) == ["3 of 4 routes open"]
+
+  tab.type("Setup name", "Three ways")
+  tab.click("Save setup")
+  expect tab.texts(css("#saved :is(.title strong, .opens)"))
+    == ["Three ways", "3 of 4", "Trailer far back", "2 of 4", "Trailer tucked in", "1 of 4"]
+
+  tab.click("Find best setup")
+  expect supports(tab) == ("1.2", "61.9") and tab.value("Ballast blocks") == "3"
+  expect verdicts(tab) == ["Open", "Open", "Open", "Closed"]
+  expect tab.texts(reasons)[1] == "Drive group 10 kg under at Sawmill bridge"
 }
 
 fn job_text(shape: Blade, truck: Vehicle, mount: Mount) -> Text {
