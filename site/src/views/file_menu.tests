@@ -1,4 +1,4 @@
-import test_tabs { BrowserTab, css, open_tab }
+import test_tabs { css, open_tab }
 import ../example_file { example_at, example_with, patched }
 import ../helpers {
   axle_loads, download, enter, go_back_to_example, is_asking, message, open_text, set_tolerances,

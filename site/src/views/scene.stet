@@ -5,7 +5,7 @@ import ../desk
 import ../drag
 import ../figures
 import ../loads { Part }
-import ../units { kg, mark_metres, mark_number, max_mark, metres }
+import ../units { kg, mark_metres, max_mark, metres }
 import ../wording
 import ./artwork { BladeArt, TrailerArt, TruckArt }
 import ./framing { Frame, from_cm, from_mark, road }
